@@ -1,0 +1,49 @@
+// Reads the file that a local check leaves. Its first line is `pass` or `fail`, and then perhaps a
+// message. Its modification time says when the check ran.
+import io
+
+const max_read_size = 1024
+const max_message_size = 200
+
+pub type Outcome = passed | failed(message: Text) | malformed
+
+pub type Reading =
+  | written(outcome: Outcome, modified: Moment)
+  | empty  // as it is for a moment during `echo pass > FILE`
+  | missing
+  | unreadable(cause: Text)
+
+pub fn read(path: Path) -> Reading {
+  read_file(path) catch e {
+    if e.reason is :missing { :missing } else { :unreadable(e.reason.name) }
+  }
+}
+
+fn read_file(path: Path) -> Reading {
+  file = io.open(path)
+
+  // The time is taken before the contents, so a rewrite in between can't make an old result new.
+  stat = file.stat()
+  if stat.kind is not :file { fail file.error(:not_file) }
+  var buffer = [u8(0); max_read_size]
+  size = file.read_at(0, edit buffer)
+  if size == 0 { :empty } else { :written(parse(buffer[..size]), stat.modified.moment()) }
+}
+
+fn parse(contents: [u8]) -> Outcome {
+  line = contents.cut('\n').0.trim()
+  word_size = line.find_where(byte => byte.is_space()) else line.size
+  word = line[..word_size]
+  if word == "pass" { return :passed }
+  if word == "fail" { :failed(printable(line[word_size..].trim())) } else { :malformed }
+}
+
+// A message ends up in a balancer's logs, and on terminals.
+fn printable(message: [u8]) -> Text {
+  var text = ""
+  for char in message.utf8_lossy().chars {
+    text.push_char(if char.is_unsafe_to_print() { ' ' } else { char })
+  }
+
+  text.first_bytes(max_message_size)
+}

@@ -1,0 +1,35 @@
+import system { FakeDisk }
+
+with Fs, Disk, FileInfo, FileControl = FakeDisk.new()
+
+expect parse("pass") == :passed
+expect parse("pass 41% used\r\nand more\n") == :passed
+expect parse("fail\n") == :failed("")
+expect parse("fail\t no route \r\npass\n") == :failed("no route")
+
+test "only the word pass, at the start of the first line, passes" {
+  expect parse(each("pas", "passed", "PASS", "ok", "\npass", "not pass", "pass\0")) == :malformed
+}
+
+test "a message is made safe to print, and is cut between characters" {
+  expect parse("fail a\rb\u{1b}[2J") == :failed("a b [2J")
+  expect parse(concat(["fail ", [0xff]])) == :failed("\u{fffd}")
+  expect parse("fail x{"é".repeat(300)}") == :failed("x{"é".repeat(99)}")
+}
+
+test "a file is read with its time, however long it is" {
+  io.save("disk", "pass\n{"x".repeat(100_000)}")
+  stat = io.stat("disk") else panic("it was just saved")
+  expect read("disk") == :written(:passed, stat.modified.moment())
+}
+
+test "a file that holds no result says why" {
+  io.save("empty", "")
+  io.make_folders("folder")
+  io.save("secret", "pass")
+  Fs.denied.push("secret")
+  expect read("empty") == :empty
+  expect read("nothing") == :missing
+  expect read("folder") == :unreadable("not_file")
+  expect read("secret") == :unreadable("denied")
+}
