@@ -1,0 +1,121 @@
+// One check's latest result, and whether it's fresh enough to count.
+import ./result_file { Outcome, Reading }
+
+// How far ahead of the wall clock a file's time may be, as it is after a small correction.
+const max_skew = 1s
+
+const name_bytes = ascii_set_where(c => c is 'a'..='z' | 'A'..='Z' | '0'..='9' | '_' | '-' | '.')
+
+// A name is also a file's name, and one word of a reply.
+pub type Name = Text
+  where is_name(it), "must be a letter and up to 63 more letters, digits, _, - or ."
+
+fn is_name(text: Str) -> Bool {
+  1 <= text.size <= 64 and text[0].is_letter() and text.bytes.all(byte => name_bytes.has(byte))
+}
+
+// Both clocks, read together.
+pub data Now { steady: MonotonicTime, wall: Moment }
+
+// A file's time, and its age when it was last seen. From then on it ages by the steady clock, so
+// that setting the wall clock back doesn't revive an old result. The age is none for a file from
+// the future.
+pub data Stamp { modified: Moment, seen: MonotonicTime, age_when_seen: Duration? }
+
+pub fn Stamp.age(self, now: MonotonicTime) -> Duration? { (try @age_when_seen) + (now - @seen) }
+
+pub type Latest = found(Outcome) | empty | missing | unreadable(cause: Text)
+
+pub type Problem =
+  | failed(message: Text)
+  | stale(age: Duration)
+  | future
+  | malformed
+  | empty
+  | missing
+  | unreadable(cause: Text)
+
+pub type Check {
+  pub readonly name: Name,
+  pub readonly max_age: Duration,
+  pub readonly latest: Latest = :missing,
+  pub readonly stamp: Stamp? = none,  // This outlasts the file, in case the same one comes back.
+}
+
+pub fn Check.new(take name: Name, max_age: Duration) -> Check { Check { name, max_age } }
+
+pub spec fn Check.is_fresh_pass(self, now: MonotonicTime) -> Bool {
+  @latest is :found(:passed)
+    and @stamp is some(stamp)
+    and stamp.age(now) is some(age)
+    and age <= @max_age
+}
+
+// Returns none if the check is passing.
+pub fn Check.problem(self, now: MonotonicTime) -> Problem? {
+  claim (result is none) == @is_fresh_pass(now)
+
+  outcome = match @latest {
+    :found(found) => found
+    :empty => return :empty
+    :missing => return :missing
+    :unreadable(cause) => return :unreadable(cause)
+  }
+
+  age = @stamp?.age(now) else return :future
+  if age > @max_age { return :stale(age) }
+  match outcome {
+    :passed => none
+    :failed(message) => :failed(message)
+    :malformed => :malformed
+  }
+}
+
+// Takes in what the check's file held, just before `now`.
+pub fn Check.record(edit self, take reading: Reading, now: Now) {
+  claim @name == old @name and @max_age == old @max_age
+
+  // It passes only on a file that says so, and that's young enough by the wall clock too.
+  claim if @is_fresh_pass(now.steady) and reading is not :empty {
+    reading is :written(:passed, modified) and now.wall - modified <= @max_age
+  }
+
+  // Reading the same file again never makes it younger, whatever the wall clock says.
+  claim if old @stamp is some(before)
+      and @stamp is some(after)
+      and before.modified == after.modified {
+    if after.age(now.steady) is some(age) {
+      before.age(now.steady) is some(earlier) and earlier <= age
+    }
+  }
+
+  match take reading {
+    :written(outcome, modified) => {
+      @latest = :found(outcome)
+      @stamp = stamp_for(modified, @stamp, now)
+    }
+
+    // A check that's rewriting its file keeps its last result, which goes on aging.
+    :empty => if @latest is :found(_) and @stamp is some(known) {
+      @stamp = stamp_for(known.modified, known, now)
+    } else {
+      @latest = :empty
+    }
+    :missing => @latest = :missing
+    :unreadable(cause) => @latest = :unreadable(cause)
+  }
+}
+
+fn stamp_for(modified: Moment, previous: Stamp?, now: Now) -> Stamp {
+  wall_age = now.wall - modified
+  age_when_seen: Duration? = if previous is some(known) and known.modified == modified {
+    // The greater age wins, since the steady clock stops while a machine is suspended.
+    known.age(now.steady).map(age => max(age, wall_age))
+  } else if wall_age < -max_skew {
+    none
+  } else {
+    max(wall_age, 0s)
+  }
+
+  Stamp { modified, seen: now.steady, age_when_seen }
+}
