@@ -1,4 +1,4 @@
-// readiness --listen HOST:PORT
+// readiness --listen HOST:PORT --config FILE --results FOLDER
 //
 // Tells a load balancer, over UDP, whether this machine should get work.
 
@@ -6,17 +6,24 @@ import cli
 import net
 import serving
 import tasks
+import ./config
 import ./responder
 
 data Options is cli.Cli {
   listen: net.Address,  // where probes arrive
+  config: cli.File,     // the checks and their rules, in JSON
+  results: cli.File,    // the folder where the checks leave their results
 }
 
-// The exit code is 0 after SIGTERM, 2 for a bad option, and 1 for any other failure.
+// The exit code is 0 after SIGTERM, 2 for a bad option or config, and 1 for any other failure.
 fn main() {
   options = cli.read<Options>("readiness")
+  var machine = config.load(options.config.path())
   _serving = serving.begin()
   socket = net.listen_udp(options.listen.host, options.listen.port)
   Console.line("listening on {options.listen}")
-  tasks.cancel_when(() => responder.serve(socket), () => { _ = Signal.wait_for_term() })
+  tasks.cancel_when(
+    () => responder.serve(socket, options.results.path(), edit machine),
+    () => { _ = Signal.wait_for_term() },
+  )
 }

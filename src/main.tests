@@ -1,11 +1,26 @@
 // These tests run the real main on a simulated network, disk and clock.
 import tasks
-import server/scenarios { checkpoint, send_sigterm, udp_connect_to, write_bytes }
+import server/scenarios {
+  checkpoint, move_clock, remove_file, run_command, send_sigterm, udp_connect_to, wait, write_bytes,
+  write_file,
+}
 
 with scenarios
 
-fn with_server(scenario: fn()) {
-  scenarios.run(main, settings: ["--listen", "127.0.0.1:8090"], scenario)
+const arguments = ["--listen", "127.0.0.1:8090", "--config", "config.json", "--results", "results"]
+
+const app_and_disk = `
+  {"required": [{"name": "app", "max_age": "10s"}, {"name": "disk", "max_age": "1h"}]}
+  `
+
+fn with_server(config_text: Str = app_and_disk, scenario: fn()) {
+  scenarios.run(main, settings: arguments, files: [("config.json", config_text)], scenario)
+}
+
+// Leaves the same result for each of the checks, and waits for the next scan.
+fn report(names: Str, contents: Str) {
+  for name in names.words() { write_file("results/{name}", contents) }
+  wait(300ms)
 }
 
 // Sends a datagram, and returns the reply, which is empty if there was none.
@@ -35,5 +50,50 @@ test "SIGTERM stops it promptly" {
     since = checkpoint()
     send_sigterm()
     expect since.exit_codes() == [0] and checkpoint().at - since.at < 1000
+  })
+}
+
+test "the host is ready only while every check has a fresh pass" {
+  with_server(() => {
+    report("app", "pass\n")
+    expect send("probe") == "down weight=0\n"
+    report("disk", "pass\n")
+    expect send("probe") == "ready weight=100\n"
+    report("disk", "fail full\n")
+    expect send("probe") == "down weight=0\n"
+    report("app disk", "pass\n")
+    wait(9s)
+    expect send("probe") == "ready weight=100\n"
+    wait(1s)
+    expect send("probe") == "down weight=0\n"
+  })
+}
+
+test "removing a result takes the host out, but rewriting one doesn't" {
+  with_server(() => {
+    report("app disk", "pass\n")
+    report("app", "")
+    expect send("probe") == "ready weight=100\n"
+    remove_file("results/app")
+    wait(300ms)
+    expect send("probe") == "down weight=0\n"
+  })
+}
+
+test "setting the clock back doesn't keep a dead check passing" {
+  with_server(() => {
+    report("app disk", "pass\n")
+    wait(8s)
+    move_clock(-8s)
+    expect send("probe") == "ready weight=100\n"
+    wait(2s)
+    expect send("probe") == "down weight=0\n"
+  })
+}
+
+test "a bad config stops it from starting" {
+  scenarios.run(main, autostart: false, files: [("config.json", `{"required": []}`)], () => {
+    ended = run_command(arguments.join(" "))
+    expect ended.exit_code == 2 and ended.stderr.contains("at least one check")
   })
 }

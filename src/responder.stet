@@ -1,8 +1,14 @@
-// The server's loop, which answers each probe as it arrives.
+// The server's loop. It scans the result files at a steady pace, whether or not anyone asks, and
+// answers probes from memory in between. One task does both, so a reply never sees half a scan.
 import net
 import tasks
+import ./check { Now }
+import ./host { Host }
 import ./probe
+import ./reply
+import ./result_file
 
+const scan_interval = 250ms
 const max_datagram_size = 65_535
 
 pub data SocketFailed {}
@@ -12,24 +18,43 @@ SocketFailed is Shown {
 }
 
 // Serves until it's canceled.
-pub fn serve(socket: net.Socket) {
-  var datagram = List<u8>()
+pub fn serve(socket: net.Socket, folder: Path, edit machine: Host) {
+  var next_scan = Clock.monotonic(), datagram = List<u8>()
   datagram.reserve(max_datagram_size + 1)
   while not tasks.is_canceled() {
     datagram.clear()
-    match Udp.receive(socket, edit datagram, max_datagram_size) {
-      :ok(_, sender) => answer(socket, sender, datagram)
+    received = tasks.limit_waits(
+      next_scan - Clock.monotonic(),
+      () => Udp.receive(socket, edit datagram, max_datagram_size),
+    )
+
+    // This comes before the answer, in case the process was paused while it waited.
+    if Clock.monotonic() >= next_scan {
+      scan(folder, edit machine)
+      next_scan = Clock.monotonic() + scan_interval
+    }
+
+    match received {
+      :ok(_, sender) => answer(socket, sender, datagram, machine)
       :refused | :timed_out | :canceled => {}
       :closed | :malformed => fail SocketFailed {}
     }
   }
 }
 
-fn answer(socket: net.Socket, sender: net.Peer, datagram: [u8]) {
+fn scan(folder: Path, edit machine: Host) {
+  readings =
+    Map.of(machine.check_names(), name => (Text(name), result_file.read("{folder}/{name}")))
+
+  // The clocks are read last, so that a file written during the scan isn't from the future.
+  machine.record(readings, Now { steady: Clock.monotonic(), wall: Clock.now() })
+}
+
+fn answer(socket: net.Socket, sender: net.Peer, datagram: [u8], machine: Host) {
   // Only probes get a reply. Two servers that answered each other's errors would never stop.
   request = probe.parse(datagram) else return
-  id = if request.id is some(given) { " id={given}" } else { "" }
+  text = reply.write(machine.assess(Clock.monotonic()), request)
 
-  // With no checks to go by, the host is down. A prober whose reply is lost asks again.
-  _ = Udp.reply(socket, sender, "down weight=0{id}\n")
+  // A prober whose reply is lost asks again, so a full socket mustn't hold up the scans for long.
+  _ = tasks.limit_waits(scan_interval, () => Udp.reply(socket, sender, text))
 }

@@ -1,0 +1,39 @@
+// The operator's config file, and the host that it describes.
+import json { Json }
+import settings
+import time
+import ./check { Check, Name }
+import ./host { Host }
+
+type Span { duration: Duration }
+
+Span is Shown, FromText {
+  misfit = "must be a length of time, such as \"0s\", \"30s\" or \"5m\""
+
+  fn text(self) -> Text { time.format_duration(@duration) }
+
+  fn read(text: Str) -> Span? {
+    duration = try time.parse_duration(text)
+    if duration >= 0s { Span { duration } } else { none }
+  }
+}
+
+type MaxAge = Span where it.duration > 0s, "must be more than 0s"
+
+data Required is Json { name: Name, max_age: MaxAge }
+
+data Config is Json { required: List<Required> }
+
+pub fn load(path: Path) -> Host { settings.json_file<Config>(path).host() }
+
+fn invalid(reason: LogLine) -> settings.Invalid { settings.invalid("--config", reason) }
+
+fn Config.host(self) -> Host {
+  if @required.is_empty() { fail invalid("at least one check has to be required") }
+  var names = Set<Text>()
+  for each in @required {
+    if not names.add(each.name) { fail invalid("two checks are named {each.name}") }
+  }
+
+  Host(@required.map(each => Check(each.name, each.max_age.duration)))
+}

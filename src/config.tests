@@ -1,0 +1,23 @@
+import io
+import system { FakeDisk }
+
+with Fs, Disk, FileInfo, FileControl = FakeDisk.new()
+
+// Returns why a config with these members is refused, or "" if it isn't.
+fn refusal(members: Str) -> Text {
+  io.save("config.json", "\{{members}}")
+  _ = load("config.json") catch e { return "{e}" }
+  ""
+}
+
+const app = `{"name": "app", "max_age": "10s"}`
+
+expect refusal("\"required\": [{app}]") == ""
+expect refusal(`"required": []`).contains("at least one check")
+expect refusal("\"required\": [{app}, {app}]").contains("two checks are named app")
+expect refusal("\"required\": [{app}], \"requierd\": []").contains("requierd")
+expect refusal(`"required": [{"name": "../app", "max_age": "1s"}]`).contains("must be a letter")
+expect refusal(`"required": [{"name": "app"}]`).contains("max_age")
+expect refusal(`"required": [{"name": "app", "max_age": "0s"}]`).contains("more than 0s")
+expect refusal(`"required": [{"name": "app", "max_age": "-1s"}]`).contains("a length of time")
+expect refusal(`"required": [{"name": "app", "max_age": "soon"}]`).contains("a length of time")
