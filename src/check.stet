@@ -4,7 +4,8 @@ import ./result_file { Outcome, Reading }
 // How far ahead of the wall clock a file's time may be, as it is after a small correction.
 const max_skew = 1s
 
-const name_bytes = ascii_set_where(c => c is 'a'..='z' | 'A'..='Z' | '0'..='9' | '_' | '-' | '.')
+pub const name_bytes =
+  ascii_set_where(c => c is 'a'..='z' | 'A'..='Z' | '0'..='9' | '_' | '-' | '.')
 
 // A name is also a file's name, and one word of a reply.
 pub type Name = Text

@@ -4,6 +4,7 @@ import settings
 import time
 import ./check { Check, Name }
 import ./host { Host }
+import ./rule { Rule }
 
 type Span { duration: Duration }
 
@@ -22,7 +23,10 @@ type MaxAge = Span where it.duration > 0s, "must be more than 0s"
 
 data Required is Json { name: Name, max_age: MaxAge }
 
-data Config is Json { required: List<Required> }
+data Config is Json {
+  required: List<Required>,
+  rule: Text?,  // Without one, every required check has to pass.
+}
 
 pub fn load(path: Path) -> Host { settings.json_file<Config>(path).host() }
 
@@ -35,5 +39,18 @@ fn Config.host(self) -> Host {
     if not names.add(each.name) { fail invalid("two checks are named {each.name}") }
   }
 
-  Host(@required.map(each => Check(each.name, each.max_age.duration)))
+  Host(@required.map(each => Check(each.name, each.max_age.duration)), @parse_rule())
+}
+
+fn Config.parse_rule(self) -> Rule {
+  text = @rule else return rule.all_of(@required.size)
+  names = @required.map(each => copy each.name)
+  parsed = rule.parse(text, names) catch e { fail invalid("in the rule, {e}") }
+  for at, name in names {
+    if not parsed.mentions(at) {
+      fail invalid("the rule leaves out the required check {name}")
+    }
+  }
+
+  parsed
 }

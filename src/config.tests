@@ -21,3 +21,10 @@ expect refusal(`"required": [{"name": "app"}]`).contains("max_age")
 expect refusal(`"required": [{"name": "app", "max_age": "0s"}]`).contains("more than 0s")
 expect refusal(`"required": [{"name": "app", "max_age": "-1s"}]`).contains("a length of time")
 expect refusal(`"required": [{"name": "app", "max_age": "soon"}]`).contains("a length of time")
+
+test "a rule has to name every required check, and no other" {
+  required = "\"required\": [{app}, {app.replace("app", "disk")}]"
+  expect refusal(required + `, "rule": "any(app, disk)"`) == ""
+  expect refusal(required + `, "rule": "app"`).contains("leaves out the required check disk")
+  expect refusal(required + `, "rule": "any(app, dsik)"`).contains("dsik isn't a required check")
+}

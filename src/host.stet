@@ -1,6 +1,7 @@
 // Combines the checks into one verdict and one weight.
 import ./check { Check, Name, Now }
 import ./result_file { Reading }
+import ./rule { Rule }
 
 // A percentage of the host's full share of traffic.
 pub type Weight = Int where 0 <= it <= 100
@@ -9,9 +10,9 @@ pub type Verdict = down | ready
 
 pub data Assessment { verdict: Verdict, weight: Weight }
 
-pub type Host { required: List<Check> }
+pub type Host { required: List<Check>, rule: Rule }
 
-pub fn Host.new(take required: List<Check>) -> Host { Host { required } }
+pub fn Host.new(take required: List<Check>, take rule: Rule) -> Host { Host { required, rule } }
 
 pub fn Host.check_names(self) -> List<Name> { @required.map(each => copy each.name) }
 
@@ -21,7 +22,9 @@ pub fn Host.record(edit self, readings: Map<Text, Reading>, now: Now) {
 }
 
 pub fn Host.assess(self, now: MonotonicTime) -> Assessment {
-  if @required.all(each => each.problem(now) is none) {
+  claim (result.weight > 0) == @rule.is_met(@required, now)
+
+  if @rule.holds(@required, now) {
     Assessment { verdict: :ready, weight: 100 }
   } else {
     Assessment { verdict: :down, weight: 0 }

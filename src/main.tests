@@ -97,3 +97,26 @@ test "a bad config stops it from starting" {
     expect ended.exit_code == 2 and ended.stderr.contains("at least one check")
   })
 }
+
+const two_of_three = `
+  {
+    "required": [
+      {"name": "app", "max_age": "1h"},
+      {"name": "dns1", "max_age": "1h"},
+      {"name": "dns2", "max_age": "1h"},
+      {"name": "dns3", "max_age": "10s"}
+    ],
+    "rule": "all(app, 2 of (dns1, dns2, dns3))"
+  }
+  `
+
+test "two of three are enough, but a stale pass isn't one of the two" {
+  with_server(two_of_three, () => {
+    report("app dns1", "pass")
+    expect send("probe") == "down weight=0\n"
+    report("dns3", "pass")
+    expect send("probe") == "ready weight=100\n"
+    wait(10s)
+    expect send("probe") == "down weight=0\n"
+  })
+}

@@ -1,0 +1,86 @@
+// Rules such as `all(app, 2 of (dns1, dns2, dns3))`, which say when the required checks are enough.
+import scan { Scanner }
+import ./check { Check, Name, name_bytes }
+
+// A check is given by its position among the required ones. `all` and `any` are cases of at_least.
+pub type Rule = check(Size) | at_least(needed: Int, parts: List<Rule>)
+
+pub fn all_of(check_count: Size) -> Rule {
+  :at_least(check_count, List.filled_by(check_count, at => Rule.check(at)))
+}
+
+// What a rule means, in terms of fresh passes.
+pub spec fn Rule.is_met(self, checks: [Check], now: MonotonicTime) -> Bool {
+  match self {
+    :check(at) => at < checks.size and checks[at].is_fresh_pass(now)
+    :at_least(needed, parts) => parts.count(part => part.is_met(checks, now)) >= needed
+  }
+}
+
+pub fn Rule.holds(self, checks: [Check], now: MonotonicTime) -> Bool {
+  claim result == @is_met(checks, now)
+
+  match self {
+    :check(at) => checks[at].problem(now) is none
+    :at_least(needed, parts) => parts.count(part => part.holds(checks, now)) >= needed
+  }
+}
+
+pub fn Rule.mentions(self, position: Size) -> Bool {
+  match self {
+    :check(at) => at == position
+    :at_least(_, parts) => parts.any(part => part.mentions(position))
+  }
+}
+
+// `names` are the required checks, in order.
+pub fn parse(text: Str, names: [Name]) -> Rule fails scan.ParseError {
+  var input = scan.new(text)
+  rule = parse_rule(edit input, names) catch TooDeep(_) {
+    fail input.error("the rule is nested too deeply")
+  }
+
+  input.expect_end()
+  rule
+}
+
+fn parse_rule(edit input: Scanner, names: [Name]) -> Rule {
+  max_depth 32
+
+  _ = input.skip_to_token()
+  start = input.offset()
+  word = input.eat_word(name_bytes)
+  if word.is_empty() { fail input.error("expected a check or a group") }
+
+  number = word.to_int()
+  if number is not none { input.expect_token("of") }
+  if number is none and input.skip_to_token() != '(' {
+    return :check(
+      names.find_where(name => name == word)
+        else fail input.error_at(start, "{word} isn't a required check")
+    )
+  }
+
+  input.expect_token("(")
+  var parts = List<Rule>()
+  while parts.is_empty() or input.eat_token(",") {
+    part = parse_rule(edit input, names)
+
+    // Otherwise one pass would be enough for `2 of (a, a, b)`.
+    if parts.has(part) { fail input.error("the group already has that part") }
+    parts.push(part)
+  }
+
+  input.expect_token(")")
+  needed = match word {
+    "all" => parts.size
+    "any" => 1
+    else => number else fail input.error_at(start, "a group begins with all, any or N of")
+  }
+
+  if not 1 <= needed <= parts.size {
+    fail input.error_at(start, "the number has to be from 1 to {parts.size}")
+  }
+
+  :at_least(needed, parts)
+}
