@@ -4,9 +4,10 @@ import settings
 import time
 import ./check { Check, Name }
 import ./host { Host }
+import ./recovery { Pace }
 import ./rule { Rule }
 
-type Span { duration: Duration }
+type Span { duration: Duration } where duration >= 0s
 
 Span is Shown, FromText {
   misfit = "must be a length of time, such as \"0s\", \"30s\" or \"5m\""
@@ -26,6 +27,8 @@ data Required is Json { name: Name, max_age: MaxAge }
 data Config is Json {
   required: List<Required>,
   rule: Text?,  // Without one, every required check has to pass.
+  hold: Span = Span { duration: 30s },
+  ramp: Span = Span { duration: 60s },
 }
 
 pub fn load(path: Path) -> Host { settings.json_file<Config>(path).host() }
@@ -39,7 +42,10 @@ fn Config.host(self) -> Host {
     if not names.add(each.name) { fail invalid("two checks are named {each.name}") }
   }
 
-  Host(@required.map(each => Check(each.name, each.max_age.duration)), @parse_rule())
+  Host(@required.map(each => Check(each.name, each.max_age.duration)), @parse_rule(), Pace {
+    hold: @hold.duration,
+    ramp: @ramp.duration,
+  })
 }
 
 fn Config.parse_rule(self) -> Rule {

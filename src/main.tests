@@ -1,8 +1,8 @@
 // These tests run the real main on a simulated network, disk and clock.
 import tasks
 import server/scenarios {
-  checkpoint, move_clock, remove_file, run_command, send_sigterm, udp_connect_to, wait, write_bytes,
-  write_file,
+  checkpoint, kill, main_host, start, move_clock, remove_file, run_command, send_sigterm,
+  udp_connect_to, wait, write_bytes, write_file,
 }
 
 with scenarios
@@ -10,7 +10,11 @@ with scenarios
 const arguments = ["--listen", "127.0.0.1:8090", "--config", "config.json", "--results", "results"]
 
 const app_and_disk = `
-  {"required": [{"name": "app", "max_age": "10s"}, {"name": "disk", "max_age": "1h"}]}
+  {
+    "required": [{"name": "app", "max_age": "10s"}, {"name": "disk", "max_age": "1h"}],
+    "hold": "0s",
+    "ramp": "0s"
+  }
   `
 
 fn with_server(config_text: Str = app_and_disk, scenario: fn()) {
@@ -106,7 +110,9 @@ const two_of_three = `
       {"name": "dns2", "max_age": "1h"},
       {"name": "dns3", "max_age": "10s"}
     ],
-    "rule": "all(app, 2 of (dns1, dns2, dns3))"
+    "rule": "all(app, 2 of (dns1, dns2, dns3))",
+    "hold": "0s",
+    "ramp": "0s"
   }
   `
 
@@ -118,5 +124,59 @@ test "two of three are enough, but a stale pass isn't one of the two" {
     expect send("probe") == "ready weight=100\n"
     wait(10s)
     expect send("probe") == "down weight=0\n"
+  })
+}
+
+// It has the default hold of 30s and ramp of 60s.
+fn one_check(max_age: Str) -> Text {
+  `{"required": [{"name": "app", "max_age": "` + max_age + `"}]}`
+}
+
+test "a recovered host waits, and then its share climbs" {
+  with_server(one_check("1h"), () => {
+    report("app", "pass")
+    expect send("probe") == "waiting weight=0\n"
+    wait(29s)
+    expect send("probe") == "waiting weight=0\n"
+    wait(1s)  // The hold began at a scan, up to 250 ms after the file was written.
+    expect send("probe") == "ramping weight=1\n"
+    wait(30s)
+    expect send("probe") == "ramping weight=50\n"
+    wait(30s)
+    expect send("probe") == "ready weight=100\n"
+  })
+}
+
+test "a relapse starts the wait again, even if no probe saw it" {
+  with_server(one_check("1h"), () => {
+    report("app", "pass")
+    wait(each(20s, 60s, 100s))
+    report("app", "fail")
+    report("app", "pass")
+    wait(29s)
+    expect send("probe") == "waiting weight=0\n"
+  })
+}
+
+test "time that the responder didn't watch isn't counted as healthy" {
+  with_server(one_check("10s"), () => {
+    report("app", "pass")
+    main_host().pause(120s)
+    wait(119s)
+    report("app", "pass")
+    wait(2s)
+    expect send("probe") == "waiting weight=0\n"
+  })
+}
+
+test "a restart is a recovery, and setting the clock forward doesn't shorten it" {
+  with_server(one_check("1h"), () => {
+    report("app", "pass")
+    wait(100s)
+    kill()
+    start([])
+    move_clock(10m)
+    wait(1s)
+    expect send("probe") == "waiting weight=0\n"
   })
 }

@@ -84,3 +84,18 @@ fn parse_rule(edit input: Scanner, names: [Name]) -> Rule {
 
   :at_least(needed, parts)
 }
+
+// Results only get older, so a rule that's met now was met at every moment since they were read.
+// That's why a host's health needs looking at only when a scan replaces them.
+pub proof fn met_earlier(rule: Rule, checks: [Check], earlier: MonotonicTime, now: MonotonicTime) {
+  require earlier <= now
+  claim if rule.is_met(checks, now) { rule.is_met(checks, earlier) }
+
+  if rule is :at_least(_, parts) {
+    prove every part in parts {
+      if part.is_met(checks, now) { part.is_met(checks, earlier) }
+    } by {
+      met_earlier(part, checks, earlier, now)
+    }
+  }
+}

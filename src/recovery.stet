@@ -1,0 +1,36 @@
+// Eases a recovered host back into service: first no traffic, and then a share that climbs.
+
+// A percentage of the host's full share of traffic.
+pub type Weight = Int where 0 <= it <= 100
+
+pub data Pace { hold: Duration, ramp: Duration } where hold >= 0s, ramp >= 0s
+
+pub type Stage = waiting(left: Duration) | ramping(share: Weight, left: Duration) | recovered
+
+pub fn Stage.share(self) -> Weight {
+  match self {
+    :waiting(_) => 0
+    :ramping(share, _) => share
+    :recovered => 100
+  }
+}
+
+// The ramp is a straight line from 1 to 100.
+pub fn Pace.stage(self, healthy_for: Duration) -> Stage {
+  spec past_hold = healthy_for.micros() - @hold.micros()
+  claim (result.share() == 0) == (past_hold < 0)
+  claim (result.share() == 100) == (past_hold >= @ramp.micros())
+  claim if 0 <= past_hold < @ramp.micros() { result.share() == 1 + 99 * past_hold / @ramp.micros() }
+
+  if healthy_for < @hold { return :waiting(@hold - healthy_for) }
+  ramped_for = healthy_for - @hold
+  if ramped_for >= @ramp { return :recovered }
+  climbed = 99 * i128(ramped_for.micros()) / i128(@ramp.micros())
+  :ramping(1 + Int(climbed), @ramp - ramped_for)
+}
+
+// Staying healthy for longer never costs a host any traffic.
+pub proof fn share_never_falls(pace: Pace, shorter: Duration, longer: Duration) {
+  require shorter <= longer
+  claim pace.stage(shorter).share() <= pace.stage(longer).share()
+}
