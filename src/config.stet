@@ -3,7 +3,7 @@ import json { Json }
 import settings
 import time
 import ./check { Check, Name }
-import ./host { Host }
+import ./host { Host, Penalty }
 import ./recovery { Pace }
 import ./rule { Rule }
 
@@ -23,9 +23,11 @@ Span is Shown, FromText {
 type MaxAge = Span where it.duration > 0s, "must be more than 0s"
 
 data Required is Json { name: Name, max_age: MaxAge }
+data Optional is Json { name: Name, max_age: MaxAge, penalty: Penalty }
 
 data Config is Json {
   required: List<Required>,
+  optional: List<Optional> = [],
   rule: Text?,  // Without one, every required check has to pass.
   hold: Span = Span { duration: 30s },
   ramp: Span = Span { duration: 60s },
@@ -38,14 +40,19 @@ fn invalid(reason: LogLine) -> settings.Invalid { settings.invalid("--config", r
 fn Config.host(self) -> Host {
   if @required.is_empty() { fail invalid("at least one check has to be required") }
   var names = Set<Text>()
-  for each in @required {
-    if not names.add(each.name) { fail invalid("two checks are named {each.name}") }
+  for name in @required.map(each => copy each.name) + @optional.map(each => copy each.name) {
+    if not names.add(name) { fail invalid("two checks are named {name}") }
   }
 
-  Host(@required.map(each => Check(each.name, each.max_age.duration)), @parse_rule(), Pace {
-    hold: @hold.duration,
-    ramp: @ramp.duration,
-  })
+  Host(
+    @required.map(each => Check(each.name, each.max_age.duration)),
+    @optional.map(each => host.Optional {
+      check: Check(each.name, each.max_age.duration),
+      penalty: each.penalty,
+    }),
+    @parse_rule(),
+    Pace { hold: @hold.duration, ramp: @ramp.duration },
+  )
 }
 
 fn Config.parse_rule(self) -> Rule {

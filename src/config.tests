@@ -28,3 +28,12 @@ test "a rule has to name every required check, and no other" {
   expect refusal(required + `, "rule": "app"`).contains("leaves out the required check disk")
   expect refusal(required + `, "rule": "any(app, dsik)"`).contains("dsik isn't a required check")
 }
+
+test "an optional check can't also be required, or be in the rule" {
+  cache = `{"name": "cache", "max_age": "1m", "penalty": 30}`
+  both = "\"required\": [{app}], \"optional\": [{cache}]"
+  expect refusal(both) == ""
+  expect refusal(both.replace("cache", "app")).contains("two checks are named app")
+  expect refusal(both + `, "rule": "all(app, cache)"`).contains("cache isn't a required check")
+  expect refusal(both.replace("30", each("-1", "101"))).contains("must be 0 to 100")
+}

@@ -4,26 +4,44 @@ import ./recovery { Pace, Stage, Weight }
 import ./result_file { Reading }
 import ./rule { Rule }
 
-pub type Verdict = down | waiting | ramping | ready
+pub type Verdict = down | waiting | ramping | degraded | ready
 
 pub data Assessment { verdict: Verdict, weight: Weight }
 
+// The percentage of the weight that an optional check takes off while it isn't passing.
+pub type Penalty = Int where 0 <= it <= 100
+
+pub data Optional { check: Check, penalty: Penalty }
+
+// The rule sees only the required checks.
 pub type Host {
   required: List<Check>,
+  optional: List<Optional>,
   rule: Rule,
   pace: Pace,
   healthy_since: MonotonicTime? = none,  // The rule has held without a break since this scan.
 }
 
-pub fn Host.new(take required: List<Check>, take rule: Rule, pace: Pace) -> Host {
+pub fn Host.new(
+  take required: List<Check>,
+  take optional: List<Optional>,
+  take rule: Rule,
+  pace: Pace,
+) -> Host {
   claim result.healthy_since is none
 
-  Host { required, rule, pace }
+  Host { required, optional, rule, pace }
 }
 
-pub fn Host.check_names(self) -> List<Name> { @required.map(each => copy each.name) }
+pub fn Host.check_names(self) -> List<Name> {
+  @required.map(each => copy each.name) + @optional.map(each => copy each.check.name)
+}
 
 spec fn Host.is_healthy(self, now: MonotonicTime) -> Bool { @rule.is_met(@required, now) }
+
+spec fn Host.lost_percent(self, now: MonotonicTime) -> Int {
+  @optional.sum(each => if each.check.is_fresh_pass(now) { 0 } else { each.penalty })
+}
 
 // Takes in one scan of the result files, which ended at `now`.
 pub fn Host.record(edit self, readings: Map<Text, Reading>, now: Now) {
@@ -39,6 +57,10 @@ pub fn Host.record(edit self, readings: Map<Text, Reading>, now: Now) {
 
   unbroken_since = if @rule.holds(@required, now.steady) { @healthy_since } else { none }
   for edit each in @required { each.record(readings.get(each.name) else :missing, now) }
+  for edit each in @optional {
+    each.check.record(readings.get(each.check.name) else :missing, now)
+  }
+
   @healthy_since = if @rule.holds(@required, now.steady) {
     unbroken_since else now.steady
   } else {
@@ -52,19 +74,36 @@ fn Host.stage(self, now: MonotonicTime) -> Stage? {
 }
 
 pub fn Host.assess(self, now: MonotonicTime) -> Assessment {
-  // It gets traffic exactly when it's healthy, and has been for the hold time.
+  // It gets traffic exactly when it's healthy, and has been for the hold time. So no
+  // optional check can take it out of service.
   claim (result.weight > 0)
     == (@is_healthy(now) and @healthy_since is some(since) and now - since >= @pace.hold)
 
   // It never gets more than the ramp allows.
   claim if @healthy_since is some(since) { result.weight <= @pace.stage(now - since).share() }
 
+  // Each optional check without a fresh pass takes off its penalty, but 1 is always left.
+  claim if result.weight > 0 and @healthy_since is some(since) {
+    result.weight
+      == max(1, @pace.stage(now - since).share() * max(0, 100 - @lost_percent(now)) / 100)
+  }
+
+  claim (result.verdict is :down | :waiting) == (result.weight == 0)
+  claim (result.verdict is :ready) == (result.weight == 100)
+
+  penalty = @optional.sum(each => if each.check.problem(now) is none { 0 } else { each.penalty })
   stage = @stage(now) else return Assessment { verdict: :down, weight: 0 }
   verdict: Verdict = match stage {
     :waiting(_) => :waiting
     :ramping(_, _) => :ramping
-    :recovered => :ready
+    :recovered => if penalty > 0 { :degraded } else { :ready }
   }
 
-  Assessment { verdict, weight: stage.share() }
+  Assessment { verdict, weight: reduced(stage.share(), penalty) }
+}
+
+fn reduced(share: Weight, penalty: Int) -> Weight {
+  require penalty >= 0
+
+  if share == 0 { 0 } else { max(1, share * (100 - min(penalty, 100)) / 100) }
 }

@@ -180,3 +180,33 @@ test "a restart is a recovery, and setting the clock forward doesn't shorten it"
     expect send("probe") == "waiting weight=0\n"
   })
 }
+
+const with_optional = `
+  {
+    "required": [{"name": "app", "max_age": "1h"}],
+    "optional": [
+      {"name": "cache", "max_age": "1h", "penalty": 30},
+      {"name": "gpu", "max_age": "10s", "penalty": 80}
+    ],
+    "hold": "0s",
+    "ramp": "20s"
+  }
+  `
+
+test "optional checks reduce the weight, but never to 0, and don't restart the ramp" {
+  with_server(with_optional, () => {
+    report("app gpu", "pass")
+    expect send("probe") == "ramping weight=1\n"
+    wait(10s)
+    report("gpu", "pass")
+    expect send("probe") == "ramping weight=36\n"  // 70% of 52
+    wait(11s)
+    expect send("probe") == "degraded weight=1\n"
+    report("cache", "pass")
+    expect send("probe") == "degraded weight=20\n"
+    report("gpu", "pass")
+    expect send("probe") == "ready weight=100\n"
+    report("app", "fail")
+    expect send("probe") == "down weight=0\n"
+  })
+}
