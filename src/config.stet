@@ -3,7 +3,8 @@ import json { Json }
 import settings
 import time
 import ./check { Check, Name }
-import ./host { Host, Penalty }
+import ./host { Host }
+import ./reason { Penalty }
 import ./recovery { Pace }
 import ./rule { Rule }
 

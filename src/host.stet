@@ -1,5 +1,6 @@
 // Combines the checks into one verdict and one weight.
 import ./check { Check, Name, Now }
+import ./reason { Penalty, Reason }
 import ./recovery { Pace, Stage, Weight }
 import ./result_file { Reading }
 import ./rule { Rule }
@@ -7,9 +8,6 @@ import ./rule { Rule }
 pub type Verdict = down | waiting | ramping | degraded | ready
 
 pub data Assessment { verdict: Verdict, weight: Weight }
-
-// The percentage of the weight that an optional check takes off while it isn't passing.
-pub type Penalty = Int where 0 <= it <= 100
 
 pub data Optional { check: Check, penalty: Penalty }
 
@@ -106,4 +104,38 @@ fn reduced(share: Weight, penalty: Int) -> Weight {
   require penalty >= 0
 
   if share == 0 { 0 } else { max(1, share * (100 - min(penalty, 100)) / 100) }
+}
+
+// Most serious first. Ties are in the config's order.
+pub fn Host.reasons(self, now: MonotonicTime) -> List<Reason> {
+  claim every i in 1..result.size { result[i - 1].rank() <= result[i].rank() }
+
+  // There's one for each check without a fresh pass, and one for a recovery that's under way.
+  claim result.size
+    == @required.count(each => not each.is_fresh_pass(now))
+      + @optional.count(each => not each.check.is_fresh_pass(now))
+      + if @stage(now) is some(:waiting(_) | :ramping(_, _)) { 1 } else { 0 }
+
+  var culprits = Set<Size>(), found = List<Reason>()
+  @rule.find_culprits(@required, now, edit culprits)
+  for at, each in @required {
+    problem = each.problem(now) else continue
+    found.push(
+      if culprits.has(at) { :critical(each.name, problem) } else { :tolerated(each.name, problem) }
+    )
+  }
+
+  for each in @optional {
+    problem = each.check.problem(now) else continue
+    found.push(:optional(each.check.name, problem, each.penalty))
+  }
+
+  match @stage(now) {
+    some(:waiting(left)) => found.push(:waiting(left))
+    some(:ramping(_, left)) => found.push(:ramping(left))
+    some(:recovered) | none => {}
+  }
+
+  found.sort_by(each => each.rank())
+  found
 }

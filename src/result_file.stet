@@ -30,7 +30,7 @@ fn read_file(path: Path) -> Reading {
   if size == 0 { :empty } else { :written(parse(buffer[..size]), stat.modified.moment()) }
 }
 
-fn parse(contents: [u8]) -> Outcome {
+pub fn parse(contents: [u8]) -> Outcome {
   line = contents.cut('\n').0.trim()
   word_size = line.find_where(byte => byte.is_space()) else line.size
   word = line[..word_size]

@@ -26,6 +26,15 @@ pub fn Rule.holds(self, checks: [Check], now: MonotonicTime) -> Bool {
   }
 }
 
+// Adds the checks that keep the rule from holding. One in a group that has enough passes doesn't.
+pub fn Rule.find_culprits(self, checks: [Check], now: MonotonicTime, edit culprits: Set<Size>) {
+  if @holds(checks, now) { return }
+  match self {
+    :check(at) => _ = culprits.add(at)
+    :at_least(_, parts) => for part in parts { part.find_culprits(checks, now, edit culprits) }
+  }
+}
+
 pub fn Rule.mentions(self, position: Size) -> Bool {
   match self {
     :check(at) => at == position

@@ -1,0 +1,15 @@
+import ./result_file
+
+expect Reason.critical("db", :failed("no route")).line() == "critical db failed no route\n"
+expect Reason.critical("db", :failed("")).line() == "critical db failed\n"
+expect Reason.critical("db", :stale(10.1s)).line() == "critical db stale 11s old\n"
+expect Reason.waiting(1us).line() == "recovery host waiting 1s left\n"
+expect Reason.ramping(60s).line() == "recovery host ramping 60s left\n"
+expect Reason.optional("gpu", :future, 5).line() == "optional gpu future\n"
+expect Reason.tolerated("dns", :unreadable("denied")).line() == "tolerated dns unreadable denied\n"
+
+test "whatever a check writes, its reason is one printable line" (message: List<u8>) {
+  :failed(text) = result_file.parse(concat(["fail ", message])) else panic("it begins with fail")
+  line = Reason.critical("db", :failed(text)).line()
+  expect line.char_list().count(char => char.is_unsafe_to_print()) == 1 and line.ends_with("\n")
+}
