@@ -33,19 +33,22 @@ fn send(datagram: Str, client: Str = "balancer") -> Text {
   write_bytes(client, datagram, 100ms).bytes().utf8_lossy()
 }
 
+// Returns the verdict and the weight.
+fn status() -> Text { send("probe").cut_text(" omitted=").0 }
+
 test "a probe gets a verdict, and anything else gets no reply" {
   with_server(() => {
-    expect send("probe\n") == "down weight=0\n"
+    expect send("probe\n") == "down weight=0 omitted=2\n"
     expect send("GET / HTTP/1.1\r\n\r\n") == ""
     expect send("down weight=0\n") == ""
-    expect send("probe 7") == "down weight=0 id=7\n"
+    expect send("probe 7") == "down weight=0 omitted=2 id=7\n"
   })
 }
 
 test "balancers that probe at once each get their own reply" {
   with_server(() => {
     replies = simulate(only: [], () => tasks.map_index(3, i => send("probe {i}", "balancer-{i}")))
-    expect replies == List.filled_by(3, i => "down weight=0 id={i}\n")
+    expect replies == List.filled_by(3, i => "down weight=0 omitted=2 id={i}\n")
   })
 }
 
@@ -60,16 +63,16 @@ test "SIGTERM stops it promptly" {
 test "the host is ready only while every check has a fresh pass" {
   with_server(() => {
     report("app", "pass\n")
-    expect send("probe") == "down weight=0\n"
+    expect status() == "down weight=0"
     report("disk", "pass\n")
-    expect send("probe") == "ready weight=100\n"
+    expect status() == "ready weight=100"
     report("disk", "fail full\n")
-    expect send("probe") == "down weight=0\n"
+    expect status() == "down weight=0"
     report("app disk", "pass\n")
     wait(9s)
-    expect send("probe") == "ready weight=100\n"
+    expect status() == "ready weight=100"
     wait(1s)
-    expect send("probe") == "down weight=0\n"
+    expect status() == "down weight=0"
   })
 }
 
@@ -77,10 +80,10 @@ test "removing a result takes the host out, but rewriting one doesn't" {
   with_server(() => {
     report("app disk", "pass\n")
     report("app", "")
-    expect send("probe") == "ready weight=100\n"
+    expect status() == "ready weight=100"
     remove_file("results/app")
     wait(300ms)
-    expect send("probe") == "down weight=0\n"
+    expect status() == "down weight=0"
   })
 }
 
@@ -89,9 +92,9 @@ test "setting the clock back doesn't keep a dead check passing" {
     report("app disk", "pass\n")
     wait(8s)
     move_clock(-8s)
-    expect send("probe") == "ready weight=100\n"
+    expect status() == "ready weight=100"
     wait(2s)
-    expect send("probe") == "down weight=0\n"
+    expect status() == "down weight=0"
   })
 }
 
@@ -119,11 +122,11 @@ const two_of_three = `
 test "two of three are enough, but a stale pass isn't one of the two" {
   with_server(two_of_three, () => {
     report("app dns1", "pass")
-    expect send("probe") == "down weight=0\n"
+    expect status() == "down weight=0"
     report("dns3", "pass")
-    expect send("probe") == "ready weight=100\n"
+    expect status() == "ready weight=100"
     wait(10s)
-    expect send("probe") == "down weight=0\n"
+    expect status() == "down weight=0"
   })
 }
 
@@ -135,15 +138,15 @@ fn one_check(max_age: Str) -> Text {
 test "a recovered host waits, and then its share climbs" {
   with_server(one_check("1h"), () => {
     report("app", "pass")
-    expect send("probe") == "waiting weight=0\n"
+    expect status() == "waiting weight=0"
     wait(29s)
-    expect send("probe") == "waiting weight=0\n"
+    expect status() == "waiting weight=0"
     wait(1s)  // The hold began at a scan, up to 250 ms after the file was written.
-    expect send("probe") == "ramping weight=1\n"
+    expect status() == "ramping weight=1"
     wait(30s)
-    expect send("probe") == "ramping weight=50\n"
+    expect status() == "ramping weight=50"
     wait(30s)
-    expect send("probe") == "ready weight=100\n"
+    expect status() == "ready weight=100"
   })
 }
 
@@ -154,7 +157,7 @@ test "a relapse starts the wait again, even if no probe saw it" {
     report("app", "fail")
     report("app", "pass")
     wait(29s)
-    expect send("probe") == "waiting weight=0\n"
+    expect status() == "waiting weight=0"
   })
 }
 
@@ -165,7 +168,7 @@ test "time that the responder didn't watch isn't counted as healthy" {
     wait(119s)
     report("app", "pass")
     wait(2s)
-    expect send("probe") == "waiting weight=0\n"
+    expect status() == "waiting weight=0"
   })
 }
 
@@ -177,7 +180,7 @@ test "a restart is a recovery, and setting the clock forward doesn't shorten it"
     start([])
     move_clock(10m)
     wait(1s)
-    expect send("probe") == "waiting weight=0\n"
+    expect status() == "waiting weight=0"
   })
 }
 
@@ -196,17 +199,44 @@ const with_optional = `
 test "optional checks reduce the weight, but never to 0, and don't restart the ramp" {
   with_server(with_optional, () => {
     report("app gpu", "pass")
-    expect send("probe") == "ramping weight=1\n"
+    expect status() == "ramping weight=1"
     wait(10s)
     report("gpu", "pass")
-    expect send("probe") == "ramping weight=36\n"  // 70% of 52
+    expect status() == "ramping weight=36"  // 70% of 52
     wait(11s)
-    expect send("probe") == "degraded weight=1\n"
+    expect status() == "degraded weight=1"
     report("cache", "pass")
-    expect send("probe") == "degraded weight=20\n"
+    expect status() == "degraded weight=20"
     report("gpu", "pass")
-    expect send("probe") == "ready weight=100\n"
+    expect status() == "ready weight=100"
     report("app", "fail")
-    expect send("probe") == "down weight=0\n"
+    expect status() == "down weight=0"
+  })
+}
+
+test "a longer probe gets more reasons, and is told how many are left" {
+  with_server(with_optional, () => {
+    report("gpu", "pass")
+    wait(11s)
+    report("app", "fail port 80 refused\nthe second line\n")
+    app = "critical app failed port 80 refused\n"
+    gpu = "optional gpu stale 12s old\n"
+    cache = "optional cache missing\n"
+    expect send("probe 1".pad_end(512)) == "down weight=0 omitted=0 id=1\n{app}{gpu}{cache}"
+    expect send("probe 2".pad_end(100)) == "down weight=0 omitted=1 id=2\n{app}{gpu}"
+    expect send("probe 3".pad_end(65)) == "down weight=0 omitted=2 id=3\n{app}"
+    expect send("probe 4".pad_end(64)) == "down weight=0 omitted=3 id=4\n"
+  })
+}
+
+test "a recovering host says how long it has left" {
+  with_server(one_check("1h"), () => {
+    report("app", "pass")
+    wait(10s)
+    expect send("probe".pad_end(99))
+      == "waiting weight=0 omitted=0\nrecovery host waiting 20s left\n"
+    wait(50s)
+    expect send("probe".pad_end(99))
+      == "ramping weight=50 omitted=0\nrecovery host ramping 30s left\n"
   })
 }

@@ -1,8 +1,47 @@
-// Writes the reply to a probe.
+// Writes the reply to a probe: a status line, and then a line for each reason that fits.
+//
+// A sender's address can be forged, so a long reply to a short probe could be used to flood someone
+// else. That's why reasons have to fit in the probe's own size.
 import ./host { Assessment }
 import ./probe { Probe }
+import ./reason { Line }
 
-pub fn write(assessment: Assessment, request: Probe) -> Text {
+pub fn status_line(assessment: Assessment, request: Probe, omitted: Size) -> Text {
   id = if request.id is some(given) { " id={given}" } else { "" }
-  "{assessment.verdict.name} weight={assessment.weight}{id}\n"
+  "{assessment.verdict.name} weight={assessment.weight} omitted={omitted}{id}\n"
+}
+
+// The size of a reply that has the first `shown` lines.
+spec fn size_with(assessment: Assessment, request: Probe, lines: [Line], shown: Int) -> Int {
+  status_line(assessment, request, lines.size - shown).size + lines[..shown].sum(line => line.size)
+}
+
+fn count_that_fit(assessment: Assessment, request: Probe, lines: [Line]) -> Size {
+  claim result <= lines.size
+  claim result == 0 or size_with(assessment, request, lines, result) <= request.size
+  claim result == lines.size or size_with(assessment, request, lines, result + 1) > request.size
+
+  var used = 0
+  for shown, line in lines {
+    invariant used == lines[..shown].sum(each => each.size)
+    invariant shown == 0 or size_with(assessment, request, lines, shown) <= request.size
+
+    // The status line can get shorter as fewer are left out, so it's measured each time.
+    used += line.size
+    if status_line(assessment, request, lines.size - shown - 1).size + used > request.size {
+      return shown
+    }
+  }
+
+  lines.size
+}
+
+// `lines` are the reasons, most serious first.
+pub fn write(assessment: Assessment, request: Probe, lines: [Line]) -> Text {
+  spec fitting = count_that_fit(assessment, request, lines)
+  claim result == status_line(assessment, request, lines.size - fitting) + lines[..fitting].join("")
+  claim result.size <= request.size or result == status_line(assessment, request, lines.size)
+
+  shown = count_that_fit(assessment, request, lines)
+  status_line(assessment, request, lines.size - shown) + lines[..shown].join("")
 }

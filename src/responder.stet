@@ -51,9 +51,14 @@ fn scan(folder: Path, edit machine: Host) {
 }
 
 fn answer(socket: net.Socket, sender: net.Peer, datagram: [u8], machine: Host) {
+  // A datagram gets one reply at most, and that can't be much longer than it was.
+  claim Udp.reply.calls.size <= 1
+  claim before Udp.reply(_, to, bytes) { to == sender and bytes.size <= datagram.size + 50 }
+
   // Only probes get a reply. Two servers that answered each other's errors would never stop.
   request = probe.parse(datagram) else return
-  text = reply.write(machine.assess(Clock.monotonic()), request)
+  now = Clock.monotonic()
+  text = reply.write(machine.assess(now), request, machine.reasons(now).map(each => each.line()))
 
   // A prober whose reply is lost asks again, so a full socket mustn't hold up the scans for long.
   _ = tasks.limit_waits(scan_interval, () => Udp.reply(socket, sender, text))
