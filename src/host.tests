@@ -42,3 +42,100 @@ test "reasons are most serious first, and ties keep the config's order" {
     == "critical c, critical d, optional y, optional x, optional z, tolerated a"
   expect reasons_for("any(a, b, c, d)", "b c d y z") == "recovery host, optional x, tolerated a"
 }
+
+// The model below is written from the rules, not from the code. It keeps each file's last word and
+// time, and looks at the host's health every half second, where the real one looks only at scans.
+type Which = a | b | c | d | x | y | z
+type Step = all_pass | passes(Which) | breaks(Which) | remove(Which) | tick | scan_and_tick
+
+data Written { is_pass: Bool, time: Duration }
+
+data Model {
+  scanned: Map<Which, Written> = Map(),
+  time: Duration = 0s,
+  healthy_for: Duration? = none,
+}
+
+fn Model.passes(self, which: Which) -> Bool {
+  @scanned.get(which) is some(file) and file.is_pass and @time - file.time <= 3s
+}
+
+fn Model.is_healthy(self) -> Bool {
+  @passes(:a) and [Which.b, :c, :d].count(which => @passes(which)) >= 2
+}
+
+fn Model.expected(self) -> Assessment {
+  ms = (@healthy_for else return Assessment { verdict: :down, weight: 0 }).ms()
+  if ms < 2000 { return Assessment { verdict: :waiting, weight: 0 } }
+  var kept = 100
+  if not @passes(:x) { kept -= 10 }
+  if not @passes(:y) { kept -= 50 }
+  if not @passes(:z) { kept -= 10 }
+  if ms >= 5000 {
+    return Assessment { verdict: if kept == 100 { :ready } else { :degraded }, weight: kept }
+  }
+
+  Assessment { verdict: :ramping, weight: max(1, (1 + 99 * (ms - 2000) / 3000) * kept / 100) }
+}
+
+fn run_beside_model(steps: [Step]) {
+  var machine = new_host("all(a, 2 of (b, c, d))"), model = Model {}, files = Map<Which, Written>()
+  for step in steps {
+    match step {
+      :all_pass => for which in Which.all {
+        files[which] = Written { is_pass: true, time: model.time }
+      }
+      :passes(which) => files[which] = Written { is_pass: true, time: model.time }
+      :breaks(which) => files[which] = Written { is_pass: false, time: model.time }
+      :remove(which) => _ = files.swap_remove(which)
+      :tick => {}
+      :scan_and_tick => {
+        machine.record(readings_of(files), at(model.time))
+        model.scanned = files
+        model.healthy_for = if model.is_healthy() { model.healthy_for else 0s } else { none }
+      }
+    }
+
+    if step is :tick | :scan_and_tick {
+      model.time += 500ms
+      model.healthy_for = if model.is_healthy() {
+        model.healthy_for.map(so_far => so_far + 500ms)
+      } else {
+        none
+      }
+    }
+
+    expect machine.assess(start + model.time) == model.expected()
+    expect checks_blamed(machine.reasons(start + model.time))
+      == Which.all.filter(which => not model.passes(which)).map(which => Text(which.name))
+  }
+}
+
+fn readings_of(files: Map<Which, Written>) -> Map<Text, Reading> {
+  Map.of_pairs(
+    files.map(
+      (which, file) => (
+        Text(which.name),
+        Reading.written(if file.is_pass { :passed } else { :failed("") }, at(file.time).wall),
+      )
+    )
+  )
+}
+
+fn checks_blamed(reasons: [Reason]) -> List<Text> {
+  reasons
+    .filter(each => each is not :waiting(_) | :ramping(_))
+    .map(each => Text(each.line().words().list()[1]))
+    .sorted()
+}
+
+const healthy: List<Step> = [:all_pass, :scan_and_tick]
+
+// Random steps seldom stay healthy for long, so they begin at each point of a recovery.
+test "a host agrees with a plain model" (healthy_ticks: u8, steps: List<Step>) {
+  run_beside_model(List.filled(healthy_ticks % 14, healthy).flat_map(pair => copy pair) + steps)
+}
+
+test "a lapse between two scans starts the recovery again" {
+  run_beside_model(healthy + List.filled(each(5, 6), Step.tick) + healthy + healthy)
+}
