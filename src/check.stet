@@ -72,14 +72,19 @@ pub fn Check.problem(self, now: MonotonicTime) -> Problem? {
   }
 }
 
+// The file says pass and is young enough by the wall clock, or else it's being rewritten.
+pub spec fn allows_pass(reading: Reading, max_age: Duration, now: Now) -> Bool {
+  reading is :empty or (reading is :written(:passed, modified) and now.wall - modified <= max_age)
+}
+
 // Takes in what the check's file held, just before `now`.
 pub fn Check.record(edit self, take reading: Reading, now: Now) {
   claim @name == old @name and @max_age == old @max_age
 
-  // It passes only on a file that says so, and that's young enough by the wall clock too.
-  claim if @is_fresh_pass(now.steady) and reading is not :empty {
-    reading is :written(:passed, modified) and now.wall - modified <= @max_age
-  }
+  claim if @is_fresh_pass(now.steady) { allows_pass(reading, @max_age, now) }
+
+  // An empty file can only keep a pass that the check already had.
+  claim if reading is :empty and @is_fresh_pass(now.steady) { (old self).is_fresh_pass(now.steady) }
 
   // Reading the same file again never makes it younger, whatever the wall clock says.
   claim if old @stamp is some(before)

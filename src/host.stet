@@ -53,6 +53,13 @@ pub fn Host.record(edit self, readings: Map<Text, Reading>, now: Now) {
       now.steady
     }
 
+  // After a scan, a required check passes only on its own file.
+  claim every each in @required {
+    if each.is_fresh_pass(now.steady) {
+      readings.get(each.name) is some(reading) and check.allows_pass(reading, each.max_age, now)
+    }
+  }
+
   unbroken_since = if @rule.holds(@required, now.steady) { @healthy_since } else { none }
   for edit each in @required { each.record(readings.get(each.name) else :missing, now) }
   for edit each in @optional {
