@@ -9,6 +9,9 @@ import tasks
 import ./config
 import ./responder
 
+// Nothing is sent but the answers to probes, so their claims cover all that leaves by the network.
+claim never uses Udp.reply except [responder.answer]
+
 data Options is cli.Cli {
   listen: net.Address,  // where probes arrive
   config: cli.File,     // the checks and their rules, in JSON
@@ -21,7 +24,8 @@ fn main() {
   var machine = config.load(options.config.path())
   _serving = serving.begin()
   socket = net.listen_udp(options.listen.host, options.listen.port)
-  Console.line("listening on {options.listen}")
+  port = net.LocalPort.of_socket(socket) else Int(options.listen.port)  // 0 means any free one.
+  Console.line("listening on {options.listen.line_with_port(port)}")
   tasks.cancel_when(
     () => responder.serve(socket, options.results.path(), edit machine),
     () => { _ = Signal.wait_for_term() },

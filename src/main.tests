@@ -240,3 +240,18 @@ test "a recovering host says how long it has left" {
       == "ramping weight=50 omitted=0\nrecovery host ramping 30s left\n"
   })
 }
+
+test "each change of verdict is logged once, with its most serious reason" {
+  with_server(one_check("100s"), () => {
+    wait(1s)
+    since = checkpoint()
+    report("app", "pass")
+    wait(110s)
+    expect since.log_lines() == [
+      "the host is waiting: recovery host waiting 30s left",
+      "the host is ramping: recovery host ramping 60s left",
+      "the host is ready",
+      "the host is down: critical app stale 101s old",
+    ]
+  })
+}

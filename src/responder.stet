@@ -1,9 +1,10 @@
 // The server's loop. It scans the result files at a steady pace, whether or not anyone asks, and
 // answers probes from memory in between. One task does both, so a reply never sees half a scan.
 import net
+import system
 import tasks
 import ./check { Now }
-import ./host { Host }
+import ./host { Host, Verdict }
 import ./probe
 import ./reply
 import ./result_file
@@ -20,6 +21,7 @@ SocketFailed is Shown {
 // Serves until it's canceled.
 pub fn serve(socket: net.Socket, folder: Path, edit machine: Host) {
   var next_scan = Clock.monotonic(), datagram = List<u8>()
+  var logged: Verdict? = none
   datagram.reserve(max_datagram_size + 1)
   while not tasks.is_canceled() {
     datagram.clear()
@@ -31,6 +33,7 @@ pub fn serve(socket: net.Socket, folder: Path, edit machine: Host) {
     // This comes before the answer, in case the process was paused while it waited.
     if Clock.monotonic() >= next_scan {
       scan(folder, edit machine)
+      log_if_changed(machine, edit logged)
       next_scan = Clock.monotonic() + scan_interval
     }
 
@@ -48,6 +51,15 @@ fn scan(folder: Path, edit machine: Host) {
 
   // The clocks are read last, so that a file written during the scan isn't from the future.
   machine.record(readings, Now { steady: Clock.monotonic(), wall: Clock.now() })
+}
+
+fn log_if_changed(machine: Host, edit logged: Verdict?) {
+  now = Clock.monotonic()
+  verdict = machine.assess(now).verdict
+  if logged == verdict { return }
+  logged = verdict
+  why = if machine.reasons(now).first() is some(top) { ": {top.line().trim()}" } else { "" }
+  Log.line(system.unquoted_line("the host is {verdict.name}{why}"))
 }
 
 fn answer(socket: net.Socket, sender: net.Peer, datagram: [u8], machine: Host) {
