@@ -1,0 +1,136 @@
+#!/usr/bin/env python3
+# Tries the built program on what a simulation can't show: real files, real sockets, the largest
+# datagram and a flood. It starts in an empty folder, with the program's path in PROGRAM.
+import contextlib
+import json
+import multiprocessing
+import os
+import socket
+import subprocess
+import time
+
+LARGEST_DATAGRAM = 65507
+
+
+@contextlib.contextmanager
+def responder(folder, names):
+    required = [{"name": name, "max_age": "1h"} for name in names]
+    with open("config.json", "w") as file:
+        json.dump({"required": required, "hold": "0s", "ramp": "0s"}, file)
+    options = ["--listen", "127.0.0.1:0", "--config", "config.json", "--results", folder]
+    server = subprocess.Popen([os.environ["PROGRAM"]] + options, stdout=subprocess.PIPE)
+    try:
+        yield server, ("127.0.0.1", int(server.stdout.readline().split(b":")[-1]))
+        server.terminate()
+        assert server.wait(10) == 0
+    finally:
+        server.kill()
+
+
+def probe(address, size=512):
+    """Returns the reply's lines. It asks again if a datagram is lost, as one is in a flood."""
+    with socket.socket(socket.AF_INET, socket.SOCK_DGRAM) as client:
+        client.settimeout(0.1)
+        for _ in range(200):
+            client.sendto(b"probe".ljust(size), address)
+            with contextlib.suppress(socket.timeout):
+                return client.recv(65536).decode().splitlines(keepends=True)
+    raise AssertionError("no reply")
+
+
+def wait_for(address, expected):
+    deadline = time.monotonic() + 20
+    while (reply := "".join(probe(address))) != expected:
+        assert time.monotonic() < deadline, reply
+        time.sleep(0.05)
+
+
+def write(path, text):
+    with open(path, "w") as file:
+        file.write(text)
+
+
+def down(reason):
+    return f"down weight=0 omitted=0\ncritical app {reason}\n"
+
+
+READY = "ready weight=100 omitted=0\n"
+
+
+def real_files():
+    with responder("results", ["app"]) as (_, address):
+        wait_for(address, down("missing"))
+        os.mkdir("results")
+        write("results/app", "pass\n")
+        wait_for(address, READY)
+
+        # A check that rewrites its file in place never looks broken.
+        end = time.monotonic() + 1.5
+        while time.monotonic() < end:
+            with open("results/app", "w") as file:
+                assert probe(address) == [READY]
+                file.write("pass\n")
+
+        os.utime("results/app", (0, time.time() + 3600))
+        wait_for(address, down("future"))
+        os.utime("results/app", (0, time.time() - 7200))
+        while (reason := probe(address)[1]) == "critical app future\n":
+            time.sleep(0.05)
+        assert reason.startswith("critical app stale 72"), reason
+
+        # A pipe that nobody writes to doesn't hang it.
+        os.mkfifo("results/pipe")
+        os.rename("results/pipe", "results/app")
+        wait_for(address, down("unreadable not_file"))
+
+        # The whole folder can be replaced, as when the checks' service restarts.
+        os.rename("results", "old")
+        os.mkdir("results")
+        write("results/app", "pass\n")
+        wait_for(address, READY)
+
+
+def many_checks():
+    names = [f"check{number:04}" for number in range(2000)]
+    os.mkdir("many")
+    for name in names:
+        write(f"many/{name}", "fail " + "x" * 5000)
+    reasons = [f"critical {name} failed {'x' * 200}\n" for name in names]
+    with responder("many", names) as (_, address):
+        for size in [100, 1200, LARGEST_DATAGRAM]:
+            status, *shown = probe(address, size)
+            assert status == f"down weight=0 omitted={len(names) - len(shown)}\n"
+            assert shown == reasons[: len(shown)]
+            assert 0 <= size - len(status + "".join(shown)) < len(reasons[0])
+
+
+def flood(address):
+    end = time.monotonic() + 30
+    with socket.socket(socket.AF_INET, socket.SOCK_DGRAM) as client:
+        while time.monotonic() < end:
+            client.sendto(b"probe", address)
+            client.sendto(b"junk", address)
+
+
+def scans_and_stops_in_a_flood():
+    os.mkdir("flooded")
+    write("flooded/app", "pass\n")
+    with responder("flooded", ["app"]) as (server, address):
+        wait_for(address, READY)
+        flooders = [multiprocessing.Process(target=flood, args=[address]) for _ in range(2)]
+        try:
+            for flooder in flooders:
+                flooder.start()
+            write("flooded/app", "fail\n")
+            wait_for(address, down("failed"))
+            server.terminate()
+            assert server.wait(10) == 0
+        finally:
+            for flooder in flooders:
+                flooder.kill()
+
+
+if __name__ == "__main__":
+    real_files()
+    many_checks()
+    scans_and_stops_in_a_flood()
