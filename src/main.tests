@@ -1,7 +1,7 @@
 // These tests run the real main on a simulated network, disk and clock.
 import tasks
 import server/scenarios {
-  checkpoint, kill, main_host, start, move_clock, remove_file, run_command, send_sigterm,
+  checkpoint, close, kill, main_host, start, move_clock, remove_file, run_command, send_sigterm,
   udp_connect_to, wait, write_bytes, write_file,
 }
 
@@ -253,5 +253,34 @@ test "each change of verdict is logged once, with its most serious reason" {
       "the host is ready",
       "the host is down: critical app stale 101s old",
     ]
+  })
+}
+
+test "no fault makes a host that's down look healthy, and it's answering again afterward" {
+  with_server(two_of_three, () => {
+    report("app dns1", "pass")
+    report("dns2 dns3", "fail")
+    simulate(() => {
+      wait(300ms)
+      reply = send("probe")
+      expect reply.is_empty() or reply.starts_with("down weight=0 ")  // A datagram may be lost.
+    })
+
+    report("dns2", "pass")
+    wait(15s)
+    close("balancer")
+    expect status() == "ready weight=100"
+  })
+}
+
+test "a pass that can no longer be read stops counting, until it can" {
+  with_server(() => {
+    report("app disk", "pass")
+    main_host().edit_disk(disk => disk.denied.push("results/app"))
+    wait(300ms)
+    expect send("probe".pad_end(99)) == "down weight=0 omitted=0\ncritical app unreadable denied\n"
+    main_host().edit_disk(disk => disk.denied.clear())
+    wait(300ms)
+    expect status() == "ready weight=100"
   })
 }
