@@ -77,11 +77,19 @@ pub spec fn allows_pass(reading: Reading, max_age: Duration, now: Now) -> Bool {
   reading is :empty or (reading is :written(:passed, modified) and now.wall - modified <= max_age)
 }
 
+// The file says pass and is young enough, and either it's new or it was already passing.
+pub spec fn Check.deserves_pass(self, reading: Reading, now: Now) -> Bool {
+  reading is :written(:passed, modified)
+    and 0s <= now.wall - modified <= @max_age
+    and (@stamp?.modified != modified or @is_fresh_pass(now.steady))
+}
+
 // Takes in what the check's file held, just before `now`.
 pub fn Check.record(edit self, take reading: Reading, now: Now) {
   claim @name == old @name and @max_age == old @max_age
 
   claim if @is_fresh_pass(now.steady) { allows_pass(reading, @max_age, now) }
+  claim if (old self).deserves_pass(reading, now) { @is_fresh_pass(now.steady) }
 
   // An empty file can only keep a pass that the check already had.
   claim if reading is :empty and @is_fresh_pass(now.steady) { (old self).is_fresh_pass(now.steady) }

@@ -60,6 +60,14 @@ pub fn Host.record(edit self, readings: Map<Text, Reading>, now: Now) {
     }
   }
 
+  // And its own file is enough, whatever the optional checks left.
+  claim @required.size == old @required.size and @rule == old @rule and @pace == old @pace
+  claim every at, before in old @required {
+    if readings.get(before.name) is some(reading) and before.deserves_pass(reading, now) {
+      @required[at].is_fresh_pass(now.steady)
+    }
+  }
+
   unbroken_since = if @rule.holds(@required, now.steady) { @healthy_since } else { none }
   for edit each in @required { each.record(readings.get(each.name) else :missing, now) }
   for edit each in @optional {
