@@ -13,3 +13,18 @@
 4. Optional checks can reduce the weight, but never take the host out of service.
 5. A reply has as many reasons as fit, most serious first, and states exactly how many were left out.
 6. Nobody can use the responder to flood someone else: a probe gets one reply, which is no longer than the probe unless it's the status line alone.
+
+## Other rules that a user would notice
+- An empty result file is taken to be in the middle of a rewrite, so the check keeps its last result until that's too old.
+- A result that's exactly `max_age` old still counts. A stale `fail` is reported as stale.
+- A result that expires before a scan has found the next one is a relapse, however short. So is one that expires while the responder is paused.
+- A file that's dated over a second ahead when it's first seen is `future`, and stays so until its time changes.
+- Setting the clock back doesn't change the age of a result that has been seen. Setting it forward ages results until they're rewritten. Neither changes the hold or the ramp.
+- A missing results folder means that every check is `missing`. A link that leads out of the folder is `unreadable`.
+- A message is cut to 200 bytes, and its control characters become spaces.
+- A penalty takes effect, and ends, with no ramp. One of 0 only adds a reason. Weights are rounded down.
+- Reasons that are equally serious are in the config's order. Their seconds are rounded up.
+- A check's name is a letter and up to 63 more letters, digits, `_`, `-` or `.`, and is unique.
+- A config needs at least one required check, and can't have unknown fields. A rule can't name an optional check, repeat a part in one group, ask for none or for more than a group has, or be over 32 levels deep.
+- The config is read once, at the start.
+- While a read from the disk hangs, no probe is answered.

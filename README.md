@@ -1,3 +1,75 @@
 # Host Readiness Probe
 
-A UDP responder that tells a load balancer whether this machine should get work.
+A UDP responder that tells a load balancer whether this machine should get work. It reads the result files that local checks leave, combines them by a rule, and answers each probe with a verdict, a weight and the reasons.
+
+## Run it
+`stet build` writes the program to tmp/main. This starts it with the sample config, leaves some results, and sends a probe:
+
+    mkdir -p tmp/results
+    tmp/main --listen 127.0.0.1:7070 --config example.json --results tmp/results &
+    for name in app dns1 dns2; do echo pass > tmp/results/$name; done
+    echo "fail timed out" > tmp/results/dns3
+    sleep 0.5
+    bash -c 'exec 3<>/dev/udp/127.0.0.1/7070; printf "%-512s" "probe 1" >&3; timeout 1 cat <&3'
+
+The reply is:
+
+    waiting weight=0 omitted=0 id=1
+    recovery host waiting 5s left
+    optional cache missing
+    tolerated dns3 failed timed out
+
+It logs each change of verdict to standard error. It exits with 0 on SIGTERM, 2 for a bad option or config, and 1 for any other failure. Anyone who can reach the port can read the reasons, so listen on a private address.
+
+## Result files
+A check writes the file with its name in the results folder. The first line is `pass` or `fail`, and a `fail` may be followed by a message. The file's modification time is the result's time. The files are read four times a second, and their ages are judged again at each probe.
+
+## Config
+[example.json](example.json) has every field.
+
+| Field | Meaning |
+|-|-|
+| `required` | The checks that decide whether the host is healthy, each with a `name` and a `max_age`. Leave room in `max_age` for a run that's late |
+| `rule` | A required check's name, `all(…)`, `any(…)` or `N of (…)`, which may be nested. It has to name every required check. By default, all of them have to pass |
+| `optional` | Checks that also have a `penalty`, which is the percentage of the weight that they take off while they aren't passing. Penalties add up, but a weight of 1 is always left |
+| `hold` | How long the host has to stay healthy before it gets any traffic. The default is `30s` |
+| `ramp` | How long its weight then takes to climb from 1 to 100. The default is `60s` |
+
+## Protocol
+A probe is one datagram: `probe`, perhaps a space and an id of up to 64 visible ASCII characters, and then padding of spaces, line ends or zero bytes. Anything else gets no reply.
+
+**Pad the probe to get reasons.** A reply holds only as many as fit in the probe's own size, so that a forged probe can't be used to flood someone. Any one reason fits in 512 bytes. The status line is always sent:
+
+    VERDICT weight=PERCENT omitted=COUNT [id=ID]
+
+| Verdict | Weight | Meaning |
+|-|-|-|
+| `down` | 0 | The rule isn't met |
+| `waiting` | 0 | It's met, but not yet for the hold time |
+| `ramping` | 1 to 99 | The weight is climbing |
+| `degraded` | 1 to 99 | The host has recovered, but optional checks reduce its weight |
+| `ready` | 100 | The host has recovered, and nothing reduces its weight |
+
+`omitted` is the number of reasons that were left out. Each of the others is a line, in this order:
+
+| Line | Meaning |
+|-|-|
+| `critical NAME PROBLEM` | A required check that's keeping the host down |
+| `recovery host waiting 5s left` | The time left in the hold, or with `ramping`, in the ramp |
+| `optional NAME PROBLEM` | An optional check, largest penalty first |
+| `tolerated NAME PROBLEM` | A required check that isn't passing, in a group that has enough others |
+
+A problem is `failed [MESSAGE]`, `stale 42s old`, `future`, `missing`, `empty`, `malformed` or `unreadable CAUSE`.
+
+## What's proved, and what's tested
+These are proved, given the config as it was loaded, and what was read from the files and the clocks:
+- A check passes only if its result says so and is no older than its `max_age`, and a new result like that is enough. Reading the same result again never makes it younger, even if the clock was set back.
+- The weight is above 0 exactly when fresh passes meet the rule, and have for the hold time. So optional checks can't take the host out of service. A scan that finds the rule unmet, by the new results or the ones that they replace, starts the hold again.
+- The weight is never above the ramp's line, and is exactly that less the penalties, but at least 1.
+- There are as many reasons as checks that aren't passing, plus one during a recovery, and they're sorted by their rank.
+- A reply has the first reasons in that order, up to one that wouldn't fit, and its status line is given the number that are left.
+- A datagram gets at most one reply, which goes to its sender. That's no longer than the probe unless it's the status line alone, and is never more than 50 bytes longer.
+
+These are only tested: reading configs, rules, probes and result files; which rank a reason gets; the wording of replies; and the loop that scans and answers. The tests compare the host with a plain model, run the server on a simulated clock, disk and network, and run the built program with 2,000 checks, the largest datagram and a flood.
+
+That a reason is exactly one line is checked at run time.
