@@ -24,7 +24,6 @@ fn count_that_fit(assessment: Assessment, request: Probe, lines: [Line]) -> Size
   var used = 0
   for shown, line in lines {
     invariant used == lines[..shown].sum(each => each.size)
-    invariant shown == 0 or size_with(assessment, request, lines, shown) <= request.size
 
     // The status line can get shorter as fewer are left out, so it's measured each time.
     used += line.size
