@@ -43,7 +43,11 @@ pub type Check {
   pub readonly stamp: Stamp? = none,  // This outlasts the file, in case the same one comes back.
 }
 
-pub fn Check.new(take name: Name, max_age: Duration) -> Check { Check { name, max_age } }
+pub fn Check.new(take name: Name, max_age: Duration) -> Check {
+  claim result.name == name and result.max_age == max_age and result.latest is :missing
+
+  Check { name, max_age }
+}
 
 pub spec fn Check.is_fresh_pass(self, now: MonotonicTime) -> Bool {
   @latest is :found(:passed)
@@ -52,9 +56,25 @@ pub spec fn Check.is_fresh_pass(self, now: MonotonicTime) -> Bool {
     and age <= @max_age
 }
 
+// Just one problem describes a check that isn't passing. Its age comes before what its file says.
+pub spec fn Check.has_problem(self, problem: Problem, now: MonotonicTime) -> Bool {
+  age = @stamp?.age(now)
+  is_fresh = age is some(known) and known <= @max_age
+  match problem {
+    :failed(message) => is_fresh and @latest is :found(:failed(written)) and message == written
+    :malformed => is_fresh and @latest is :found(:malformed)
+    :stale(stated) => @latest is :found(_) and age == stated and stated > @max_age
+    :future => @latest is :found(_) and age is none
+    :empty => @latest is :empty
+    :missing => @latest is :missing
+    :unreadable(cause) => @latest is :unreadable(met) and cause == met
+  }
+}
+
 // Returns none if the check is passing.
 pub fn Check.problem(self, now: MonotonicTime) -> Problem? {
   claim (result is none) == @is_fresh_pass(now)
+  claim if result is some(problem) { @has_problem(problem, now) }
 
   outcome = match @latest {
     :found(found) => found
@@ -93,6 +113,24 @@ pub fn Check.record(edit self, take reading: Reading, now: Now) {
 
   // An empty file can only keep a pass that the check already had.
   claim if reading is :empty and @is_fresh_pass(now.steady) { (old self).is_fresh_pass(now.steady) }
+
+  // A pass ends by the time that its file is too old, even if no scan comes.
+  claim every later: MonotonicTime {
+    if later >= now.steady and @is_fresh_pass(later) {
+      @stamp is some(stamp) and (now.wall - stamp.modified) + (later - now.steady) <= @max_age
+    }
+  }
+
+  // The file's time is remembered until another takes its place, even while the file is gone.
+  claim @stamp?.modified
+    == if reading is :written(_, modified) { modified } else { (old @stamp)?.modified }
+
+  claim @latest == match reading {
+    :written(outcome, _) => :found(outcome)
+    :empty => if old @latest is :found(_) and old @stamp is not none { old @latest } else { :empty }
+    :missing => :missing
+    :unreadable(cause) => :unreadable(cause)
+  }
 
   // Reading the same file again never makes it younger, whatever the wall clock says.
   claim if old @stamp is some(before)

@@ -3,6 +3,8 @@ import ./result_file
 expect Reason.critical("db", :failed("no route")).line() == "critical db failed no route\n"
 expect Reason.critical("db", :failed("")).line() == "critical db failed\n"
 expect Reason.critical("db", :stale(10.1s)).line() == "critical db stale 11s old\n"
+expect Reason.critical("db", :malformed).line() == "critical db malformed\n"
+expect Reason.critical("db", :empty).line() == "critical db empty\n"
 expect Reason.waiting(1us).line() == "recovery host waiting 1s left\n"
 expect Reason.ramping(60s).line() == "recovery host ramping 60s left\n"
 expect Reason.optional("gpu", :future, 5).line() == "optional gpu future\n"
