@@ -158,6 +158,13 @@ pub fn Check.record(edit self, take reading: Reading, now: Now) {
   }
 }
 
+// What `record` makes of a check, for claims about a whole scan.
+pub spec fn Check.after(self, reading: Reading, now: Now) -> Check {
+  var next = self
+  next.record(reading, now)
+  next
+}
+
 fn stamp_for(modified: Moment, previous: Stamp?, now: Now) -> Stamp {
   wall_age = now.wall - modified
   age_when_seen: Duration? = if previous is some(known) and known.modified == modified {

@@ -26,12 +26,16 @@ pub fn Host.new(
   take rule: Rule,
   pace: Pace,
 ) -> Host {
-  claim result.healthy_since is none
+  claim result.required == required and result.optional == optional
+  claim result.rule == rule and result.pace == pace and result.healthy_since is none
 
   Host { required, optional, rule, pace }
 }
 
 pub fn Host.check_names(self) -> List<Name> {
+  claim every each in @required { result.has(each.name) }
+  claim every each in @optional { result.has(each.check.name) }
+
   @required.map(each => copy each.name) + @optional.map(each => copy each.check.name)
 }
 
@@ -39,6 +43,16 @@ spec fn Host.is_healthy(self, now: MonotonicTime) -> Bool { @rule.is_met(@requir
 
 spec fn Host.lost_percent(self, now: MonotonicTime) -> Int {
   @optional.sum(each => if each.check.is_fresh_pass(now) { 0 } else { each.penalty })
+}
+
+// A check keeps its name and max_age. It passes only on its own file, and that file is enough.
+spec fn is_updated(before: Check, after: Check, readings: Map<Text, Reading>, now: Now) -> Bool {
+  own = readings.get(before.name) else :missing
+  after == before.after(own, now)
+    and after.name == before.name
+    and after.max_age == before.max_age
+    and (not after.is_fresh_pass(now.steady) or check.allows_pass(own, before.max_age, now))
+    and (not before.deserves_pass(own, now) or after.is_fresh_pass(now.steady))
 }
 
 // Takes in one scan of the result files, which ended at `now`.
@@ -53,19 +67,15 @@ pub fn Host.record(edit self, readings: Map<Text, Reading>, now: Now) {
       now.steady
     }
 
-  // After a scan, a required check passes only on its own file.
-  claim every each in @required {
-    if each.is_fresh_pass(now.steady) {
-      readings.get(each.name) is some(reading) and check.allows_pass(reading, each.max_age, now)
-    }
-  }
+  // A scan changes nothing that the config set.
+  claim @rule == old @rule and @pace == old @pace
+  claim @required.size == old @required.size and @optional.size == old @optional.size
+  claim every at, before in old @optional { @optional[at].penalty == before.penalty }
 
-  // And its own file is enough, whatever the optional checks left.
-  claim @required.size == old @required.size and @rule == old @rule and @pace == old @pace
-  claim every at, before in old @required {
-    if readings.get(before.name) is some(reading) and before.deserves_pass(reading, now) {
-      @required[at].is_fresh_pass(now.steady)
-    }
+  // Each check, of either kind, takes in its own file and no other.
+  claim every at, before in old @required { is_updated(before, @required[at], readings, now) }
+  claim every at, before in old @optional {
+    is_updated(before.check, @optional[at].check, readings, now)
   }
 
   unbroken_since = if @rule.holds(@required, now.steady) { @healthy_since } else { none }
