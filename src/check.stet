@@ -125,6 +125,13 @@ pub fn Check.record(edit self, take reading: Reading, now: Now) {
   claim @stamp?.modified
     == if reading is :written(_, modified) { modified } else { (old @stamp)?.modified }
 
+  // A new file is as old as the wall clock says, unless it's dated over a second ahead.
+  claim if reading is :written(_, modified) and (old @stamp)?.modified != modified {
+    @stamp?.age(now.steady)
+      == if modified - now.wall > 1s { none } else { max(now.wall - modified, 0s) }
+  }
+
+  // It holds what its file said last, so a reason that's worked out from it is true.
   claim @latest == match reading {
     :written(outcome, _) => :found(outcome)
     :empty => if old @latest is :found(_) and old @stamp is not none { old @latest } else { :empty }
