@@ -96,6 +96,20 @@ fn Host.stage(self, now: MonotonicTime) -> Stage? {
   if @rule.holds(@required, now) { @pace.stage(now - try @healthy_since) } else { none }
 }
 
+// README.md's table of verdicts.
+spec fn Host.due_verdict(self, now: MonotonicTime) -> Verdict {
+  if not @is_healthy(now) { return :down }
+  since = @healthy_since else return :down
+  healthy_for = (now - since).micros()
+  if healthy_for < @pace.hold.micros() { return :waiting }
+  if healthy_for < @pace.hold.micros() + @pace.ramp.micros() { return :ramping }
+  if @optional.any(each => each.penalty > 0 and not each.check.is_fresh_pass(now)) {
+    :degraded
+  } else {
+    :ready
+  }
+}
+
 pub fn Host.assess(self, now: MonotonicTime) -> Assessment {
   // It gets traffic exactly when it's healthy, and has been for the hold time. So no
   // optional check can take it out of service.
@@ -111,6 +125,7 @@ pub fn Host.assess(self, now: MonotonicTime) -> Assessment {
       == max(1, @pace.stage(now - since).share() * max(0, 100 - @lost_percent(now)) / 100)
   }
 
+  claim result.verdict == @due_verdict(now)
   claim (result.verdict is :down | :waiting) == (result.weight == 0)
   claim (result.verdict is :ready) == (result.weight == 100)
 

@@ -22,6 +22,14 @@ pub fn Pace.stage(self, healthy_for: Duration) -> Stage {
   claim (result.share() == 100) == (past_hold >= @ramp.micros())
   claim if 0 <= past_hold < @ramp.micros() { result.share() == 1 + 99 * past_hold / @ramp.micros() }
 
+  // Each stage has its own stretch of time, and says how much of that is left.
+  claim match result {
+    :waiting(left) => past_hold < 0 and left == @hold - healthy_for
+    :ramping(_, left) =>
+      past_hold >= 0 and left > 0s and left.micros() == @ramp.micros() - past_hold
+    :recovered => past_hold >= @ramp.micros()
+  }
+
   if healthy_for < @hold { return :waiting(@hold - healthy_for) }
   ramped_for = healthy_for - @hold
   if ramped_for >= @ramp { return :recovered }
