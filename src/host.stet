@@ -19,6 +19,7 @@ pub type Host {
   pace: Pace,
   healthy_since: MonotonicTime? = none,  // The rule has held without a break since this scan.
 }
+  claim @rule.is_sound(@required.size)
 
 pub fn Host.new(
   take required: List<Check>,
@@ -26,6 +27,7 @@ pub fn Host.new(
   take rule: Rule,
   pace: Pace,
 ) -> Host {
+  proved require rule.is_sound(required.size)
   claim result.required == required and result.optional == optional
   claim result.rule == rule and result.pace == pace and result.healthy_since is none
 
@@ -123,6 +125,13 @@ pub fn Host.assess(self, now: MonotonicTime) -> Assessment {
   claim if result.weight > 0 and @healthy_since is some(since) {
     result.weight
       == max(1, @pace.stage(now - since).share() * max(0, 100 - @lost_percent(now)) / 100)
+  }
+
+  // A host with no fresh pass at all never gets traffic, whatever its rule is.
+  claim if result.weight > 0 { @required.any(each => each.is_fresh_pass(now)) } by {
+    if not @required.any(each => each.is_fresh_pass(now)) {
+      rule.needs_a_pass(@rule, @required, now)
+    }
   }
 
   claim result.verdict == @due_verdict(now)

@@ -5,7 +5,26 @@ import ./check { Check, Name, name_bytes }
 // A check is given by its position among the required ones. `all` and `any` are cases of at_least.
 pub type Rule = check(Size) | at_least(needed: Int, parts: List<Rule>)
 
+// It names only checks that exist, and each group asks for at least one part and no more than it
+// has.
+pub spec fn Rule.is_sound(self, check_count: Int) -> Bool {
+  match self {
+    :check(at) => at < check_count
+    :at_least(needed, parts) =>
+      1 <= needed <= parts.size and parts.all(part => part.is_sound(check_count))
+  }
+}
+
 pub fn all_of(check_count: Size) -> Rule {
+  claim if check_count > 0 { result.is_sound(check_count) }
+  claim every checks: List<Check> {
+    every now: MonotonicTime {
+      if checks.size == check_count {
+        result.is_met(checks, now) == checks.all(each => each.is_fresh_pass(now))
+      }
+    }
+  }
+
   :at_least(check_count, List.filled_by(check_count, at => Rule.check(at)))
 }
 
@@ -44,6 +63,8 @@ pub fn Rule.mentions(self, position: Size) -> Bool {
 
 // `names` are the required checks, in order.
 pub fn parse(text: Str, names: [Name]) -> Rule fails scan.ParseError {
+  claim if succeeds { result.is_sound(names.size) }
+
   var input = scan.new(text)
   rule = parse_rule(edit input, names) catch TooDeep(_) {
     fail input.error("the rule is nested too deeply")
@@ -55,6 +76,7 @@ pub fn parse(text: Str, names: [Name]) -> Rule fails scan.ParseError {
 
 fn parse_rule(edit input: Scanner, names: [Name]) -> Rule {
   max_depth 32
+  claim if succeeds { result.is_sound(names.size) }
 
   _ = input.skip_to_token()
   start = input.offset()
@@ -105,6 +127,18 @@ pub proof fn met_earlier(rule: Rule, checks: [Check], earlier: MonotonicTime, no
       if part.is_met(checks, now) { part.is_met(checks, earlier) }
     } by {
       met_earlier(part, checks, earlier, now)
+    }
+  }
+}
+
+// However a rule is written, a host can't meet it with nothing passing.
+pub proof fn needs_a_pass(rule: Rule, checks: [Check], now: MonotonicTime) {
+  require rule.is_sound(checks.size), every each in checks { not each.is_fresh_pass(now) }
+  claim not rule.is_met(checks, now)
+
+  if rule is :at_least(_, parts) {
+    prove every part in parts { not part.is_met(checks, now) } by {
+      needs_a_pass(part, checks, now)
     }
   }
 }
