@@ -45,8 +45,20 @@ pub fn Rule.holds(self, checks: [Check], now: MonotonicTime) -> Bool {
   }
 }
 
-// Adds the checks that keep the rule from holding. One in a group that has enough passes doesn't.
+// The check keeps the rule from being met. One in a group that has enough passes doesn't.
+pub spec fn Rule.blames(self, position: Int, checks: [Check], now: MonotonicTime) -> Bool {
+  not @is_met(checks, now) and match self {
+    :check(at) => at == position
+    :at_least(_, parts) => parts.any(part => part.blames(position, checks, now))
+  }
+}
+
+// Adds the checks that the rule blames.
 pub fn Rule.find_culprits(self, checks: [Check], now: MonotonicTime, edit culprits: Set<Size>) {
+  claim every at: Size {
+    culprits.has(at) == ((old culprits).has(at) or @blames(at, checks, now))
+  }
+
   if @holds(checks, now) { return }
   match self {
     :check(at) => _ = culprits.add(at)
@@ -139,6 +151,52 @@ pub proof fn needs_a_pass(rule: Rule, checks: [Check], now: MonotonicTime) {
   if rule is :at_least(_, parts) {
     prove every part in parts { not part.is_met(checks, now) } by {
       needs_a_pass(part, checks, now)
+    }
+  }
+}
+
+// An operator who mends the blamed checks, and breaks no others, gets the host back.
+pub proof fn mending_the_blamed_is_enough(
+  rule: Rule,
+  checks: [Check],
+  mended: [Check],
+  now: MonotonicTime,
+) {
+  require rule.is_sound(checks.size), mended.size == checks.size
+  require every at, each in checks {
+    if each.is_fresh_pass(now) or rule.blames(at, checks, now) { mended[at].is_fresh_pass(now) }
+  }
+
+  claim rule.is_met(mended, now)
+
+  if rule is :at_least(_, parts) {
+    prove every part in parts {
+      if part.is_met(checks, now) or not rule.is_met(checks, now) { part.is_met(mended, now) }
+    } by {
+      mending_the_blamed_is_enough(part, checks, mended, now)
+    }
+  }
+}
+
+// One who mends only the others doesn't.
+pub proof fn mending_the_others_is_no_use(
+  rule: Rule,
+  checks: [Check],
+  mended: [Check],
+  now: MonotonicTime,
+) {
+  require not rule.is_met(checks, now), mended.size == checks.size
+  require every at, each in mended {
+    if rule.blames(at, checks, now) { not each.is_fresh_pass(now) }
+  }
+
+  claim not rule.is_met(mended, now)
+
+  if rule is :at_least(_, parts) {
+    prove every part in parts {
+      if part.is_met(mended, now) { part.is_met(checks, now) }
+    } by {
+      if not part.is_met(checks, now) { mending_the_others_is_no_use(part, checks, mended, now) }
     }
   }
 }
