@@ -95,6 +95,13 @@ pub fn Host.record(edit self, readings: Map<Text, Reading>, now: Now) {
 
 // Returns none if the host is down. Results may have expired since the last scan.
 fn Host.stage(self, now: MonotonicTime) -> Stage? {
+  claim result
+    == if @is_healthy(now) and @healthy_since is some(since) {
+      @pace.stage(now - since)
+    } else {
+      none
+    }
+
   if @rule.holds(@required, now) { @pace.stage(now - try @healthy_since) } else { none }
 }
 
@@ -155,26 +162,88 @@ fn reduced(share: Weight, penalty: Int) -> Weight {
   if share == 0 { 0 } else { max(1, share * (100 - min(penalty, 100)) / 100) }
 }
 
+spec fn Host.required_reason(self, at: Int, now: MonotonicTime) -> Reason? {
+  each = try @required.get(at)
+  problem = try each.problem(now)
+  if @rule.blames(at, @required, now) {
+    :critical(each.name, problem)
+  } else {
+    :tolerated(each.name, problem)
+  }
+}
+
+spec fn Optional.reason(self, now: MonotonicTime) -> Reason? {
+  problem = try @check.problem(now)
+  :optional(@check.name, problem, @penalty)
+}
+
+spec fn Host.recovery_reasons(self, now: MonotonicTime) -> [Reason] {
+  since = @healthy_since else return []
+  match @due_verdict(now) {
+    :waiting => [:waiting(@pace.hold - (now - since))]
+    :ramping => [:ramping(@pace.ramp - (now - since - @pace.hold))]
+    :down | :degraded | :ready => []
+  }
+}
+
+// All that's keeping the host from its best, in the config's order.
+spec fn Host.due_reasons(self, now: MonotonicTime) -> [Reason] {
+  range_list(0, @required.size).filter_map(at => @required_reason(at, now))
+    + @optional.filter_map(each => each.reason(now))
+    + @recovery_reasons(now)
+}
+
 // Most serious first. Ties are in the config's order.
 pub fn Host.reasons(self, now: MonotonicTime) -> List<Reason> {
+  claim result == @due_reasons(now).sorted_by(each => each.rank())
   claim every i in 1..result.size { result[i - 1].rank() <= result[i].rank() }
+
+  // A short reply never leaves out a reason that's more serious than one it shows.
+  claim every j in 0..result.size {
+    every i in 0..j { not result[j].is_more_serious(result[i]) }
+  }
+
+  // The first reason is a critical check exactly when the rule isn't met.
+  claim (result.first() is some(:critical(_, _))) == not @is_healthy(now)
 
   // There's one for each check without a fresh pass, and one for a recovery that's under way.
   claim result.size
     == @required.count(each => not each.is_fresh_pass(now))
       + @optional.count(each => not each.check.is_fresh_pass(now))
-      + if @stage(now) is some(:waiting(_) | :ramping(_, _)) { 1 } else { 0 }
+      + if @due_verdict(now) is :waiting | :ramping { 1 } else { 0 }
+
+  var found = @find_reasons(now)
+  spec unsorted = found
+  proof due_reasons_add_up(self, now)
+  proof critical_only_when_down(self, now)
+  found.sort_by(each => each.rank())
+  proof stable_sorts_agree(
+    found,
+    unsorted.sorted_by(each => each.rank()),
+    unsorted,
+    (a, b) => a.rank() < b.rank(),
+  )
+  found
+}
+
+fn Host.find_reasons(self, now: MonotonicTime) -> List<Reason> {
+  claim result == @due_reasons(now)
 
   var culprits = Set<Size>(), found = List<Reason>()
   @rule.find_culprits(@required, now, edit culprits)
   for at, each in @required {
+    invariant found == range_list(0, at).filter_map(i => @required_reason(i, now))
+
     problem = each.problem(now) else continue
     found.push(
       if culprits.has(at) { :critical(each.name, problem) } else { :tolerated(each.name, problem) }
     )
   }
 
-  for each in @optional {
+  spec of_required = found
+  for at, each in @optional {
+    invariant found == of_required + @optional[..at].filter_map(done => done.reason(now))
+
     problem = each.check.problem(now) else continue
     found.push(:optional(each.check.name, problem, each.penalty))
   }
@@ -185,6 +254,33 @@ pub fn Host.reasons(self, now: MonotonicTime) -> List<Reason> {
     some(:recovered) | none => {}
   }
 
-  found.sort_by(each => each.rank())
   found
+}
+
+proof fn due_reasons_add_up(machine: Host, now: MonotonicTime) {
+  claim machine.due_reasons(now).size
+    == machine.required.count(each => not each.is_fresh_pass(now))
+      + machine.optional.count(each => not each.check.is_fresh_pass(now))
+      + if machine.due_verdict(now) is :waiting | :ramping { 1 } else { 0 }
+
+  prove every n in 0..=machine.required.size {
+    range_list(0, n).filter_map(at => machine.required_reason(at, now)).size
+      == machine.required[..n].count(each => not each.is_fresh_pass(now))
+  }
+
+  prove every n in 0..=machine.optional.size {
+    machine.optional[..n].filter_map(each => each.reason(now)).size
+      == machine.optional[..n].count(each => not each.check.is_fresh_pass(now))
+  }
+}
+
+proof fn critical_only_when_down(machine: Host, now: MonotonicTime) {
+  claim machine.due_reasons(now).any(each => each is :critical(_, _)) == not machine.is_healthy(now)
+
+  if not machine.is_healthy(now) {
+    rule.unmet_rule_blames_a_check(machine.rule, machine.required, now)
+    prove any at in 0..machine.required.size {
+      machine.required_reason(at, now) is some(:critical(_, _))
+    }
+  }
 }

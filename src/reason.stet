@@ -11,6 +11,21 @@ pub type Reason =
   | optional(name: Name, problem: Problem, penalty: Penalty)
   | tolerated(name: Name, problem: Problem)  // a required check that others are covering for
 
+// The order in README.md's table of reasons.
+pub spec fn Reason.is_more_serious(self, other: Reason) -> Bool {
+  match self {
+    :critical(_, _) => other is not :critical(_, _)
+    :waiting(_) | :ramping(_) => other is :optional(_, _, _) | :tolerated(_, _)
+    :optional(_, _, penalty) =>
+      other is :tolerated(_, _) or (other is :optional(_, _, smaller) and smaller < penalty)
+    :tolerated(_, _) => false
+  }
+}
+
+pub proof fn rank_follows_seriousness(a: Reason, b: Reason) {
+  claim (a.rank() < b.rank()) == a.is_more_serious(b)
+}
+
 // The most serious has the lowest rank.
 pub fn Reason.rank(self) -> Int {
   match self {

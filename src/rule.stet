@@ -200,3 +200,15 @@ pub proof fn mending_the_others_is_no_use(
     }
   }
 }
+
+pub proof fn unmet_rule_blames_a_check(rule: Rule, checks: [Check], now: MonotonicTime) {
+  require rule.is_sound(checks.size), not rule.is_met(checks, now)
+  claim any at in 0..checks.size {
+    rule.blames(at, checks, now) and not checks[at].is_fresh_pass(now)
+  }
+
+  if rule is :at_least(_, parts)
+      and parts.first_where(part => not part.is_met(checks, now)) is some(unmet) {
+    unmet_rule_blames_a_check(unmet, checks, now)
+  }
+}
