@@ -39,7 +39,43 @@ pub fn Reason.rank(self) -> Int {
 // A prober counts reasons by their lines, so nothing in a result file may add one.
 pub type Line = Text where it.bytes.find('\n') == it.size - 1
 
+// The lines in README.md's table of reasons.
+pub spec fn Reason.wording(self) -> [u8] {
+  match self {
+    :critical(name, problem) => "critical " + name + " " + problem_wording(problem) + "\n"
+    :waiting(left) => "recovery host waiting " + seconds_wording(left) + " left\n"
+    :ramping(left) => "recovery host ramping " + seconds_wording(left) + " left\n"
+    :optional(name, problem, _) => "optional " + name + " " + problem_wording(problem) + "\n"
+    :tolerated(name, problem) => "tolerated " + name + " " + problem_wording(problem) + "\n"
+  }
+}
+
+spec fn problem_wording(problem: Problem) -> [u8] {
+  match problem {
+    :failed(message) => if message.size == 0 { "failed" } else { "failed " + message }
+    :stale(age) => "stale " + seconds_wording(age) + " old"
+    :future => "future"
+    :malformed => "malformed"
+    :empty => "empty"
+    :missing => "missing"
+    :unreadable(cause) => "unreadable " + cause
+  }
+}
+
+spec fn seconds_wording(length: Duration) -> [u8] {
+  signed_decimal((length.micros() + 999_999).floor_div(1_000_000)) + "s"
+}
+
+pub fn lines(reasons: [Reason]) -> List<Line> {
+  claim result.size == reasons.size
+  claim every at, each in reasons { result[at] == each.wording() }
+
+  reasons.map(each => each.line())
+}
+
 pub fn Reason.line(self) -> Line {
+  claim result == @wording()
+
   match self {
     :critical(name, problem) => "critical {name} {describe(problem)}\n"
     :waiting(left) => "recovery host waiting {whole_seconds(left)}s left\n"
@@ -50,6 +86,8 @@ pub fn Reason.line(self) -> Line {
 }
 
 fn describe(problem: Problem) -> Text {
+  claim result == problem_wording(problem)
+
   match problem {
     :failed(message) => if message.is_empty() { "failed" } else { "failed {message}" }
     :stale(age) => "stale {whole_seconds(age)}s old"

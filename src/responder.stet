@@ -6,6 +6,7 @@ import tasks
 import ./check { Now }
 import ./host { Host, Verdict }
 import ./probe
+import ./reason
 import ./reply
 import ./result_file
 
@@ -70,7 +71,7 @@ fn answer(socket: net.Socket, sender: net.Peer, datagram: [u8], machine: Host) {
   // Only probes get a reply. Two servers that answered each other's errors would never stop.
   request = probe.parse(datagram) else return
   now = Clock.monotonic()
-  text = reply.write(machine.assess(now), request, machine.reasons(now).map(each => each.line()))
+  text = reply.write(machine.assess(now), request, reason.lines(machine.reasons(now)))
 
   // A prober whose reply is lost asks again, so a full socket mustn't hold up the scans for long.
   _ = tasks.limit_waits(scan_interval, () => Udp.reply(socket, sender, text))
