@@ -15,6 +15,9 @@ pub data Probe {
 pub fn parse(datagram: [u8]) -> Probe? {
   claim if result is some(probe) { probe.size == datagram.size }
 
+  // An id takes room in the probe, so repeating it doesn't amplify anything.
+  claim if result is some(probe) { (probe.id?.size else 0) <= datagram.size - 5 }
+
   rest = try datagram.strip_prefix("probe")
   id = rest.trim_chars(padding)
   if id.is_empty() { return Probe { id: none, size: datagram.size } }

@@ -16,6 +16,8 @@ pub fn status_line(assessment: Assessment, request: Probe, omitted: Size) -> Tex
       + decimal(omitted)
       + if request.id is some(given) { " id=" + given + "\n" } else { "\n" }
 
+  claim result.size <= 52 + (request.id?.size else 0)
+
   id = if request.id is some(given) { " id={given}" } else { "" }
   "{assessment.verdict.name} weight={assessment.weight} omitted={omitted}{id}\n"
 }

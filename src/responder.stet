@@ -68,11 +68,39 @@ fn answer(socket: net.Socket, sender: net.Peer, datagram: [u8], machine: Host) {
   claim Udp.reply.calls.size <= 1
   claim before Udp.reply(_, to, bytes) { to == sender and bytes.size <= datagram.size + 50 }
 
-  // Only probes get a reply. Two servers that answered each other's errors would never stop.
-  request = probe.parse(datagram) else return
-  now = Clock.monotonic()
-  text = reply.write(machine.assess(now), request, reason.lines(machine.reasons(now)))
+  // Every probe gets a reply, and nothing else does.
+  claim if succeeds { (Udp.reply called) == (probe.parse(datagram) is not none) }
+
+  // What's sent is this host's response to this datagram, at a moment during this call.
+  claim before Udp.reply(_, _, bytes) {
+    any Clock.monotonic returned moment {
+      response(datagram, machine, moment) is some(due) and bytes == due
+    }
+  }
+
+  text = response(datagram, machine, Clock.monotonic()) else return
 
   // A prober whose reply is lost asks again, so a full socket mustn't hold up the scans for long.
   _ = tasks.limit_waits(scan_interval, () => Udp.reply(socket, sender, text))
+}
+
+fn response(datagram: [u8], machine: Host, now: MonotonicTime) -> Text? {
+  claim (result is none) == (probe.parse(datagram) is none)
+
+  // It has the verdict, the weight and the reasons, all for the same moment.
+  claim if result is some(text) and probe.parse(datagram) is some(asked) {
+    text == reply.write(machine.assess(now), asked, reason.lines(machine.reasons(now)))
+  }
+
+  // It's no longer than the probe, unless it's the status line alone and omits every reason.
+  claim if result is some(text) and probe.parse(datagram) is some(asked) {
+    text.size <= datagram.size
+      or text == reply.status_line(machine.assess(now), asked, machine.reasons(now).size)
+  }
+
+  claim if result is some(text) { text.size <= datagram.size + 50 }
+
+  // Only probes get a reply. Two servers that answered each other's errors would never stop.
+  request = try probe.parse(datagram)
+  reply.write(machine.assess(now), request, reason.lines(machine.reasons(now)))
 }
