@@ -10,7 +10,10 @@ import ./config
 import ./responder
 
 // Nothing is sent but the answers to probes, so their claims cover all that leaves by the network.
+claim never uses network except [net.listen_udp, net.LocalPort.of_socket, Udp.receive, Udp.reply]
+claim never uses Udp except [net.listen_udp, Udp.receive, Udp.reply]
 claim never uses Udp.reply except [responder.answer]
+claim never uses responder.answer except [responder.serve]
 
 data Options is cli.Cli {
   listen: net.Address,  // where probes arrive

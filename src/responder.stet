@@ -21,6 +21,21 @@ SocketFailed is Shown {
 
 // Serves until it's canceled.
 pub fn serve(socket: net.Socket, folder: Path, edit machine: Host) {
+  // What's answered is just the latest datagram, and the answer goes to whoever sent that.
+  claim before Udp.receive(_, into, _) { into.is_empty() }
+  claim before answer(_, to, asked, _) {
+    last Udp.receive(_, filled, _) returned :ok(_, from) and from == to and filled == asked
+  }
+
+  // No datagram is skipped, and none is answered twice.
+  claim before Udp.receive {
+    after Udp.receive returned :ok(_, _) { answer called }
+  }
+
+  claim before answer {
+    after answer returned _ { Udp.receive called }
+  }
+
   var next_scan = Clock.monotonic(), datagram = List<u8>()
   var logged: Verdict? = none
   datagram.reserve(max_datagram_size + 1)
