@@ -5,6 +5,7 @@
 - **What is the share before it climbs?** It is 0 here. A host that has just recovered gets no traffic at all until it has stayed healthy for the hold time.
 - **What is "fit"?** A UDP sender can be forged, so reasons have to fit in as many bytes as the probe had. A prober pads its probe to ask for more.
 - **Does "as many as fit" allow skipping?** Not here. A reply stops at the first reason that doesn't fit, even if a shorter and less serious one would.
+- **Is a suspend a relapse?** Only if the next scan finds the rule unmet. The responder can't tell a suspend from a clock that was set forward, so if the checks rewrite their files before that scan, the host keeps its share.
 
 ## Rules that must always hold
 1. A check whose result is too old never counts as passing.
@@ -19,7 +20,8 @@
 - A result that's exactly `max_age` old still counts. A stale `fail` is reported as stale.
 - A result that expires before a scan has found the next one is a relapse, however short. So is one that expires while the responder is paused.
 - A file that's dated over a second ahead when it's first seen is `future`, and stays so until its time changes.
-- Setting the clock back doesn't change the age of a result that has been seen. Setting it forward ages results until they're rewritten. Neither changes the hold or the ramp.
+- Setting the clock back doesn't change the age of a result that has been seen. Setting it forward ages results until they're rewritten, as a suspend does. Neither changes the hold or the ramp, unless a scan then finds the rule unmet.
+- A jump forward of 250 ms or more is noticed before the next probe is answered. A shorter one may wait for the next scan.
 - A missing results folder means that every check is `missing`. A link that leads out of the folder is `unreadable`.
 - A message is cut to 200 bytes, and its control characters become spaces.
 - A penalty takes effect, and ends, with no ramp. One of 0 only adds a reason. Weights are rounded down.

@@ -98,6 +98,16 @@ test "setting the clock back doesn't keep a dead check passing" {
   })
 }
 
+// To the responder, a suspend looks like the wall clock jumping while the steady one stands still.
+test "a pass that expired during a suspend doesn't count, even for the first probe after it" {
+  with_server(() => {
+    report("app disk", "pass\n")
+    wait(each(0ms, 80ms, 160ms))
+    move_clock(1m)
+    expect status() == "down weight=0"
+  })
+}
+
 test "a bad config stops it from starting" {
   scenarios.run(main, autostart: false, files: [("config.json", `{"required": []}`)], () => {
     ended = run_command(arguments.join(" "))

@@ -36,21 +36,23 @@ pub fn serve(socket: net.Socket, folder: Path, edit machine: Host) {
     after answer returned _ { Udp.receive called }
   }
 
-  var next_scan = Clock.monotonic(), datagram = List<u8>()
+  var next_scan = read_clocks(), datagram = List<u8>()
   var logged: Verdict? = none
   datagram.reserve(max_datagram_size + 1)
   while not tasks.is_canceled() {
     datagram.clear()
     received = tasks.limit_waits(
-      next_scan - Clock.monotonic(),
+      next_scan.steady - Clock.monotonic(),
       () => Udp.receive(socket, edit datagram, max_datagram_size),
     )
 
-    // This comes before the answer, in case the process was paused while it waited.
-    if Clock.monotonic() >= next_scan {
+    // This comes before the answer, in case the process was paused while it waited. If the whole
+    // machine was suspended, only the wall clock shows that.
+    if Clock.monotonic() >= next_scan.steady or Clock.now() >= next_scan.wall {
       scan(folder, edit machine)
       log_if_changed(machine, edit logged)
-      next_scan = Clock.monotonic() + scan_interval
+      ended = read_clocks()
+      next_scan = Now { steady: ended.steady + scan_interval, wall: ended.wall + scan_interval }
     }
 
     match received {
@@ -66,8 +68,10 @@ fn scan(folder: Path, edit machine: Host) {
     Map.of(machine.check_names(), name => (Text(name), result_file.read("{folder}/{name}")))
 
   // The clocks are read last, so that a file written during the scan isn't from the future.
-  machine.record(readings, Now { steady: Clock.monotonic(), wall: Clock.now() })
+  machine.record(readings, read_clocks())
 }
+
+fn read_clocks() -> Now { Now { steady: Clock.monotonic(), wall: Clock.now() } }
 
 fn log_if_changed(machine: Host, edit logged: Verdict?) {
   now = Clock.monotonic()
