@@ -3,7 +3,7 @@
 import net
 import system
 import tasks
-import ./check { Now }
+import ./check { Name, Now }
 import ./host { Host, Verdict }
 import ./probe
 import ./reason
@@ -64,12 +64,32 @@ pub fn serve(socket: net.Socket, folder: Path, edit machine: Host) {
 }
 
 fn scan(folder: Path, edit machine: Host) {
+  claim if succeeds { Host.record.calls.size == 1 }
+
+  // Each check is given what was just read from the file with its name, in the results folder.
+  claim before Host.record(_, given, _) {
+    every name in (old machine).check_names() {
+      any result_file.read(path) returned reading {
+        path == file_of(folder, name) and given.get(name) == reading
+      }
+    }
+  }
+
+  // It's judged by what the clocks said after the last of those reads.
+  claim before Host.record(_, _, now) {
+    last Clock.monotonic returned now.steady and last Clock.now returned now.wall
+  }
+
+  claim before result_file.read { Clock.monotonic never called and Clock.now never called }
+
   readings =
-    Map.of(machine.check_names(), name => (Text(name), result_file.read("{folder}/{name}")))
+    Map.of(machine.check_names(), name => (Text(name), result_file.read(file_of(folder, name))))
 
   // The clocks are read last, so that a file written during the scan isn't from the future.
   machine.record(readings, read_clocks())
 }
+
+fn file_of(folder: Path, name: Name) -> Path { "{folder}/{name}" }
 
 fn read_clocks() -> Now { Now { steady: Clock.monotonic(), wall: Clock.now() } }
 

@@ -14,6 +14,21 @@ pub type Reading =
   | unreadable(cause: Text)
 
 pub fn read(path: Path) -> Reading {
+  claim before io.open(opened) { opened == path }
+
+  // The time is taken before the contents, so a rewrite in between can't make an old result new.
+  claim before io.File.stat { io.File.read_at never called }
+  claim if result is :written(_, modified) {
+    last io.File.stat returned stat and modified == stat.modified.moment()
+  }
+
+  // The result is what the start of the file says.
+  claim if result is :written(outcome, _) {
+    any io.File.read_at(_, at, bytes) returned size {
+      at == 0 and 0 < size <= bytes.size and outcome == parse(bytes[..size])
+    }
+  }
+
   read_file(path) catch e {
     if e.reason is :missing { :missing } else { :unreadable(e.reason.name) }
   }
@@ -21,8 +36,6 @@ pub fn read(path: Path) -> Reading {
 
 fn read_file(path: Path) -> Reading {
   file = io.open(path)
-
-  // The time is taken before the contents, so a rewrite in between can't make an old result new.
   stat = file.stat()
   if stat.kind is not :file { fail file.error(:not_file) }
   var buffer = [u8(0); max_read_size]
@@ -31,6 +44,11 @@ fn read_file(path: Path) -> Reading {
 }
 
 pub fn parse(contents: [u8]) -> Outcome {
+  // It passes exactly when the first word of the first line is `pass`.
+  spec first = contents.cut('\n').0.trim()
+  claim (result is :passed)
+    == (first.starts_with("pass") and (first.size == 4 or first[4].is_space()))
+
   line = contents.cut('\n').0.trim()
   word_size = line.find_where(byte => byte.is_space()) else line.size
   word = line[..word_size]
