@@ -39,12 +39,32 @@ pub fn load(path: Path) -> Host { settings.json_file<Config>(path).host() }
 fn invalid(reason: LogLine) -> settings.Invalid { settings.invalid("--config", reason) }
 
 fn Config.host(self) -> Host {
-  if @required.is_empty() { fail invalid("at least one check has to be required") }
-  var names = Set<Text>()
-  for name in @required.map(each => copy each.name) + @optional.map(each => copy each.name) {
-    if not names.add(name) { fail invalid("two checks are named {name}") }
+  // The host has just the checks, the limits and the times that the config gives.
+  claim if succeeds {
+    result.required == @required.map(each => Check(each.name, each.max_age.duration))
+      and result.optional.size == @optional.size
+      and result.pace.hold == @hold.duration
+      and result.pace.ramp == @ramp.duration
   }
 
+  claim if succeeds {
+    every at, each in @optional {
+      result.optional[at].check == Check(each.name, each.max_age.duration)
+        and result.optional[at].penalty == each.penalty
+    }
+  }
+
+  claim if succeeds and @rule is none { result.rule == rule.all_of(@required.size) }
+
+  // An optional check's file is never a required one's, so what it writes can't take the host out.
+  claim if succeeds {
+    every needed in result.required {
+      every extra in result.optional { extra.check.name != needed.name }
+    }
+  }
+
+  if @required.is_empty() { fail invalid("at least one check has to be required") }
+  @refuse_repeated_names()
   Host(
     @required.map(each => Check(each.name, each.max_age.duration)),
     @optional.map(each => host.Optional {
@@ -54,6 +74,28 @@ fn Config.host(self) -> Host {
     @parse_rule(),
     Pace { hold: @hold.duration, ramp: @ramp.duration },
   )
+}
+
+fn Config.refuse_repeated_names(self) {
+  claim if succeeds {
+    every needed in @required {
+      every extra in @optional { extra.name != needed.name }
+    }
+  }
+
+  all_names = @required.map(each => copy each.name) + @optional.map(each => copy each.name)
+  var names = Set<Text>()
+  for at, name in all_names {
+    invariant every i in 0..at { names.has(all_names[i]) }
+    invariant every j in 0..at {
+      every i in 0..j { all_names[i] != all_names[j] }
+    }
+
+    if not names.add(name) { fail invalid("two checks are named {name}") }
+  }
+
+  prove every i, needed in @required { all_names[i] == needed.name }
+  prove every j, extra in @optional { all_names[@required.size + j] == extra.name }
 }
 
 fn Config.parse_rule(self) -> Rule {

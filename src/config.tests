@@ -37,3 +37,23 @@ test "an optional check can't also be required, or be in the rule" {
   expect refusal(both + `, "rule": "all(app, cache)"`).contains("cache isn't a required check")
   expect refusal(both.replace("30", each("-1", "101"))).contains("must be 0 to 100")
 }
+
+test "each field reaches the host" {
+  io.save(
+    "config.json",
+    `
+      {
+        "required": [{"name": "app", "max_age": "1s"}, {"name": "disk", "max_age": "2m"}],
+        "optional": [{"name": "cache", "max_age": "3h", "penalty": 4}],
+        "rule": "any(disk, app)",
+        "hold": "5s",
+        "ramp": "600ms"
+      }
+      `,
+  )
+  machine = load("config.json")
+  expect machine.required == [Check("app", 1s), Check("disk", 2m)]
+  expect machine.optional == [host.Optional { check: Check("cache", 3h), penalty: 4 }]
+  expect machine.rule == :at_least(1, [:check(1), :check(0)])
+  expect machine.pace == Pace { hold: 5s, ramp: 600ms }
+}

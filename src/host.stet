@@ -13,10 +13,10 @@ pub data Optional { check: Check, penalty: Penalty }
 
 // The rule sees only the required checks.
 pub type Host {
-  required: List<Check>,
-  optional: List<Optional>,
-  rule: Rule,
-  pace: Pace,
+  pub readonly required: List<Check>,
+  pub readonly optional: List<Optional>,
+  pub readonly rule: Rule,
+  pub readonly pace: Pace,
   healthy_since: MonotonicTime? = none,  // The rule has held without a break since this scan.
 }
   claim @rule.is_sound(@required.size)
