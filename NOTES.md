@@ -23,6 +23,7 @@
 - Setting the clock back doesn't change the age of a result that has been seen. Setting it forward ages results until they're rewritten, as a suspend does. Neither changes the hold or the ramp, unless a scan then finds the rule unmet.
 - A jump forward of 250 ms or more is noticed before the next probe is answered. A shorter one may wait for the next scan.
 - A missing results folder means that every check is `missing`. A link that leads out of the folder is `unreadable`.
+- Only the first 1,024 bytes of a result file are read. A `pass` has to end before the last of them.
 - A message is cut to 200 bytes, and its control characters become spaces.
 - A penalty takes effect, and ends, with no ramp. One of 0 only adds a reason. Weights are rounded down.
 - Reasons that are equally serious are in the config's order. Their seconds are rounded up.

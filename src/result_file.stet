@@ -25,7 +25,10 @@ pub fn read(path: Path) -> Reading {
   // The result is what the start of the file says.
   claim if result is :written(outcome, _) {
     any io.File.read_at(_, at, bytes) returned size {
-      at == 0 and 0 < size <= bytes.size and outcome == parse(bytes[..size])
+      at == 0
+        and 0 < size <= bytes.size
+        and bytes.size == max_read_size
+        and outcome == parse(bytes[..size])
     }
   }
 
@@ -44,11 +47,16 @@ fn read_file(path: Path) -> Reading {
 }
 
 pub fn parse(contents: [u8]) -> Outcome {
-  // It passes exactly when the first word of the first line is `pass`.
+  // It passes exactly when the first word of the first line is `pass`, and that word was read
+  // whole.
   spec first = contents.cut('\n').0.trim()
   claim (result is :passed)
-    == (first.starts_with("pass") and (first.size == 4 or first[4].is_space()))
+    == (first.starts_with("pass")
+      and (first.size == 4 or first[4].is_space())
+      and not (contents.size == max_read_size and contents.trim_start() == "pass"))
 
+  // The read ended with this word, which may really be `passive`.
+  if contents.size == max_read_size and contents.trim_start() == "pass" { return :malformed }
   line = contents.cut('\n').0.trim()
   word_size = line.find_where(byte => byte.is_space()) else line.size
   word = line[..word_size]

@@ -33,3 +33,10 @@ test "a file that holds no result says why" {
   expect read("folder") == :unreadable("not_file")
   expect read("secret") == :unreadable("denied")
 }
+
+test "a longer word that's cut off by the end of the read isn't a pass" {
+  io.save("disk", "{" ".repeat(each(1015..1025))}passive")
+  expect read("disk") is :written(:malformed, _)
+  io.save("disk", "{" ".repeat(1019)}pass\n")
+  expect read("disk") is :written(:passed, _)
+}
