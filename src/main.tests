@@ -294,3 +294,29 @@ test "a pass that can no longer be read stops counting, until it can" {
     expect status() == "ready weight=100"
   })
 }
+
+const sample_config: [u8] = embed "../example.json"
+
+test "the sample config gives the reply that README.md shows" {
+  with_server(sample_config.utf8_lossy(), () => {
+    report("dns3", "fail timed out\n")
+    report("app dns1 dns2", "pass\n")
+    expect send("probe 1".pad_end(512)) == """
+      waiting weight=0 omitted=0 id=1
+      recovery host waiting 5s left
+      optional cache missing
+      tolerated dns3 failed timed out
+
+      """
+  })
+}
+
+test "the longest reason fits in 512 bytes, beside the longest id" {
+  name = "n".repeat(64)
+  id = "i".repeat(64)
+  with_server(one_check("1h").replace("app", name), () => {
+    report(name, "fail {"x".repeat(5000)}")
+    expect send("probe {id}".pad_end(512))
+      == "down weight=0 omitted=0 id={id}\ncritical {name} failed {"x".repeat(200)}\n"
+  })
+}

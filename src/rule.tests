@@ -60,3 +60,37 @@ test "no text makes the parser panic, and no rule that it accepts is a constant"
   expect rule.holds(checks_with([true, true, true]), now.steady)
   expect not rule.holds(checks_with([false, false, false]), now.steady)
 }
+
+// The proofs start from the parsed rule, so this checks that it's the one that was written.
+type Position = Int where 0 <= it < 4
+type Edit = add_check(Position) | group(size: Position, needed: Position, is_numeric: Bool)
+
+test "a nested rule is read back as it was written" (edits: List<Edit>, is_spaced: Bool) {
+  comma = if is_spaced { " , " } else { "," }
+  var written = List<(Rule, Text)>()
+  for step in edits.first_items(30) {
+    match step {
+      :add_check(at) => written.push((:check(at), names[at]))
+      :group(size, wanted, is_numeric) => if written.size > size {
+        parts = written.split_off(written.size - size - 1)
+        needed = min(wanted + 1, parts.size)
+        word = if is_numeric or 1 < needed < parts.size {
+          "{needed} of "
+        } else if needed == 1 {
+          "any"
+        } else {
+          "all"
+        }
+
+        rules = parts.map(part => copy part.0)
+        text = "{word}({parts.map(part => copy part.1).join(comma)})"
+        if rules.all(one => rules.count(other => other == one) == 1) {
+          expect parse(text, names) == :at_least(needed, rules)
+          written.push((:at_least(needed, rules), text))
+        } else {
+          expect refusal(text).contains("already has that part")
+        }
+      }
+    }
+  }
+}

@@ -13,10 +13,11 @@ LARGEST_DATAGRAM = 65507
 
 
 @contextlib.contextmanager
-def responder(folder, names):
+def responder(folder, names, optional_names=()):
     required = [{"name": name, "max_age": "1h"} for name in names]
+    optional = [{"name": name, "max_age": "1h", "penalty": 30} for name in optional_names]
     with open("config.json", "w") as file:
-        json.dump({"required": required, "hold": "0s", "ramp": "0s"}, file)
+        json.dump({"required": required, "optional": optional, "hold": "0s", "ramp": "0s"}, file)
     options = ["--listen", "127.0.0.1:0", "--config", "config.json", "--results", folder]
     server = subprocess.Popen([os.environ["PROGRAM"]] + options, stdout=subprocess.PIPE)
     try:
@@ -46,7 +47,7 @@ def wait_for(address, expected):
 
 
 def write(path, text):
-    with open(path, "w") as file:
+    with open(path, "w", encoding="utf-8") as file:
         file.write(text)
 
 
@@ -88,6 +89,38 @@ def real_files():
         os.mkdir("results")
         write("results/app", "pass\n")
         wait_for(address, READY)
+
+
+def odd_optional_files():
+    """A crash or a hang would take the host out too, which no optional check may do."""
+    os.mkdir("odd")
+    write("odd/app", "pass\n")
+    write("outside", "pass\n")
+
+    def dated(seconds):
+        write("odd/next", "pass\n")
+        os.utime("odd/next", (0, seconds))
+
+    cases = [
+        (lambda: dated(2**62), "future"),
+        (lambda: dated(-(2**62)), "stale "),
+        (lambda: os.symlink("cache", "odd/next"), "unreadable invalid"),
+        (lambda: os.symlink("../outside", "odd/next"), "unreadable denied"),
+        (lambda: os.mkfifo("odd/next"), "unreadable not_file"),
+        (lambda: write("odd/next", "fail a\u2028b\x85c\0d\nready"), "failed a b c d\n"),
+    ]
+    with responder("odd", ["app"], ["cache"]) as (_, address):
+        for make, problem in cases:
+            make()
+            os.rename("odd/next", "odd/cache")
+            deadline = time.monotonic() + 20
+            while True:
+                status, reason = probe(address)
+                assert status == "degraded weight=70 omitted=0\n", status
+                if reason.startswith(f"optional cache {problem}"):
+                    break
+                assert time.monotonic() < deadline, reason
+                time.sleep(0.05)
 
 
 def many_checks():
@@ -132,5 +165,6 @@ def scans_and_stops_in_a_flood():
 
 if __name__ == "__main__":
     real_files()
+    odd_optional_files()
     many_checks()
     scans_and_stops_in_a_flood()
