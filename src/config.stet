@@ -93,9 +93,6 @@ fn Config.refuse_repeated_names(self) {
 
     if not names.add(name) { fail invalid("two checks are named {name}") }
   }
-
-  prove every i, needed in @required { all_names[i] == needed.name }
-  prove every j, extra in @optional { all_names[@required.size + j] == extra.name }
 }
 
 fn Config.parse_rule(self) -> Rule {

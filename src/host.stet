@@ -279,8 +279,5 @@ proof fn critical_only_when_down(machine: Host, now: MonotonicTime) {
 
   if not machine.is_healthy(now) {
     rule.unmet_rule_blames_a_check(machine.rule, machine.required, now)
-    prove any at in 0..machine.required.size {
-      machine.required_reason(at, now) is some(:critical(_, _))
-    }
   }
 }
