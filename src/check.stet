@@ -131,6 +131,13 @@ pub fn Check.record(edit self, take reading: Reading, now: Now) {
       == if modified - now.wall > 1s { none } else { max(now.wall - modified, 0s) }
   }
 
+  // Between scans a result ages just as fast as the steady clock, so a pass never ends early.
+  claim every later: MonotonicTime {
+    if @latest is :found(_) and @stamp?.age(now.steady) is some(age) {
+      @stamp?.age(later) == age + (later - now.steady)
+    }
+  }
+
   // It holds what its file said last, so a reason that's worked out from it is true.
   claim @latest == match reading {
     :written(outcome, _) => :found(outcome)
