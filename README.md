@@ -62,14 +62,43 @@ A probe is one datagram: `probe`, perhaps a space and an id of up to 64 visible 
 A problem is `failed [MESSAGE]`, `stale 42s old`, `future`, `missing`, `empty`, `malformed` or `unreadable CAUSE`.
 
 ## What's proved, and what's tested
-These are proved, given the config as it was loaded, and what was read from the files and the clocks:
-- A check passes only if its result says so and is no older than its `max_age`, and a new result like that is enough. Reading the same result again never makes it younger, even if the clock was set back.
-- The weight is above 0 exactly when fresh passes meet the rule, and have for the hold time. So optional checks can't take the host out of service. A scan that finds the rule unmet, by the new results or the ones that they replace, starts the hold again.
+### Proved
+The proofs believe what the disk, the clocks and the socket report. Each is about one step, such as a scan or a reply.
+
+**Config**
+- The host has the checks, ages, penalties, hold and ramp of the decoded config, and no scan changes them or the rule. No optional check has a required one's name.
+- With no `rule`, every required check has to pass. No rule that's accepted can be met with nothing passing.
+
+**Results**
+- A scan gives each check, required or optional, what it read from the file with that name. It takes the file's time before its contents, and reads the clocks last.
+- A file is a pass only if the first word of its first line is `pass`.
+- A check passes only if its result says so and is no older than its `max_age`, and a new result like that is enough. An empty file can only keep a pass that was already there.
+- Between scans a result ages by the steady clock. Reading it again never makes it younger, even if the clock was set back or the file was missing for a while.
+
+**Verdict and weight**
+- The weight is above 0 exactly when fresh passes meet the rule, and have for the hold time. So no optional check's result can bring it to 0. A scan that finds the rule unmet, by the new results or the ones that they replace, starts the hold again.
 - The weight is never above the ramp's line, and is exactly that less the penalties, but at least 1.
-- There are as many reasons as checks that aren't passing, plus one during a recovery, and they're sorted by their rank.
-- A reply has the first reasons in that order, up to one that wouldn't fit, and its status line is given the number that are left.
-- A datagram gets at most one reply, which goes to its sender. That's no longer than the probe unless it's the status line alone, and is never more than 50 bytes longer.
+- The verdict is the one in the table above. During the ramp it's `ramping`, with or without penalties.
 
-These are only tested: reading configs, rules, probes and result files; which rank a reason gets; the wording of replies; and the loop that scans and answers. The tests compare the host with a plain model, run the server on a simulated clock, disk and network, and run the built program with 2,000 checks, the largest datagram and a flood.
+**Reasons**
+- There's exactly one for each check that isn't passing, with that check's name and problem, and one with the time left during a recovery. They have the order and the wording given above, and ties keep the config's order.
+- A required check is `critical` exactly when no group around it has enough passes, in at least one place where the rule names it. Mending the critical checks is enough to meet the rule, and mending only the others never is. The first reason is critical exactly when the rule isn't met.
 
-That a reason is exactly one line is checked at run time.
+**Replies**
+- Each probe that's received gets one attempt at a reply, which goes to its sender. The program sends nothing else.
+- The bytes sent are the status line and the reasons for one moment, which is read from the clock while the probe is answered.
+- They have the first reasons in order, as many as fit, and `omitted` is exactly the number of the rest.
+- A reply is no longer than its probe unless it's the status line alone, and is never more than 50 bytes longer.
+
+### Only tested
+- Decoding the config's JSON and its durations, that a valid config is accepted, and that a written rule is parsed to the rule that it means.
+- Which datagrams are probes, and which id they have.
+- Telling `fail` from `malformed` and `missing` from `unreadable`, that a good file is read at all, and cleaning and cutting a message.
+- When scans happen: four times a second, and before an answer once the process was paused or the wall clock has jumped ahead.
+- That the program doesn't crash or hang, whatever a file or a datagram holds. The proofs don't rule that out.
+- That any one reason fits in 512 bytes, the log, and the exit codes.
+
+The tests compare the host with a plain model, and run the server on a simulated clock, disk and network. They also run the built program with odd files, 2,000 checks, the largest datagram and a flood.
+
+### Checked at run time
+That a reason is exactly one line. If one weren't, the responder would stop rather than send it.
