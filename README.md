@@ -71,7 +71,7 @@ The proofs believe what the disk, the clocks and the socket report. Each is abou
 
 **Results**
 - A scan gives each check, required or optional, what it read from the file with that name. It takes the file's time before its contents, and reads the clocks last.
-- A file is a pass only if the first word of its first line is `pass`.
+- A file is a pass only if the first word of its first line is `pass`, and is `empty` only if it has no bytes.
 - A check passes only if its result says so and is no older than its `max_age`, and a new result like that is enough. An empty file can only keep a pass that was already there.
 - Between scans a result ages by the steady clock. Reading it again never makes it younger, even if the clock was set back or the file was missing for a while.
 
@@ -94,6 +94,7 @@ The proofs believe what the disk, the clocks and the socket report. Each is abou
 - Decoding the config's JSON and its durations, that a valid config is accepted, and that a written rule is parsed to the rule that it means.
 - Which datagrams are probes, and which id they have.
 - Telling `fail` from `malformed` and `missing` from `unreadable`, that a good file is read at all, and cleaning and cutting a message.
+- That the loop uses the host and the folder that the options name, and joins that folder to a check's name correctly.
 - When scans happen: four times a second, and before an answer once the process was paused or the wall clock has jumped ahead.
 - That the program doesn't crash or hang, whatever a file or a datagram holds. The proofs don't rule that out.
 - That any one reason fits in 512 bytes, the log, and the exit codes.

@@ -22,6 +22,9 @@ pub fn read(path: Path) -> Reading {
     last io.File.stat returned stat and modified == stat.modified.moment()
   }
 
+  // An empty file keeps the last result, so a file that says `fail` must never be taken for one.
+  claim (result is :empty) == (io.File.read_at returned 0)
+
   // The result is what the start of the file says.
   claim if result is :written(outcome, _) {
     any io.File.read_at(_, at, bytes) returned size {
