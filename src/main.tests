@@ -2,7 +2,7 @@
 import tasks
 import server/scenarios {
   checkpoint, close, kill, main_host, start, move_clock, remove_file, run_command, send_sigterm,
-  udp_connect_to, wait, write_bytes, write_file,
+  set_disk_fault, udp_connect_to, wait, write_bytes, write_file,
 }
 
 with scenarios
@@ -221,6 +221,21 @@ test "optional checks reduce the weight, but never to 0, and don't restart the r
     expect status() == "ready weight=100"
     report("app", "fail")
     expect status() == "down weight=0"
+  })
+}
+
+test "an optional check whose file hangs costs its penalty, and no more" {
+  with_server(with_optional, () => {
+    report("app cache", "pass")
+    wait(20s)
+    report("gpu", "pass")
+    set_disk_fault(:stalled("results/cache"))
+    wait(3s)
+    expect send("probe".pad_end(99))
+      == "degraded weight=70 omitted=0\noptional cache unreadable busy\n"
+    set_disk_fault(:ok)
+    wait(600ms)
+    expect status() == "ready weight=100"
   })
 }
 

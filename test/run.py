@@ -2,9 +2,11 @@
 # Tries the built program on what a simulation can't show: real files, real sockets, the largest
 # datagram and a flood. It starts in an empty folder, with the program's path in PROGRAM.
 import contextlib
+import fcntl
 import json
 import multiprocessing
 import os
+import signal
 import socket
 import subprocess
 import time
@@ -123,6 +125,20 @@ def odd_optional_files():
                 time.sleep(0.05)
 
 
+def leased_optional_file():
+    """Opening a file that's under a lease, as a file server takes, blocks for up to 45 s."""
+    os.mkdir("leased")
+    write("leased/app", "pass\n")
+    signal.signal(signal.SIGIO, signal.SIG_IGN)  # This asks the holder to give the lease up.
+    with open("leased/cache", "w") as held:
+        fcntl.fcntl(held, fcntl.F_SETLEASE, fcntl.F_WRLCK)
+        with responder("leased", ["app"], ["cache"]) as (_, address):
+            reason = "optional cache unreadable busy\n"
+            wait_for(address, f"degraded weight=70 omitted=0\n{reason}")
+            write("leased/app", "fail\n")
+            wait_for(address, down("failed") + reason)
+
+
 def many_checks():
     names = [f"check{number:04}" for number in range(2000)]
     os.mkdir("many")
@@ -166,5 +182,6 @@ def scans_and_stops_in_a_flood():
 if __name__ == "__main__":
     real_files()
     odd_optional_files()
+    leased_optional_file()
     many_checks()
     scans_and_stops_in_a_flood()
