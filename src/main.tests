@@ -335,3 +335,57 @@ test "the longest reason fits in 512 bytes, beside the longest id" {
       == "down weight=0 omitted=0 id={id}\ncritical {name} failed {"x".repeat(200)}\n"
   })
 }
+
+const either_dns = `
+  {
+    "required": [{"name": "dns1", "max_age": "1h"}, {"name": "dns2", "max_age": "1h"}],
+    "rule": "any(dns1, dns2)",
+    "optional": [{"name": "cache", "max_age": "1h", "penalty": 30}],
+    "hold": "0s",
+    "ramp": "0s"
+  }
+  `
+
+type Which = dns1 | dns2 | cache
+type DiskStep = hangs(Which) | answers_again | reports(Which, is_pass: Bool)
+
+test "a file that hangs counts against its own check, and holds up nothing else" (
+  steps: List<DiskStep>,
+) {
+  with_server(either_dns, () => {
+    report("dns1 dns2 cache", "pass")
+    var failed = Set<Which>()
+    var hung: Which? = none
+    for step in steps.first_items(6) {
+      match step {
+        :hangs(which) => {
+          hung = which
+          set_disk_fault(:stalled("results/{which.name}"))
+        }
+        :answers_again => {
+          hung = none
+          set_disk_fault(:ok)
+        }
+        :reports(which, is_pass) => {
+          report(which.name, if is_pass { "pass" } else { "fail" })
+          _ = if is_pass { failed.swap_remove(which) } else { failed.add(which) }
+        }
+      }
+
+      wait(3s)
+      passing = Which.all.filter(which => hung != which and not failed.has(which))
+      expect status()
+        == if not passing.has(:dns1) and not passing.has(:dns2) {
+          "down weight=0"
+        } else if passing.has(:cache) {
+          "ready weight=100"
+        } else {
+          "degraded weight=70"
+        }
+    }
+
+    since = checkpoint()
+    send_sigterm()
+    expect since.exit_codes() == [0] and checkpoint().at - since.at < 1000
+  })
+}

@@ -21,6 +21,9 @@ SocketFailed is Shown {
 
 // Serves until it's canceled.
 pub fn serve(socket: net.Socket, folder: Path, edit machine: Host) {
+  // Any call on a file may hang, so the task that answers probes makes none.
+  claim never uses files
+
   // What's answered is just the latest datagram, and the answer goes to whoever sent that.
   claim before Udp.receive(_, into, _) { into.is_empty() }
   claim before answer(_, to, asked, _) {
