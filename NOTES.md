@@ -11,7 +11,7 @@
 1. A check whose result is too old never counts as passing.
 2. A host whose rule isn't met gets no traffic.
 3. A recovered host gets no traffic until it has stayed healthy for the hold time, and then its share climbs no faster than the ramp. Any relapse starts that again.
-4. Optional checks can reduce the weight, but never take the host out of service.
+4. Optional checks can reduce the weight, but never take the host out of service, even if their files hang.
 5. A reply has as many reasons as fit, most serious first, and states exactly how many were left out.
 6. Nobody can use the responder to flood someone else: a probe gets one reply, which is no longer than the probe unless it's the status line alone.
 
@@ -30,4 +30,5 @@
 - A check's name is a letter and up to 63 more letters, digits, `_`, `-` or `.`, and is unique.
 - A config needs at least one required check, and can't have unknown fields. A rule can't name an optional check, repeat a part in one group, ask for none or for more than a group has, or be over 32 levels deep.
 - The config is read once, at the start.
-- While a read from the disk hangs, no probe is answered.
+- A file that takes 2 s to read is `unreadable busy`. Until then its check keeps its last result, which goes on aging.
+- A scan holds up a probe for at most 50 ms, and leaves the reads that haven't ended to the next scan. At the start, the first answer waits up to 2 s for them.

@@ -70,7 +70,8 @@ The proofs believe what the disk, the clocks and the socket report. Each is abou
 - With no `rule`, every required check has to pass. No rule that's accepted can be met with nothing passing.
 
 **Results**
-- A scan gives each check, required or optional, what it read from the file with that name. It takes the file's time before its contents, and reads the clocks last.
+- What's read from a file is kept under that file's name, and a scan gives each check, required or optional, the reading under its own name. A file's time is taken before its contents, and the clocks are read last.
+- The task that answers probes never touches the disk.
 - A file is a pass only if the first word of its first line is `pass`, and is `empty` only if it has no bytes.
 - A check passes only if its result says so and is no older than its `max_age`, and a new result like that is enough. An empty file can only keep a pass that was already there.
 - Between scans a result ages by the steady clock. Reading it again never makes it younger, even if the clock was set back or the file was missing for a while.
@@ -95,11 +96,12 @@ The proofs believe what the disk, the clocks and the socket report. Each is abou
 - Which datagrams are probes, and which id they have.
 - Telling `fail` from `malformed` and `missing` from `unreadable`, that a good file is read at all, and cleaning and cutting a message.
 - That the loop uses the host and the folder that the options name, and joins that folder to a check's name correctly.
+- That each scan has every file read again, and that a file that hangs holds up no other file and no probe.
 - When scans happen: four times a second, and before an answer once the process was paused or the wall clock has jumped ahead.
 - That the program doesn't crash or hang, whatever a file or a datagram holds. The proofs don't rule that out.
 - That any one reason fits in 512 bytes, the log, and the exit codes.
 
-The tests compare the host with a plain model, and run the server on a simulated clock, disk and network. They also run the built program with odd files, 2,000 checks, the largest datagram and a flood.
+The tests compare the host with a plain model, and run the server on a simulated clock, disk and network. They also run the built program with odd files, one that hangs, 2,000 checks, the largest datagram and a flood.
 
 ### Checked at run time
 That a reason is exactly one line. If one weren't, the responder would stop rather than send it.

@@ -7,6 +7,7 @@ import net
 import serving
 import tasks
 import ./config
+import ./readers { Desk }
 import ./responder
 
 // Nothing is sent but the answers to probes, so their claims cover all that leaves by the network.
@@ -29,8 +30,13 @@ fn main() {
   socket = net.listen_udp(options.listen.host, options.listen.port)
   port = net.LocalPort.of_socket(socket) else Int(options.listen.port)  // 0 means any free one.
   Console.line("listening on {options.listen.line_with_port(port)}")
-  tasks.cancel_when(
-    () => responder.serve(socket, options.results.path(), edit machine),
-    () => { _ = Signal.wait_for_term() },
-  )
+  with Desk = readers.Slots(machine.check_names()) {
+    tasks.cancel_when(
+      () => responder.serve(socket, edit machine),
+      () => tasks.cancel_when(
+        () => readers.run(options.results.path()),
+        () => { _ = Signal.wait_for_term() },
+      ),
+    )
+  }
 }

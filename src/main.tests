@@ -239,6 +239,22 @@ test "an optional check whose file hangs costs its penalty, and no more" {
   })
 }
 
+test "a required file that's slow for a moment isn't a relapse, but one that hangs is" {
+  with_server(one_check("1h"), () => {
+    report("app", "pass")
+    wait(100s)
+    set_disk_fault(:stalled("results/app"))
+    wait(1500ms)
+    expect status() == "ready weight=100"
+    set_disk_fault(:ok)
+    wait(1s)
+    expect status() == "ready weight=100"
+    set_disk_fault(:stalled("results"))
+    wait(2600ms)
+    expect send("probe".pad_end(99)) == "down weight=0 omitted=0\ncritical app unreadable busy\n"
+  })
+}
+
 test "a longer probe gets more reasons, and is told how many are left" {
   with_server(with_optional, () => {
     report("gpu", "pass")

@@ -1,16 +1,18 @@
-// The server's loop. It scans the result files at a steady pace, whether or not anyone asks, and
-// answers probes from memory in between. One task does both, so a reply never sees half a scan.
+// The server's loop. It takes in a scan of the result files at a steady pace, whether or not anyone
+// asks, and answers probes from memory in between. One task does both, so a reply never sees half a
+// scan.
 import net
 import system
 import tasks
-import ./check { Name, Now }
+import ./check { Now }
 import ./host { Host, Verdict }
 import ./probe
+import ./readers
 import ./reason
 import ./reply
-import ./result_file
 
 const scan_interval = 250ms
+const max_scan_wait = 50ms  // A slow file delays a probe by no more than this.
 const max_datagram_size = 65_535
 
 pub data SocketFailed {}
@@ -20,7 +22,7 @@ SocketFailed is Shown {
 }
 
 // Serves until it's canceled.
-pub fn serve(socket: net.Socket, folder: Path, edit machine: Host) {
+pub fn serve(socket: net.Socket, edit machine: Host) {
   // Any call on a file may hang, so the task that answers probes makes none.
   claim never uses files
 
@@ -39,6 +41,9 @@ pub fn serve(socket: net.Socket, folder: Path, edit machine: Host) {
     after answer returned _ { Udp.receive called }
   }
 
+  // Until each file has been read once, there's no last reading for a scan to fall back on.
+  _ = readers.read_all(readers.read_limit)
+
   var next_scan = read_clocks(), datagram = List<u8>()
   var logged: Verdict? = none
   datagram.reserve(max_datagram_size + 1)
@@ -52,7 +57,7 @@ pub fn serve(socket: net.Socket, folder: Path, edit machine: Host) {
     // This comes before the answer, in case the process was paused while it waited. If the whole
     // machine was suspended, only the wall clock shows that.
     if Clock.monotonic() >= next_scan.steady or Clock.now() >= next_scan.wall {
-      scan(folder, edit machine)
+      scan(edit machine)
       log_if_changed(machine, edit logged)
       ended = read_clocks()
       next_scan = Now { steady: ended.steady + scan_interval, wall: ended.wall + scan_interval }
@@ -66,33 +71,24 @@ pub fn serve(socket: net.Socket, folder: Path, edit machine: Host) {
   }
 }
 
-fn scan(folder: Path, edit machine: Host) {
+fn scan(edit machine: Host) {
   claim if succeeds { Host.record.calls.size == 1 }
 
-  // Each check is given what was just read from the file with its name, in the results folder.
-  claim before Host.record(_, given, _) {
-    every name in (old machine).check_names() {
-      any result_file.read(path) returned reading {
-        path == file_of(folder, name) and given.get(name) == reading
-      }
-    }
+  // The host is given what the readers found, and judges it by what the clocks said after that.
+  claim before Host.record(_, given, now) {
+    last readers.read_all returned found
+      and identical(found, given)
+      and last Clock.monotonic returned now.steady
+      and last Clock.now returned now.wall
   }
 
-  // It's judged by what the clocks said after the last of those reads.
-  claim before Host.record(_, _, now) {
-    last Clock.monotonic returned now.steady and last Clock.now returned now.wall
-  }
+  claim before readers.read_all { Clock.monotonic never called and Clock.now never called }
 
-  claim before result_file.read { Clock.monotonic never called and Clock.now never called }
-
-  readings =
-    Map.of(machine.check_names(), name => (Text(name), result_file.read(file_of(folder, name))))
+  readings = readers.read_all(max_scan_wait)
 
   // The clocks are read last, so that a file written during the scan isn't from the future.
   machine.record(readings, read_clocks())
 }
-
-fn file_of(folder: Path, name: Name) -> Path { "{folder}/{name}" }
 
 fn read_clocks() -> Now { Now { steady: Clock.monotonic(), wall: Clock.now() } }
 

@@ -1,0 +1,132 @@
+// Reads the result files, apart from the task that answers probes. They're read in turn, but a slow
+// read is left to finish by itself, so a file that hangs holds up no other. A file isn't read again
+// until its last read has ended, so one that hangs for good ties up just one thread.
+import cores
+import tasks
+import ./check { Name }
+import ./result_file { Reading }
+
+// A file that takes this long to read is unreadable. Until then, its last reading stands.
+pub const read_limit = 2s
+
+// How long a read has before the next one starts. Starting all at once could use up descriptors.
+const head_start = 1ms
+
+const asked = tasks.Notify.new()
+const delivered = tasks.Notify.new()
+const completed = tasks.Notify.new()
+
+pub shared port Desk = Slots { ask, start_next, deliver, is_newest_done, is_complete, readings }
+
+// Runs until it's canceled.
+pub fn run(folder: Path) { tasks.workers(wait_for_turn, name => read_one(folder, name)) }
+
+// Has every file read again, and waits for that for no longer than `patience`.
+pub fn read_all(patience: Duration) -> Map<Text, Reading> {
+  claim last Desk.readings returned found and identical(found, result)
+
+  Desk.ask()
+  _ = completed.wait_until(patience, () => Desk.is_complete())
+  Desk.readings(Clock.monotonic())
+}
+
+fn wait_for_turn() -> tasks.Next<Name> {
+  _ = delivered.wait_until(head_start, () => Desk.is_newest_done())
+  asked.wait_for_item(() => Desk.start_next(Clock.monotonic()))
+}
+
+fn read_one(folder: Path, name: Name) {
+  // What's delivered under a name was just read from the file with that name.
+  claim before Desk.deliver(given, reading) {
+    given == name and last result_file.read(path) returned reading and path == file_of(folder, name)
+  }
+
+  reading = cores.without_blocking(
+    () => result_file.read(file_of(folder, name))
+  ) catch cores.Interrupted(_) {
+    return
+  }
+
+  Desk.deliver(name, reading)
+}
+
+fn file_of(folder: Path, name: Name) -> Path { "{folder}/{name}" }
+
+type Progress = idle | queued | under_way(since: MonotonicTime)
+
+data Slot { latest: Reading = :unreadable("busy"), progress: Progress = :idle }
+
+fn Slot.reading(self, now: MonotonicTime) -> Reading {
+  if @progress is :under_way(since) and now - since >= read_limit {
+    :unreadable("busy")
+  } else {
+    @latest
+  }
+}
+
+pub type Slots {
+  by_name: Map<Text, Slot>,
+  queue: Deque<Name> = Deque(),
+  newest: Name? = none,        // the read that started last, if it's still under way
+  awaited: Set<Text> = Set(),  // the reads that this scan asked for, and hasn't had yet
+}
+
+pub fn Slots.new(names: [Name]) -> Slots {
+  Slots { by_name: Map.of(names, name => (Text(name), Slot {})) }
+}
+
+fn Slots.ask(edit self) {
+  // Asking changes no reading.
+  claim every name: Text {
+    @by_name.get(name)?.latest == (old @by_name).get(name)?.latest
+  }
+
+  @awaited.clear()
+  for name, edit slot in @by_name {
+    if slot.progress is :idle {
+      slot.progress = :queued
+      @queue.push_back(name)
+      @awaited.add(name)
+    }
+  }
+
+  asked.wake_all()
+}
+
+fn Slots.start_next(edit self, now: MonotonicTime) -> Name? {
+  // Nor does starting a read.
+  claim every name: Text {
+    @by_name.get(name)?.latest == (old @by_name).get(name)?.latest
+  }
+
+  name = try @queue.pop_front()
+  @by_name[name].progress = :under_way(now)
+  @newest = name
+  name
+}
+
+fn Slots.deliver(edit self, name: Name, take reading: Reading) {
+  // A reading is kept under its own name, and no other.
+  claim every other: Text {
+    @by_name.get(other)
+      == if other == name { Slot { latest: reading } } else { (old @by_name).get(other) }
+  }
+
+  @by_name[name] = Slot { latest: reading }
+  if @newest == name { @newest = none }
+  @awaited.swap_remove(name)
+  delivered.wake_all()
+  if @awaited.is_empty() { completed.wake_all() }
+}
+
+fn Slots.is_newest_done(self) -> Bool { @newest is none }
+
+fn Slots.is_complete(self) -> Bool { @awaited.is_empty() }
+
+fn Slots.readings(self, now: MonotonicTime) -> Map<Text, Reading> {
+  claim every name: Text { result.get(name) == @by_name.get(name)?.reading(now) }
+
+  var found = Map<Text, Reading>()
+  for name, slot in @by_name { found[name] = slot.reading(now) }
+  found
+}
