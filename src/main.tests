@@ -108,6 +108,16 @@ test "a pass that expired during a suspend doesn't count, even for the first pro
   })
 }
 
+test "a pass expires during a suspend, even if the clock was set back before it" {
+  with_server(() => {
+    report("app disk", "pass\n")
+    move_clock(-1h)
+    wait(1s)
+    move_clock(30m)
+    expect status() == "down weight=0"
+  })
+}
+
 test "a bad config stops it from starting" {
   scenarios.run(main, autostart: false, files: [("config.json", `{"required": []}`)], () => {
     ended = run_command(arguments.join(" "))
