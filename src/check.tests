@@ -62,6 +62,38 @@ test "a pass ages while the machine is suspended" {
   expect disk.problem(steady(2s)) == :stale(1h + 2s)
 }
 
+type Seconds = Int where 0 <= it <= 12
+type Event = runs(Seconds) | suspended(Seconds) | set_back(Seconds)
+type Sight = same_file | empty | missing | unreadable
+
+// A scan follows each event. Only the test knows how much time has really passed.
+test "a result is as old as the time that has passed, whatever happened to the clocks" (
+  history: List<(Event, Sight)>,
+) {
+  var disk = passed_at_noon(), now = at(1s), true_age = 1s
+  for (event, sight) in history {
+    (passed, steady_step, wall_step) = match event {
+      :runs(seconds) => (seconds, seconds, seconds)
+      :suspended(seconds) => (seconds, 0, seconds)
+      :set_back(seconds) => (0, 0, -seconds)
+    }
+
+    true_age += passed * 1s
+    now = Now { steady: now.steady + steady_step * 1s, wall: now.wall + wall_step * 1s }
+    reading: Reading = match sight {
+      :same_file => :written(:passed, noon)
+      :empty => :empty
+      :missing => :missing
+      :unreadable => :unreadable("denied")
+    }
+
+    disk.record(reading, now)
+    if disk.latest is :found(_) {
+      expect disk.problem(now.steady) == if true_age > 10s { Problem.stale(true_age) } else { none }
+    }
+  }
+}
+
 test "a file from the future never passes, even when its time comes" {
   var disk = Check("disk", max_age: 10s)
   for elapsed in [0s, 1h] {
