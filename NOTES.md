@@ -20,7 +20,7 @@
 - A result that's exactly `max_age` old still counts. A stale `fail` is reported as stale.
 - A result that expires before a scan has found the next one is a relapse, however short. So is one that expires while the responder is paused.
 - A file that's dated over a second ahead when it's first seen is `future`, and stays so until its time changes.
-- Setting the clock back doesn't change the age of a result that has been seen. Setting it forward ages results until they're rewritten, as a suspend does. Neither changes the hold or the ramp, unless a scan then finds the rule unmet.
+- Setting the clock back doesn't change the age of a result that has been seen. Setting it forward ages results until they're rewritten, as a suspend does, even if that only undoes setting it back. Neither changes the hold or the ramp, unless a scan then finds the rule unmet.
 - A jump forward of 250 ms or more is noticed before the next probe is answered. A shorter one may wait for the next scan.
 - A missing results folder means that every check is `missing`. A link that leads out of the folder is `unreadable`.
 - Only the first 1,024 bytes of a result file are read. A `pass` has to end before the last of them.

@@ -74,7 +74,7 @@ The proofs believe what the disk, the clocks and the socket report. Each is abou
 - The task that answers probes never touches the disk.
 - A file is a pass only if the first word of its first line is `pass`, and is `empty` only if it has no bytes.
 - A check passes only if its result says so and is no older than its `max_age`, and a new result like that is enough. An empty file can only keep a pass that was already there.
-- Between scans a result ages by the steady clock. Reading it again never makes it younger, even if the clock was set back or the file was missing for a while.
+- Between scans a result ages by the steady clock. Reading it again never makes it younger, even if the clock was set back or the file was missing for a while. Each scan also ages it by at least as much as the wall clock has moved since the last one, which is how a suspend counts.
 
 **Verdict and weight**
 - The weight is above 0 exactly when fresh passes meet the rule, and have for the hold time. So no optional check's result can bring it to 0. A scan that finds the rule unmet, by the new results or the ones that they replace, starts the hold again.

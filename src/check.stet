@@ -18,12 +18,26 @@ fn is_name(text: Str) -> Bool {
 // Both clocks, read together.
 pub data Now { steady: MonotonicTime, wall: Moment }
 
-// A file's time, and its age when it was last seen. From then on it ages by the steady clock, so
+// A file's time, and its age at the last scan. From then on it ages by the steady clock, so
 // that setting the wall clock back doesn't revive an old result. The age is none for a file from
 // the future.
-pub data Stamp { modified: Moment, seen: MonotonicTime, age_when_seen: Duration? }
+pub data Stamp { modified: Moment, seen: Now, age_when_seen: Duration? }
 
-pub fn Stamp.age(self, now: MonotonicTime) -> Duration? { (try @age_when_seen) + (now - @seen) }
+pub fn Stamp.age(self, now: MonotonicTime) -> Duration? {
+  (try @age_when_seen) + (now - @seen.steady)
+}
+
+fn Stamp.new(modified: Moment, now: Now) -> Stamp {
+  age = now.wall - modified
+  Stamp { modified, seen: now, age_when_seen: if age < -max_skew { none } else { max(age, 0s) } }
+}
+
+// The clock that has moved further wins, since the steady one stops while a machine is suspended.
+fn Stamp.aged_to(self, now: Now) -> Stamp {
+  elapsed = max(now.steady - @seen.steady, now.wall - @seen.wall)
+  age_when_seen = @age_when_seen.map(age => max(age + elapsed, now.wall - @modified))
+  Stamp { modified: @modified, seen: now, age_when_seen }
+}
 
 pub type Latest = found(Outcome) | empty | missing | unreadable(cause: Text)
 
@@ -97,11 +111,18 @@ pub spec fn allows_pass(reading: Reading, max_age: Duration, now: Now) -> Bool {
   reading is :empty or (reading is :written(:passed, modified) and now.wall - modified <= max_age)
 }
 
-// The file says pass and is young enough, and either it's new or it was already passing.
+// The file says pass and is young enough. Either it's new, or it was already passing and neither
+// clock has moved far enough since the last scan to end that.
 pub spec fn Check.deserves_pass(self, reading: Reading, now: Now) -> Bool {
   reading is :written(:passed, modified)
     and 0s <= now.wall - modified <= @max_age
-    and (@stamp?.modified != modified or @is_fresh_pass(now.steady))
+    and (@stamp?.modified != modified or (@is_fresh_pass(now.steady) and @outlasts_wall(now.wall)))
+}
+
+spec fn Check.outlasts_wall(self, wall: Moment) -> Bool {
+  @stamp is some(stamp)
+    and stamp.age_when_seen is some(age)
+    and age + (wall - stamp.seen.wall) <= @max_age
 }
 
 // Takes in what the check's file held, just before `now`.
@@ -155,18 +176,25 @@ pub fn Check.record(edit self, take reading: Reading, now: Now) {
     }
   }
 
+  // Whatever the file holds, the result ages by any time that the machine spent suspended.
+  claim if @stamp is some(stamp) { stamp.seen == now }
+  claim if old @stamp is some(before)
+      and @stamp is some(after)
+      and before.modified == after.modified {
+    if after.age_when_seen is some(age) {
+      before.age_when_seen is some(earlier) and earlier + (now.wall - before.seen.wall) <= age
+    }
+  }
+
+  @stamp = @stamp.map(known => known.aged_to(now))
   match take reading {
     :written(outcome, modified) => {
       @latest = :found(outcome)
-      @stamp = stamp_for(modified, @stamp, now)
+      if @stamp?.modified != modified { @stamp = Stamp(modified, now) }
     }
 
     // A check that's rewriting its file keeps its last result, which goes on aging.
-    :empty => if @latest is :found(_) and @stamp is some(known) {
-      @stamp = stamp_for(known.modified, known, now)
-    } else {
-      @latest = :empty
-    }
+    :empty => if @latest is not :found(_) or @stamp is none { @latest = :empty }
     :missing => @latest = :missing
     :unreadable(cause) => @latest = :unreadable(cause)
   }
@@ -177,18 +205,4 @@ pub spec fn Check.after(self, reading: Reading, now: Now) -> Check {
   var next = self
   next.record(reading, now)
   next
-}
-
-fn stamp_for(modified: Moment, previous: Stamp?, now: Now) -> Stamp {
-  wall_age = now.wall - modified
-  age_when_seen: Duration? = if previous is some(known) and known.modified == modified {
-    // The greater age wins, since the steady clock stops while a machine is suspended.
-    known.age(now.steady).map(age => max(age, wall_age))
-  } else if wall_age < -max_skew {
-    none
-  } else {
-    max(wall_age, 0s)
-  }
-
-  Stamp { modified, seen: now.steady, age_when_seen }
 }
