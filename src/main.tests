@@ -307,6 +307,21 @@ test "each change of verdict is logged once, with its most serious reason" {
   })
 }
 
+test "a lapse that's over by the next scan is logged, with the check that caused it" {
+  with_server(one_check("10s"), () => {
+    wait(each(1000ms, 1080ms, 1160ms))
+    since = checkpoint()
+    write_file("results/app", "pass")
+    wait(10s + 10ms)
+    report("app", "pass")
+    expect since.log_lines() == [
+      "the host is waiting: recovery host waiting 30s left",
+      "the host is down: critical app stale 11s old",
+      "the host is waiting: recovery host waiting 30s left",
+    ]
+  })
+}
+
 test "no fault makes a host that's down look healthy, and it's answering again afterward" {
   with_server(two_of_three, () => {
     report("app dns1", "pass")
