@@ -322,6 +322,43 @@ test "a lapse that's over by the next scan is logged, with the check that caused
   })
 }
 
+// Each verdict can come and go between two scans.
+const hasty = `
+  {
+    "required": [{"name": "app", "max_age": "700ms"}],
+    "optional": [{"name": "cache", "max_age": "550ms", "penalty": 30}],
+    "hold": "50ms",
+    "ramp": "120ms"
+  }
+  `
+
+type Rewrite = nothing | app | both
+
+test "every verdict that a prober is given is in the log, in order" (steps: List<(Rewrite, u8)>) {
+  with_server(hasty, () => {
+    since = checkpoint()
+    report("app cache", "pass")
+    var given = List<Text>()
+    for (rewrite, pause) in steps.first_items(12) {
+      given.push(status().cut(' ').0)
+      if rewrite is :app | :both { write_file("results/app", "pass") }
+      if rewrite is :both { write_file("results/cache", "pass") }
+      wait(pause * 1ms)
+    }
+
+    wait(300ms)
+    given.dedup()
+    var matched = 0
+    for line in since.log_lines() {
+      if given.get(matched) is some(next) and line.starts_with("the host is {next}") {
+        matched += 1
+      }
+    }
+
+    expect given[matched..].is_empty()
+  })
+}
+
 test "no fault makes a host that's down look healthy, and it's answering again afterward" {
   with_server(two_of_three, () => {
     report("app dns1", "pass")
