@@ -28,7 +28,7 @@ pub fn serve(socket: net.Socket, edit machine: Host) {
 
   // What's answered is just the latest datagram, and the answer goes to whoever sent that.
   claim before Udp.receive(_, into, _) { into.is_empty() }
-  claim before answer(_, to, asked, _) {
+  claim before answer(_, to, asked, _, _) {
     last Udp.receive(_, filled, _) returned :ok(_, from) and from == to and filled == asked
   }
 
@@ -57,21 +57,20 @@ pub fn serve(socket: net.Socket, edit machine: Host) {
     // This comes before the answer, in case the process was paused while it waited. If the whole
     // machine was suspended, only the wall clock shows that.
     if Clock.monotonic() >= next_scan.steady or Clock.now() >= next_scan.wall {
-      scan(edit machine)
-      log_if_changed(machine, edit logged)
+      scan(edit machine, edit logged)
       ended = read_clocks()
       next_scan = Now { steady: ended.steady + scan_interval, wall: ended.wall + scan_interval }
     }
 
     match received {
-      :ok(_, sender) => answer(socket, sender, datagram, machine)
+      :ok(_, sender) => answer(socket, sender, datagram, machine, edit logged)
       :refused | :timed_out | :canceled => {}
       :closed | :malformed => fail SocketFailed {}
     }
   }
 }
 
-fn scan(edit machine: Host) {
+fn scan(edit machine: Host, edit logged: Verdict?) {
   claim if succeeds { Host.record.calls.size == 1 }
 
   // The host is given what the readers found, and judges it by what the clocks said after that.
@@ -87,13 +86,17 @@ fn scan(edit machine: Host) {
   readings = readers.read_all(max_scan_wait)
 
   // The clocks are read last, so that a file written during the scan isn't from the future.
-  machine.record(readings, read_clocks())
+  now = read_clocks()
+
+  // A result may have expired since the last scan, and the new one would hide that lapse.
+  if logged is not none { log_if_changed(machine, now.steady, edit logged) }
+  machine.record(readings, now)
+  log_if_changed(machine, now.steady, edit logged)
 }
 
 fn read_clocks() -> Now { Now { steady: Clock.monotonic(), wall: Clock.now() } }
 
-fn log_if_changed(machine: Host, edit logged: Verdict?) {
-  now = Clock.monotonic()
+fn log_if_changed(machine: Host, now: MonotonicTime, edit logged: Verdict?) {
   verdict = machine.assess(now).verdict
   if logged == verdict { return }
   logged = verdict
@@ -101,7 +104,13 @@ fn log_if_changed(machine: Host, edit logged: Verdict?) {
   Log.line(system.unquoted_line("the host is {verdict.name}{why}"))
 }
 
-fn answer(socket: net.Socket, sender: net.Peer, datagram: [u8], machine: Host) {
+fn answer(
+  socket: net.Socket,
+  sender: net.Peer,
+  datagram: [u8],
+  machine: Host,
+  edit logged: Verdict?,
+) {
   // A datagram gets one reply at most, and that can't be much longer than it was.
   claim Udp.reply.calls.size <= 1
   claim before Udp.reply(_, to, bytes) { to == sender and bytes.size <= datagram.size + 50 }
@@ -116,10 +125,12 @@ fn answer(socket: net.Socket, sender: net.Peer, datagram: [u8], machine: Host) {
     }
   }
 
-  text = response(datagram, machine, Clock.monotonic()) else return
+  now = Clock.monotonic()
+  text = response(datagram, machine, now) else return
 
   // A prober whose reply is lost asks again, so a full socket mustn't hold up the scans for long.
   _ = tasks.limit_waits(scan_interval, () => Udp.reply(socket, sender, text))
+  log_if_changed(machine, now, edit logged)
 }
 
 fn response(datagram: [u8], machine: Host, now: MonotonicTime) -> Text? {
