@@ -22,14 +22,14 @@ The reply is:
 It logs each change of verdict to standard error. It exits with 0 on SIGTERM, 2 for a bad option or config, and 1 for any other failure. Anyone who can reach the port can read the reasons, so listen on a private address.
 
 ## Result files
-A check writes the file with its name in the results folder. The first line is `pass` or `fail`, and a `fail` may be followed by a message. The file's modification time is the result's time. The files are read four times a second, and their ages are judged again at each probe.
+A check writes the file with its name in the results folder, replacing what was there. The first line is `pass` or `fail`, and a `fail` may be followed by a message. The file's modification time is the result's time. The files are read four times a second, and their ages are judged again at each probe. Reading takes about 3% of a core for 50 checks, and over half a core for 2,000.
 
 ## Config
 [example.json](example.json) has every field.
 
 | Field | Meaning |
 |-|-|
-| `required` | The checks that decide whether the host is healthy, each with a `name` and a `max_age`. Leave room in `max_age` for a run that's late |
+| `required` | The checks that decide whether the host is healthy, each with a `name` and a `max_age`. Make `max_age` at least half a second more than the longest time between a check's runs |
 | `rule` | A required check's name, `all(…)`, `any(…)` or `N of (…)`, which may be nested. It has to name every required check. By default, all of them have to pass |
 | `optional` | Checks that also have a `penalty`, which is the percentage of the weight that they take off while they aren't passing. Penalties add up, but a weight of 1 is always left |
 | `hold` | How long the host has to stay healthy before it gets any traffic. The default is `30s` |
@@ -70,14 +70,14 @@ The proofs believe what the disk, the clocks and the socket report. Each is abou
 - With no `rule`, every required check has to pass. No rule that's accepted can be met with nothing passing.
 
 **Results**
-- What's read from a file is kept under that file's name, and a scan gives each check, required or optional, the reading under its own name. A file's time is taken before its contents, and the clocks are read last.
-- The task that answers probes never touches the disk.
+- What's read from a file is kept under that file's name, and a scan gives each check, required or optional, the latest reading under its own name, or `unreadable busy`. A file's time is taken before its contents, and the clocks are read last.
+- The task that answers probes never opens or reads a file.
 - A file is a pass only if the first word of its first line is `pass`, and is `empty` only if it has no bytes.
 - A check passes only if its result says so and is no older than its `max_age`, and a new result like that is enough. An empty file can only keep a pass that was already there.
 - Between scans a result ages by the steady clock. Reading it again never makes it younger, even if the clock was set back or the file was missing for a while. Each scan also ages it by at least as much as the wall clock has moved since the last one, which is how a suspend counts.
 
 **Verdict and weight**
-- The weight is above 0 exactly when fresh passes meet the rule, and have for the hold time. So no optional check's result can bring it to 0. A scan that finds the rule unmet, by the new results or the ones that they replace, starts the hold again.
+- The weight is above 0 exactly when fresh passes meet the rule, and as far as the scans saw, have for the hold time. So no optional check's result can bring it to 0. A scan that finds the rule unmet, by the new results or the ones that they replace, starts the hold again.
 - The weight is never above the ramp's line, and is exactly that less the penalties, but at least 1.
 - The verdict is the one in the table above. During the ramp it's `ramping`, with or without penalties.
 
