@@ -27,6 +27,7 @@ test "each kind of rule holds for just the right results" {
     ("all(a, b, c)", a and b and c),
     ("any(a, b, c)", a or b or c),
     ("2 of (a, b, c)", (a and b) or (a and c) or (b and c)),
+    ("2 of (a, any(a), b)", a),
     ("all(a, any(b, c))", a and (b or c)),
     (" any( all(a,b), 2 of(b,c) ) ", b and (a or c)),
   ] {
