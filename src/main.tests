@@ -467,3 +467,54 @@ test "a file that hangs counts against its own check, and holds up nothing else"
     expect since.exit_codes() == [0] and checkpoint().at - since.at < 1000
   })
 }
+
+fn app_alone(max_age: Str) -> Text {
+  `{"required": [{"name": "app", "max_age": "` + max_age + `"}], "hold": "0s", "ramp": "0s"}`
+}
+
+const ready = "ready weight=100 omitted=0\n"
+const app_malformed = "down weight=0 omitted=0\ncritical app malformed\n"
+
+fn full_reply() -> Text { send("probe".pad_end(512)) }
+
+// Replaces app's file, and returns the reply a second later.
+fn reply_to(contents: Str) -> Text {
+  write_file("results/app", contents)
+  wait(1s)
+  full_reply()
+}
+
+test "a check that appends its failures doesn't renew its pass" {
+  with_server(app_alone("1s"), () => {
+    report("app", "pass\n")
+    expect full_reply() == ready
+    for count in 1..=10 { report("app", "pass\n" + "fail db refused\n".repeat(count)) }
+    expect full_reply() == app_malformed
+    wait(1s)
+    expect full_reply() == "down weight=0 omitted=0\ncritical app stale 2s old\n"
+  })
+}
+
+test "a pass that's followed by another result is malformed" {
+  with_server(app_alone("1m"), () => {
+    expect reply_to("pass\n") == ready
+    expect reply_to("pass\nfail db refused\n") == app_malformed
+    expect reply_to("pass\npass\n") == app_malformed
+    expect reply_to("pass\r\nchecked 3 disks\r\n\r\n  fail\r\n") == app_malformed
+  })
+}
+
+test "other later lines are ignored, and so is all that follows a fail" {
+  with_server(app_alone("1m"), () => {
+    expect reply_to("pass\nfailures: 0\npassed 12 of 12\nnone will fail\n") == ready
+    expect reply_to("fail db refused\nfail cache refused\npass\n")
+      == "down weight=0 omitted=0\ncritical app failed db refused\n"
+  })
+}
+
+test "a second result is seen only in the first 1,024 bytes" {
+  with_server(app_alone("1m"), () => {
+    expect reply_to("pass\n{"x".repeat(1019)}\nfail\n") == ready
+    expect reply_to("pass\n{"x".repeat(1000)}\nfail\n") == app_malformed
+  })
+}

@@ -40,3 +40,11 @@ test "a longer word that's cut off by the end of the read isn't a pass" {
   io.save("disk", "{" ".repeat(1019)}pass\n")
   expect read("disk") is :written(:passed, _)
 }
+
+test "a later word that's cut off by the end of the read is judged by the part that was read" {
+  word = each("failures", "passed")
+  letters_read = each(0..=6)
+  io.save("disk", "pass\n".pad_end(1024 - letters_read) + word)
+  :written(outcome, _) = read("disk") else panic("it was just saved")
+  expect outcome == if letters_read == 4 { :malformed } else { :passed }
+}
