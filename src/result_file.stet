@@ -49,14 +49,29 @@ fn read_file(path: Path) -> Reading {
   if size == 0 { :empty } else { :written(parse(buffer[..size]), stat.modified.moment()) }
 }
 
+spec fn begins_with_word(line: [u8], word: [u8]) -> Bool {
+  text = line.trim()
+  text.starts_with(word) and (text.size == word.size or text[word.size].is_space())
+}
+
+spec fn holds_result(line: [u8]) -> Bool {
+  begins_with_word(line, "pass") or begins_with_word(line, "fail")
+}
+
 pub fn parse(contents: [u8]) -> Outcome {
-  // It passes exactly when the first word of the first line is `pass`, and that word was read
-  // whole.
-  spec first = contents.cut('\n').0.trim()
+  // A file that's seen to hold more than one result never passes, wherever they are.
+  spec lines = contents.split('\n').list()
+  claim if lines.count(line => holds_result(line)) > 1 { result is not :passed }
+
+  // It passes exactly when the first word of the first line is `pass`, that word was read whole,
+  // and no later line holds a result.
   claim (result is :passed)
-    == (first.starts_with("pass")
-      and (first.size == 4 or first[4].is_space())
-      and not (contents.size == max_read_size and contents.trim_start() == "pass"))
+    == (begins_with_word(lines[0], "pass")
+      and not (contents.size == max_read_size and contents.trim_start() == "pass")
+      and not lines[1..].any(line => holds_result(line)))
+
+  // A file that begins with `fail` has failed, whatever follows. So all others are malformed.
+  claim (result is :failed(_)) == begins_with_word(lines[0], "fail")
 
   // The read ended with this word, which may really be `passive`.
   if contents.size == max_read_size and contents.trim_start() == "pass" { return :malformed }
