@@ -1,7 +1,7 @@
 # Notes
 
 ## Open questions about the spec
-- **What if a check appends to its file?** Only the first line is read, so after `pass`, each `fail` that's added with `>>` renews the pass. The alternatives are to read the last line, or to refuse a file with several results.
+None.
 
 ## Rules that must always hold
 1. A check whose result is too old never counts as passing.
@@ -10,6 +10,7 @@
 4. Optional checks can reduce the weight, but never take the host out of service, even if their files hang.
 5. A reply has as many reasons as fit, most serious first, and states exactly how many were left out.
 6. Nobody can use the responder to flood someone else: a probe gets one reply, which is no longer than the probe unless it's the status line alone.
+7. A file that's seen to hold more than one result never counts as passing.
 
 ## Other rules that a user would notice
 - A start is a recovery: the host waits, with a weight of 0, and then ramps. So restart responders one host at a time.
@@ -18,14 +19,14 @@
 - A result counts from when it's read, which can be 300 ms after it's written. That's why `max_age` needs its half second of room.
 - An empty file keeps the last result until `max_age`, since `echo pass > FILE` empties it for a moment.
 - A result that's replaced before a scan takes it in is never seen, even if it's a `fail`.
-- A result that's exactly `max_age` old still counts. A stale `fail` is reported as stale.
+- A result that's exactly `max_age` old still counts. An older one is reported as stale, even if it's a `fail` or malformed.
 - A result that expires before a scan has found the next one is a relapse, however short. So is one that expires while the responder is paused.
 - A file that's dated over a second ahead when it's first seen is `future`, and stays so until its time changes.
 - At first sight, a file's age is judged by the wall clock. So if that was set back before the responder started, a dead check's old pass can count for one more `max_age`.
 - Setting the clock back doesn't change the age of a result that has been seen. Setting it forward ages results until they're rewritten, as a suspend does, even if that only undoes setting it back. Neither changes the hold or the ramp, unless a scan then finds the rule unmet.
 - A jump forward of 250 ms or more is noticed before the next probe is answered. After a smaller one, a pass can count for that much too long, until the next scan.
 - A missing results folder means that every check is `missing`. A link that leads out of the folder is `unreadable`.
-- Only the first 1,024 bytes of a result file are read. A `pass` has to end before the last of them.
+- The first line's `pass` has to end before the last of the 1,024 bytes that are read.
 - A message is cut to 200 bytes, and its control characters become spaces.
 - A penalty takes effect, and ends, with no ramp. One of 0 only adds a reason. Weights are rounded down.
 - Reasons that are equally serious are in the config's order. Their seconds are rounded up.

@@ -22,7 +22,11 @@ The reply is:
 It logs each change of verdict to standard error. It exits with 0 on SIGTERM, 2 for a bad option or config, and 1 for any other failure. Anyone who can reach the port can read the reasons, so listen on a private address.
 
 ## Result files
-A check writes the file with its name in the results folder, replacing what was there. The first line is `pass` or `fail`, and a `fail` may be followed by a message. The file's modification time is the result's time. The files are read four times a second, and their ages are judged again at each probe. Reading takes about 3% of a core for 50 checks, and over half a core for 2,000.
+A check writes the file with its name in the results folder, replacing what was there. The first line is `pass` or `fail`, and a `fail` may be followed by a message.
+
+Write it with `>`, and not `>>`. A file whose first line is a pass is `malformed` if any later line has `pass` or `fail` as its first word. Other later lines are ignored, as is all that follows a first line of `fail`. Only the first 1,024 bytes are read, so a result beyond them isn't seen, and a later word that they cut off is judged by the part that was read.
+
+The file's modification time is the result's time. The files are read four times a second, and their ages are judged again at each probe. Reading takes about 3% of a core for 50 checks, and over half a core for 2,000.
 
 ## Config
 [example.json](example.json) has every field.
@@ -72,7 +76,7 @@ The proofs believe what the disk, the clocks and the socket report. Each is abou
 **Results**
 - What's read from a file is kept under that file's name, and a scan gives each check, required or optional, the latest reading under its own name, or `unreadable busy`. A file's time is taken before its contents, and the clocks are read last.
 - The task that answers probes never opens or reads a file.
-- A file is a pass only if the first word of its first line is `pass`, and is `empty` only if it has no bytes.
+- A file whose first 1,024 bytes hold more than one result is never a pass. It's a pass exactly when the first word of its first line is `pass`, read whole, and no later line in those bytes has `pass` or `fail` as its first word. It has failed exactly when that first word is `fail`, and is `empty` only if it has no bytes.
 - A check passes only if its result says so and is no older than its `max_age`, and a new result like that is enough. An empty file can only keep a pass that was already there.
 - Between scans a result ages by the steady clock. Reading it again never makes it younger, even if the clock was set back or the file was missing for a while. Each scan also ages it by at least as much as the wall clock has moved since the last one, which is how a suspend counts.
 
@@ -94,7 +98,7 @@ The proofs believe what the disk, the clocks and the socket report. Each is abou
 ### Only tested
 - Decoding the config's JSON and its durations, that a valid config is accepted, and that a written rule is parsed to the rule that it means.
 - Which datagrams are probes, and which id they have.
-- Telling `fail` from `malformed` and `missing` from `unreadable`, that a good file is read at all, and cleaning and cutting a message.
+- Telling `missing` from `unreadable`, that a good file is read at all, and cleaning and cutting a message.
 - That the loop uses the host and the folder that the options name, and joins that folder to a check's name correctly.
 - That each scan has every file read again, and that a file that hangs holds up no other file and no probe.
 - When scans happen: four times a second, and before an answer once the process was paused or the wall clock has jumped ahead.

@@ -1,5 +1,5 @@
 // Reads the file that a local check leaves. Its first line is `pass` or `fail`, and then perhaps a
-// message. Its modification time says when the check ran.
+// message. A pass has to be the only result in it. Its modification time says when the check ran.
 import io
 
 const max_read_size = 1024
@@ -60,26 +60,46 @@ spec fn holds_result(line: [u8]) -> Bool {
 
 pub fn parse(contents: [u8]) -> Outcome {
   // A file that's seen to hold more than one result never passes, wherever they are.
-  spec lines = contents.split('\n').list()
-  claim if lines.count(line => holds_result(line)) > 1 { result is not :passed }
+  spec seen = contents.parts('\n')
+  claim if seen.count(line => holds_result(line)) > 1 { result is not :passed }
 
   // It passes exactly when the first word of the first line is `pass`, that word was read whole,
   // and no later line holds a result.
   claim (result is :passed)
-    == (begins_with_word(lines[0], "pass")
+    == (begins_with_word(seen[0], "pass")
       and not (contents.size == max_read_size and contents.trim_start() == "pass")
-      and not lines[1..].any(line => holds_result(line)))
+      and not seen[1..].any(line => holds_result(line)))
 
   // A file that begins with `fail` has failed, whatever follows. So all others are malformed.
-  claim (result is :failed(_)) == begins_with_word(lines[0], "fail")
+  claim (result is :failed(_)) == begins_with_word(seen[0], "fail")
+
+  lines = contents.split('\n').list()
+  (word, message) = cut_first_word(lines[0])
+  if word == "fail" { return :failed(printable(message)) }
+  if word != "pass" { return :malformed }
 
   // The read ended with this word, which may really be `passive`.
   if contents.size == max_read_size and contents.trim_start() == "pass" { return :malformed }
-  line = contents.cut('\n').0.trim()
-  word_size = line.find_where(byte => byte.is_space()) else line.size
-  word = line[..word_size]
-  if word == "pass" { return :passed }
-  if word == "fail" { :failed(printable(line[word_size..].trim())) } else { :malformed }
+
+  // A check that appends to its file would otherwise keep its first pass fresh for good.
+  if lines[1..].any(line => is_result(line)) { :malformed } else { :passed }
+}
+
+fn is_result(line: [u8]) -> Bool {
+  claim result == holds_result(line)
+
+  word = cut_first_word(line).0
+  word == "pass" or word == "fail"
+}
+
+// Returns a line's first word, and the rest of it.
+fn cut_first_word(line: [u8]) -> ([u8], [u8]) {
+  claim (result.0 == "pass") == begins_with_word(line, "pass")
+  claim (result.0 == "fail") == begins_with_word(line, "fail")
+
+  text = line.trim()
+  word_size = text.find_where(byte => byte.is_space()) else text.size
+  (text[..word_size], text[word_size..].trim())
 }
 
 // A message ends up in a balancer's logs, and on terminals.
