@@ -1,4 +1,6 @@
 // These tests run the real main on a simulated network, disk and clock.
+import file_details
+import io
 import tasks
 import server/scenarios {
   checkpoint, close, kill, main_host, start, move_clock, remove_file, run_command, send_sigterm,
@@ -516,5 +518,53 @@ test "a second result is seen only in the first 1,024 bytes" {
   with_server(app_alone("1m"), () => {
     expect reply_to("pass\n{"x".repeat(1019)}\nfail\n") == ready
     expect reply_to("pass\n{"x".repeat(1000)}\nfail\n") == app_malformed
+  })
+}
+
+fn numbered(prefix: Str, count: Size) -> List<Text> {
+  List.filled_by(count, at => "{prefix}{at + 1}")
+}
+
+// app has a max_age of 2s, and each optional check a penalty of 5.
+fn app_and_optional(names: [Text]) -> Text {
+  optional = names.map(name => `{"name": "` + name + `", "max_age": "1h", "penalty": 5}`)
+  `{"required": [{"name": "app", "max_age": "2s"}], "hold": "0s", "ramp": "0s", "optional": [`
+    + optional.join(", ")
+    + "]}"
+}
+
+// Leaves passes behind links to results/mount, so that one fault can hang them all.
+fn pass_on_mount(names: [Text]) {
+  for name in names { write_file("results/mount/{name}", "pass\n") }
+  main_host().run_function(() => {
+    results = io.Folder.open_to_edit("results")
+    for name in names {
+      file_details.make_symlink_below(results, name, "mount/{name}")
+    }
+  })
+}
+
+// Rewrites app's pass every half second, and returns the statuses that were given meanwhile.
+fn statuses_while_app_passes(seconds: Int) -> List<Text> {
+  var given = List<Text>()
+  for tenth in 0..seconds * 10 {
+    if tenth % 5 == 0 { write_file("results/app", "pass\n") }
+    wait(100ms)
+    given.push(status())
+  }
+
+  given
+}
+
+test "eight optional files that hang cost their penalties, and never take the host out" {
+  names = numbered("o", 8)
+  with_server(app_and_optional(names), () => {
+    pass_on_mount(names)
+    expect statuses_while_app_passes(1).last() == "ready weight=100"
+    set_disk_fault(:stalled("results/mount"))
+    expect not statuses_while_app_passes(4).any(given => given.ends_with("weight=0"))
+    expect full_reply()
+      == "degraded weight=60 omitted=0\n"
+        + names.map(name => "optional {name} unreadable busy\n").join("")
   })
 }
