@@ -525,10 +525,13 @@ fn numbered(prefix: Str, count: Size) -> List<Text> {
   List.filled_by(count, at => "{prefix}{at + 1}")
 }
 
-// app has a max_age of 2s, and each optional check a penalty of 5.
-fn app_and_optional(names: [Text]) -> Text {
+// Each optional check has a penalty of 5.
+fn app_and_optional(max_age: Str, names: [Text]) -> Text {
   optional = names.map(name => `{"name": "` + name + `", "max_age": "1h", "penalty": 5}`)
-  `{"required": [{"name": "app", "max_age": "2s"}], "hold": "0s", "ramp": "0s", "optional": [`
+  `{"required": [{"name": "app", "max_age": "`
+    + max_age
+    + `"}], `
+    + `"hold": "0s", "ramp": "0s", "optional": [`
     + optional.join(", ")
     + "]}"
 }
@@ -558,7 +561,7 @@ fn statuses_while_app_passes(seconds: Int) -> List<Text> {
 
 test "eight optional files that hang cost their penalties, and never take the host out" {
   names = numbered("o", 8)
-  with_server(app_and_optional(names), () => {
+  with_server(app_and_optional("2s", names), () => {
     pass_on_mount(names)
     expect statuses_while_app_passes(1).last() == "ready weight=100"
     set_disk_fault(:stalled("results/mount"))
@@ -566,5 +569,18 @@ test "eight optional files that hang cost their penalties, and never take the ho
     expect full_reply()
       == "degraded weight=60 omitted=0\n"
         + names.map(name => "optional {name} unreadable busy\n").join("")
+  })
+}
+
+test "a thousand optional files that hang at once never take the host out" {
+  set_time_limit(120s)
+  names = numbered("o", 1000)
+  with_server(app_and_optional("1s", names), () => {
+    pass_on_mount(names)
+    set_disk_fault(:stalled("results/mount"))
+    report("app", "pass\n")
+    given = statuses_while_app_passes(4)
+    expect not given.any(each => each.ends_with("weight=0"))
+    expect given.last() == "degraded weight=1"
   })
 }

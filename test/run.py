@@ -6,6 +6,7 @@ import fcntl
 import json
 import multiprocessing
 import os
+import resource
 import signal
 import socket
 import subprocess
@@ -15,13 +16,19 @@ LARGEST_DATAGRAM = 65507
 
 
 @contextlib.contextmanager
-def responder(folder, names, optional_names=()):
+def responder(folder, names, optional_names=(), max_descriptors=None):
     required = [{"name": name, "max_age": "1h"} for name in names]
     optional = [{"name": name, "max_age": "1h", "penalty": 30} for name in optional_names]
     with open("config.json", "w") as file:
         json.dump({"required": required, "optional": optional, "hold": "0s", "ramp": "0s"}, file)
     options = ["--listen", "127.0.0.1:0", "--config", "config.json", "--results", folder]
-    server = subprocess.Popen([os.environ["PROGRAM"]] + options, stdout=subprocess.PIPE)
+
+    def set_limit():
+        if max_descriptors:
+            resource.setrlimit(resource.RLIMIT_NOFILE, (max_descriptors, max_descriptors))
+
+    command = [os.environ["PROGRAM"]] + options
+    server = subprocess.Popen(command, stdout=subprocess.PIPE, preexec_fn=set_limit)
     try:
         yield server, ("127.0.0.1", int(server.stdout.readline().split(b":")[-1]))
         server.terminate()
@@ -41,9 +48,9 @@ def probe(address, size=512):
     raise AssertionError("no reply")
 
 
-def wait_for(address, expected):
+def wait_for(address, expected, size=512):
     deadline = time.monotonic() + 20
-    while (reply := "".join(probe(address))) != expected:
+    while (reply := "".join(probe(address, size))) != expected:
         assert time.monotonic() < deadline, reply
         time.sleep(0.05)
 
@@ -139,6 +146,24 @@ def leased_optional_file():
             wait_for(address, down("failed") + reason)
 
 
+def more_leased_files_than_descriptors():
+    names = [f"o{number}" for number in range(300)]
+    os.mkdir("crowded")
+    write("crowded/app", "pass\n")
+    signal.signal(signal.SIGIO, signal.SIG_IGN)
+    with contextlib.ExitStack() as held:
+        for name in names:
+            file = held.enter_context(open(f"crowded/{name}", "w"))
+            fcntl.fcntl(file, fcntl.F_SETLEASE, fcntl.F_WRLCK)
+        with responder("crowded", ["app"], names, max_descriptors=256) as (_, address):
+            degraded = "degraded weight=1 omitted=300\n"
+            wait_for(address, degraded, size=0)
+            write("crowded/app", "fail\n")
+            wait_for(address, "down weight=0 omitted=300\ncritical app failed\n", size=50)
+            write("crowded/app", "pass\n")
+            wait_for(address, degraded, size=0)
+
+
 def many_checks():
     names = [f"check{number:04}" for number in range(2000)]
     os.mkdir("many")
@@ -183,5 +208,6 @@ if __name__ == "__main__":
     real_files()
     odd_optional_files()
     leased_optional_file()
+    more_leased_files_than_descriptors()
     many_checks()
     scans_and_stops_in_a_flood()
