@@ -584,3 +584,34 @@ test "a thousand optional files that hang at once never take the host out" {
     expect given.last() == "degraded weight=1"
   })
 }
+
+test "a required result counts within half a second, however many optional files hang" {
+  set_time_limit(120s)
+  names = numbered("o", each(5, 70, 1200))
+  with_server(app_and_optional("1h", names), () => {
+    pass_on_mount(names)
+    set_disk_fault(:stalled("results/mount"))
+    for is_pass in [true, false, true, false, true, false, true] {
+      write_file("results/app", if is_pass { "pass" } else { "fail" })
+      wait(500ms)
+      expect (status() != "down weight=0") == is_pass
+    }
+  })
+}
+
+test "required files that hang hold up no other, so one pass still meets `any`" {
+  names = numbered("r", each(5, 70))
+  required = (names + ["app"]).map(name => `{"name": "` + name + `", "max_age": "2s"}`)
+  rule = "any({names.join(", ")}, app)"
+  config_text = `{"required": [`
+    + required.join(", ")
+    + `], "rule": "`
+    + rule
+    + `", "hold": "0s", "ramp": "0s"}`
+  with_server(config_text, () => {
+    pass_on_mount(names)
+    report("app", "pass\n")
+    set_disk_fault(:stalled("results/mount"))
+    expect statuses_while_app_passes(4).all(given => given == "ready weight=100")
+  })
+}
