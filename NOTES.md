@@ -1,13 +1,13 @@
 # Notes
 
 ## Open questions about the spec
-None.
+- **How many hung files must a host outlast?** Optional files can't use up the required ones' readers or descriptors. But on a dead mount each hung read keeps a thread, and a process has stacks for 28,000 reads. So if the system allows fewer threads than there are hung files, or that many hang, required files wait too. The alternative is a fixed limit on optional reads, which would let fewer hung files hold up the other optional ones.
 
 ## Rules that must always hold
 1. A check whose result is too old never counts as passing.
 2. A host whose rule isn't met gets no traffic.
 3. A recovered host gets no traffic until it has stayed healthy for the hold time, and then its share climbs no faster than the ramp. Any relapse starts that again.
-4. Optional checks can reduce the weight, but never take the host out of service, even if their files hang.
+4. Optional checks can reduce the weight, but never take the host out of service. However many of their files hang, a healthy host keeps some traffic.
 5. A reply has as many reasons as fit, most serious first, and states exactly how many were left out.
 6. Nobody can use the responder to flood someone else: a probe gets one reply, which is no longer than the probe unless it's the status line alone.
 7. A file that's seen to hold more than one result never counts as passing.
@@ -35,4 +35,5 @@ None.
 - A rule means just what it says. A part that's only written differently isn't a repeat, so one pass may meet `2 of (a, any(a), b)`.
 - The config is read once, at the start.
 - A file that takes 2 s to read is `unreadable busy`. Until then its check keeps its last result, which goes on aging.
+- At most one optional file is read at a time for every two descriptors that the process may have, or fewer if memory is short. If that many hang, the other optional checks keep their last results, which go on aging. The same goes for required files, which are counted apart.
 - A scan holds up a probe for at most 50 ms, and leaves the reads that haven't ended to the next scan. At the start, the first answer waits up to 2 s for them.

@@ -101,11 +101,12 @@ The proofs believe what the disk, the clocks and the socket report. Each is abou
 - Telling `missing` from `unreadable`, that a good file is read at all, and cleaning and cutting a message.
 - That the loop uses the host and the folder that the options name, and joins that folder to a check's name correctly.
 - That each scan has every file read again, and that a file that hangs holds up no other file and no probe.
+- That optional files that hang never delay a required one. That's tried with up to 1,200 of them, and with more than the process has descriptors.
 - When scans happen: four times a second, and before an answer once the process was paused or the wall clock has jumped ahead.
 - That the program doesn't crash or hang, whatever a file or a datagram holds. The proofs don't rule that out.
 - That any one reason fits in 512 bytes, the log, and the exit codes.
 
-The tests compare the host with a plain model, and run the server on a simulated clock, disk and network. They also run the built program with odd files, one that hangs, 2,000 checks, the largest datagram and a flood.
+The tests compare the host with a plain model, and run the server on a simulated clock, disk and network. They also run the built program with odd files, 300 that hang, 2,000 checks, the largest datagram and a flood.
 
 ### Checked at run time
 That a reason is exactly one line. If one weren't, the responder would stop rather than send it.

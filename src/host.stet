@@ -34,11 +34,16 @@ pub fn Host.new(
   Host { required, optional, rule, pace }
 }
 
-pub fn Host.check_names(self) -> List<Name> {
+pub fn Host.required_names(self) -> List<Name> {
   claim every each in @required { result.has(each.name) }
+
+  @required.map(each => copy each.name)
+}
+
+pub fn Host.optional_names(self) -> List<Name> {
   claim every each in @optional { result.has(each.check.name) }
 
-  @required.map(each => copy each.name) + @optional.map(each => copy each.check.name)
+  @optional.map(each => copy each.check.name)
 }
 
 spec fn Host.is_healthy(self, now: MonotonicTime) -> Bool { @rule.is_met(@required, now) }

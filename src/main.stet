@@ -30,7 +30,7 @@ fn main() {
   socket = net.listen_udp(options.listen.host, options.listen.port)
   port = net.LocalPort.of_socket(socket) else Int(options.listen.port)  // 0 means any free one.
   Console.line("listening on {options.listen.line_with_port(port)}")
-  with Desk = readers.Slots(machine.check_names()) {
+  with Desk = readers.Slots(machine.required_names(), machine.optional_names()) {
     tasks.cancel_when(
       () => responder.serve(socket, edit machine),
       () => tasks.cancel_when(

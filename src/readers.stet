@@ -1,6 +1,9 @@
 // Reads the result files, apart from the task that answers probes. They're read in turn, but a slow
 // read is left to finish by itself, so a file that hangs holds up no other. A file isn't read again
 // until its last read has ended, so one that hangs for good ties up just one thread.
+//
+// Required and optional files have a lane each, with its own queue and its own readers, so that no
+// number of optional files can keep a required one waiting.
 import cores
 import tasks
 import ./check { Name }
@@ -19,7 +22,14 @@ const completed = tasks.Notify.new()
 pub shared port Desk = Slots { ask, start_next, deliver, is_newest_done, is_complete, readings }
 
 // Runs until it's canceled.
-pub fn run(folder: Path) { tasks.workers(wait_for_turn, name => read_one(folder, name)) }
+pub fn run(folder: Path) {
+  tasks.cancel_when(() => run_lane(folder, :required), () => run_lane(folder, :optional))
+}
+
+// A pool has one reader for every two descriptors, so a full one leaves some for the other lane.
+fn run_lane(folder: Path, lane: Lane) {
+  tasks.workers(() => wait_for_turn(lane), name => read_one(folder, name))
+}
 
 // Has every file read again, and waits for that for no longer than `patience`.
 pub fn read_all(patience: Duration) -> Map<Text, Reading> {
@@ -30,9 +40,9 @@ pub fn read_all(patience: Duration) -> Map<Text, Reading> {
   Desk.readings(Clock.monotonic())
 }
 
-fn wait_for_turn() -> tasks.Next<Name> {
-  _ = delivered.wait_until(head_start, () => Desk.is_newest_done())
-  asked.wait_for_item(() => Desk.start_next(Clock.monotonic()))
+fn wait_for_turn(lane: Lane) -> tasks.Next<Name> {
+  _ = delivered.wait_until(head_start, () => Desk.is_newest_done(lane))
+  asked.wait_for_item(() => Desk.start_next(lane, Clock.monotonic()))
 }
 
 fn read_one(folder: Path, name: Name) {
@@ -52,9 +62,10 @@ fn read_one(folder: Path, name: Name) {
 
 fn file_of(folder: Path, name: Name) -> Path { "{folder}/{name}" }
 
+type Lane = required | optional
 type Progress = idle | queued | under_way(since: MonotonicTime)
 
-data Slot { latest: Reading = :unreadable("busy"), progress: Progress = :idle }
+data Slot { lane: Lane, latest: Reading = :unreadable("busy"), progress: Progress = :idle }
 
 fn Slot.reading(self, now: MonotonicTime) -> Reading {
   if @progress is :under_way(since) and now - since >= read_limit {
@@ -64,15 +75,28 @@ fn Slot.reading(self, now: MonotonicTime) -> Reading {
   }
 }
 
+// One lane's reads.
+data Turns {
+  queue: Deque<Name> = Deque(),
+  newest: Name? = none,  // the read that started last, if it's still under way
+}
+
 pub type Slots {
   by_name: Map<Text, Slot>,
-  queue: Deque<Name> = Deque(),
-  newest: Name? = none,        // the read that started last, if it's still under way
+  required: Turns = Turns {},
+  optional: Turns = Turns {},
   awaited: Set<Text> = Set(),  // the reads that this scan asked for, and hasn't had yet
 }
 
-pub fn Slots.new(names: [Name]) -> Slots {
-  Slots { by_name: Map.of(names, name => (Text(name), Slot {})) }
+pub fn Slots.new(required: [Name], optional: [Name]) -> Slots {
+  var by_name = Map<Text, Slot>()
+  for name in optional { by_name[name] = Slot { lane: :optional } }
+  for name in required { by_name[name] = Slot { lane: :required } }
+  Slots { by_name }
+}
+
+fn Slots.turns(self, lane: Lane) -> edit Turns {
+  if lane is :required { @required } else { @optional }
 }
 
 fn Slots.ask(edit self) {
@@ -85,7 +109,8 @@ fn Slots.ask(edit self) {
   for name, edit slot in @by_name {
     if slot.progress is :idle {
       slot.progress = :queued
-      @queue.push_back(name)
+      edit turns = if slot.lane is :required { @required } else { @optional }
+      turns.queue.push_back(name)
       @awaited.add(name)
     }
   }
@@ -93,33 +118,34 @@ fn Slots.ask(edit self) {
   asked.wake_all()
 }
 
-fn Slots.start_next(edit self, now: MonotonicTime) -> Name? {
+fn Slots.start_next(edit self, lane: Lane, now: MonotonicTime) -> Name? {
   // Nor does starting a read.
   claim every name: Text {
     @by_name.get(name)?.latest == (old @by_name).get(name)?.latest
   }
 
-  name = try @queue.pop_front()
+  name = try @turns(lane).queue.pop_front()
   @by_name[name].progress = :under_way(now)
-  @newest = name
+  @turns(lane).newest = name
   name
 }
 
 fn Slots.deliver(edit self, name: Name, take reading: Reading) {
   // A reading is kept under its own name, and no other.
+  claim @by_name.get(name) is some(slot) and slot.latest == reading and slot.progress is :idle
   claim every other: Text {
-    @by_name.get(other)
-      == if other == name { Slot { latest: reading } } else { (old @by_name).get(other) }
+    other == name or @by_name.get(other) == (old @by_name).get(other)
   }
 
-  @by_name[name] = Slot { latest: reading }
-  if @newest == name { @newest = none }
+  lane = @by_name[name].lane
+  @by_name[name] = Slot { lane, latest: reading }
+  if @turns(lane).newest == name { @turns(lane).newest = none }
   @awaited.swap_remove(name)
   delivered.wake_all()
   if @awaited.is_empty() { completed.wake_all() }
 }
 
-fn Slots.is_newest_done(self) -> Bool { @newest is none }
+fn Slots.is_newest_done(self, lane: Lane) -> Bool { @turns(lane).newest is none }
 
 fn Slots.is_complete(self) -> Bool { @awaited.is_empty() }
 
