@@ -28,11 +28,15 @@ pub fn run(folder: Path) {
 
 // A pool has one reader for every two descriptors, so a full one leaves some for the other lane.
 fn run_lane(folder: Path, lane: Lane) {
-  tasks.workers(() => wait_for_turn(lane), name => read_one(folder, name))
+  tasks.workers(
+    () => wait_for_turn(lane),
+    name => read_one(folder, name) catch cores.Interrupted(_) {},
+  )
 }
 
 // Has every file read again, and waits for that for no longer than `patience`.
 pub fn read_all(patience: Duration) -> Map<Text, Reading> {
+  claim before Desk.readings { Desk.ask called }
   claim last Desk.readings returned found and identical(found, result)
 
   Desk.ask()
@@ -51,12 +55,10 @@ fn read_one(folder: Path, name: Name) {
     given == name and last result_file.read(path) returned reading and path == file_of(folder, name)
   }
 
-  reading = cores.without_blocking(
-    () => result_file.read(file_of(folder, name))
-  ) catch cores.Interrupted(_) {
-    return
-  }
+  // Every read is delivered, whatever it found, unless it's interrupted.
+  claim if succeeds { Desk.deliver called } else { fails cores.Interrupted }
 
+  reading = cores.without_blocking(() => result_file.read(file_of(folder, name)))
   Desk.deliver(name, reading)
 }
 
@@ -82,14 +84,22 @@ data Turns {
 }
 
 pub type Slots {
-  by_name: Map<Text, Slot>,
+  by_name: Map<Name, Slot>,
   required: Turns = Turns {},
   optional: Turns = Turns {},
   awaited: Set<Text> = Set(),  // the reads that this scan asked for, and hasn't had yet
 }
+  // A file that's marked as waiting really is in its lane's queue.
+  claim every name, slot in @by_name {
+    if slot.progress is :queued { @turns(slot.lane).queue.has(name) }
+  }
 
 pub fn Slots.new(required: [Name], optional: [Name]) -> Slots {
-  var by_name = Map<Text, Slot>()
+  // Every check has a slot, and a required one is never in the optional lane.
+  claim every name in required { result.by_name.get(name) == Slot { lane: :required } }
+  claim every name in optional { result.by_name.get(name)?.progress == :idle }
+
+  var by_name = Map<Name, Slot>()
   for name in optional { by_name[name] = Slot { lane: :optional } }
   for name in required { by_name[name] = Slot { lane: :required } }
   Slots { by_name }
@@ -100,6 +110,12 @@ fn Slots.turns(self, lane: Lane) -> edit Turns {
 }
 
 fn Slots.ask(edit self) {
+  // A new read is asked for of every file that has none waiting or under way, whatever it held.
+  claim every name, before in old @by_name {
+    @by_name.get(name)
+      == if before.progress is :idle { Slot { ..before, progress: :queued } } else { before }
+  }
+
   // Asking changes no reading.
   claim every name: Text {
     @by_name.get(name)?.latest == (old @by_name).get(name)?.latest
@@ -107,6 +123,10 @@ fn Slots.ask(edit self) {
 
   @awaited.clear()
   for name, edit slot in @by_name {
+    invariant every other, each in @by_name {
+      if each.progress is :queued { @turns(each.lane).queue.has(other) }
+    }
+
     if slot.progress is :idle {
       slot.progress = :queued
       edit turns = if slot.lane is :required { @required } else { @optional }
@@ -119,7 +139,13 @@ fn Slots.ask(edit self) {
 }
 
 fn Slots.start_next(edit self, lane: Lane, now: MonotonicTime) -> Name? {
-  // Nor does starting a read.
+  // The file that has waited longest in the lane is next, and no other is marked as under way.
+  claim result == (old self).turns(lane).queue.first()
+  claim every name: Text {
+    if result != name { @by_name.get(name) == (old @by_name).get(name) }
+  }
+
+  // Starting a read changes no reading.
   claim every name: Text {
     @by_name.get(name)?.latest == (old @by_name).get(name)?.latest
   }
