@@ -2,6 +2,7 @@
 
 ## Open questions about the spec
 - **How many hung files must a host outlast?** Optional files can't use up the required ones' readers or descriptors. But on a dead mount each hung read keeps a thread, and a process has stacks for 28,000 reads. So if the system allows fewer threads than there are hung files, or that many hang, required files wait too. The alternative is a fixed limit on optional reads, which would let fewer hung files hold up the other optional ones.
+- **Is a file repaired while a read of it still hangs?** Not here. It's read again only once that read ends, as the ticket's rule for scans has it. So a file that's replaced while its old mount stays dead is `unreadable busy` until a restart. The alternative is to give up on the read and start another, which costs a thread each time.
 
 ## Rules that must always hold
 1. A check whose result is too old never counts as passing.
@@ -11,6 +12,7 @@
 5. A reply has as many reasons as fit, most serious first, and states exactly how many were left out.
 6. Nobody can use the responder to flood someone else: a probe gets one reply, which is no longer than the probe unless it's the status line alone.
 7. A file that's seen to hold more than one result never counts as passing.
+8. A file that's repaired is noticed, whatever was wrong with it.
 
 ## Other rules that a user would notice
 - A start is a recovery: the host waits, with a weight of 0, and then ramps. So restart responders one host at a time.

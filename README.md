@@ -75,6 +75,7 @@ The proofs believe what the disk, the clocks and the socket report. Each is abou
 
 **Results**
 - What's read from a file is kept under that file's name, and a scan gives each check, required or optional, the latest reading under its own name, or `unreadable busy`. A file's time is taken before its contents, and the clocks are read last.
+- Each scan asks for a new read of every file that has none waiting or under way, whatever the file held before. A file that's waiting is in a queue for its readers, and a read that ends is delivered, whatever it found, which frees the file for the next scan.
 - The task that answers probes never opens or reads a file.
 - A file whose first 1,024 bytes hold more than one result is never a pass. It's a pass exactly when the first word of its first line is `pass`, read whole, and no later line in those bytes has `pass` or `fail` as its first word. It has failed exactly when that first word is `fail`, and is `empty` only if it has no bytes.
 - A check passes only if its result says so and is no older than its `max_age`, and a new result like that is enough. An empty file can only keep a pass that was already there.
@@ -100,7 +101,7 @@ The proofs believe what the disk, the clocks and the socket report. Each is abou
 - Which datagrams are probes, and which id they have.
 - Telling `missing` from `unreadable`, that a good file is read at all, and cleaning and cutting a message.
 - That the loop uses the host and the folder that the options name, and joins that folder to a check's name correctly.
-- That each scan has every file read again, and that a file that hangs holds up no other file and no probe.
+- That the readers take up each read that's asked for, so that a repaired file is noticed, and that a file that hangs holds up no other file and no probe.
 - That optional files that hang never delay a required one. That's tried with up to 1,200 of them, and with more than the process has descriptors.
 - When scans happen: four times a second, and before an answer once the process was paused or the wall clock has jumped ahead.
 - That the program doesn't crash or hang, whatever a file or a datagram holds. The proofs don't rule that out.

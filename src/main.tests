@@ -615,3 +615,63 @@ test "required files that hang hold up no other, so one pass still meets `any`" 
     expect statuses_while_app_passes(4).all(given => given == "ready weight=100")
   })
 }
+
+test "a malformed file that's repaired is noticed" {
+  with_server(app_alone("1m"), () => {
+    expect reply_to("oops\n") == app_malformed
+    expect reply_to("pass\n") == ready
+  })
+}
+
+table Damage | problem: Str {
+  failed     | "failed"
+  garbled    | "malformed"
+  appended   | "malformed"
+  emptied    | "empty"
+  removed    | "missing"
+  denied     | "unreadable denied"
+  hung       | "unreadable busy"
+  backdated  | "stale"
+  postdated  | "future"
+}
+
+fn damage_file(path: Str, damage: Damage) {
+  match damage {
+    :failed => write_file(path, "fail\n")
+    :garbled => write_file(path, "oops\n")
+    :appended => write_file(path, "pass\nfail\n")
+    :removed => remove_file(path)
+    :denied => main_host().edit_disk(disk => disk.denied.push(path))
+    :hung => set_disk_fault(:stalled(path))
+    :backdated => write_pass_dated(path, -2h)
+    :postdated => write_pass_dated(path, 2h)
+    :emptied => {
+      remove_file(path)  // Otherwise it would keep its pass.
+      wait(300ms)
+      write_file(path, "")
+    }
+  }
+}
+
+fn write_pass_dated(path: Str, offset: Duration) {
+  move_clock(offset)
+  write_file(path, "pass\n")
+  move_clock(-offset)
+}
+
+test "a file that's repaired is noticed, whatever was wrong with it, and for however long" {
+  name = each("app", "cache")
+  damage = each(Damage.all)
+  with_server(app_and_optional("1h", ["cache"]), () => {
+    report("app cache", "pass\n")
+    for broken_for in [3s, 1m] {
+      damage_file("results/{name}", damage)
+      wait(broken_for)
+      expect full_reply().contains("{name} {damage.problem}")
+      set_disk_fault(:ok)
+      main_host().edit_disk(disk => disk.denied.clear())
+      report("app cache", "pass\n")
+      expect full_reply() == ready
+    }
+  })
+}
