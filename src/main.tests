@@ -577,11 +577,12 @@ test "a thousand optional files that hang at once never take the host out" {
   names = numbered("o", 1000)
   with_server(app_and_optional("1s", names), () => {
     pass_on_mount(names)
+    wait(2s)  // This gets them read, so that each is a reason only once its own read has hung.
     set_disk_fault(:stalled("results/mount"))
     report("app", "pass\n")
     given = statuses_while_app_passes(4)
     expect not given.any(each => each.ends_with("weight=0"))
-    expect given.last() == "degraded weight=1"
+    expect send("probe") == "degraded weight=1 omitted=1000\n"
   })
 }
 
