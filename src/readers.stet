@@ -19,7 +19,7 @@ const asked = tasks.Notify.new()
 const delivered = tasks.Notify.new()
 const completed = tasks.Notify.new()
 
-pub shared port Desk = Slots { ask, start_next, deliver, is_newest_done, is_complete, readings }
+pub shared port Desk = Slots { ask, start_next, deliver, is_clear, is_complete, readings }
 
 // Runs until it's canceled.
 pub fn run(folder: Path) {
@@ -45,7 +45,7 @@ pub fn read_all(patience: Duration) -> Map<Text, Reading> {
 }
 
 fn wait_for_turn(lane: Lane) -> tasks.Next<Name> {
-  _ = delivered.wait_until(head_start, () => Desk.is_newest_done(lane))
+  _ = delivered.wait_until(head_start, () => Desk.is_clear(lane))
   asked.wait_for_item(() => Desk.start_next(lane, Clock.monotonic()))
 }
 
@@ -171,7 +171,10 @@ fn Slots.deliver(edit self, name: Name, take reading: Reading) {
   if @awaited.is_empty() { completed.wake_all() }
 }
 
-fn Slots.is_newest_done(self, lane: Lane) -> Bool { @turns(lane).newest is none }
+// The optional lane also gives way to the required one, since two reads at once cost more.
+fn Slots.is_clear(self, lane: Lane) -> Bool {
+  @turns(lane).newest is none and (lane is :required or @required.queue.is_empty())
+}
 
 fn Slots.is_complete(self) -> Bool { @awaited.is_empty() }
 
