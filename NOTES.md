@@ -1,7 +1,7 @@
 # Notes
 
 ## Open questions about the spec
-- **How many hung files must a host outlast?** Optional files can't use up the required ones' readers or descriptors. But on a dead mount each hung read keeps a thread, and a process has stacks for 28,000 reads. So if the system allows fewer threads than there are hung files, or that many hang, required files wait too. The alternative is a fixed limit on optional reads, which would let fewer hung files hold up the other optional ones.
+- **How many hung files must a host outlast?** Optional files have readers of their own, at most one for every two descriptors. But on a dead mount each hung read keeps a thread, and a process has stacks for 28,000 reads. So if the system allows fewer threads than there are hung files, or that many hang, required files wait too. The alternative is a fixed limit on optional reads, which would let fewer hung files hold up the other optional ones.
 - **Is a file repaired while a read of it still hangs?** Not here. It's read again only once that read ends, as the ticket's rule for scans has it. So a file that's replaced while its old mount stays dead is `unreadable busy` until a restart. The alternative is to give up on the read and start another, which costs a thread each time.
 
 ## Rules that must always hold

@@ -102,7 +102,7 @@ The proofs believe what the disk, the clocks and the socket report. Each is abou
 - Telling `missing` from `unreadable`, that a good file is read at all, and cleaning and cutting a message.
 - That the loop uses the host and the folder that the options name, and joins that folder to a check's name correctly.
 - That the readers take up each read that's asked for, so that a repaired file is noticed, and that a file that hangs holds up no other file and no probe.
-- That optional files that hang never delay a required one. That's tried with up to 1,200 of them, and with more than the process has descriptors.
+- That optional files that hang never delay a required one. That's tried with up to 1,200 of them, and with more under leases than the process has descriptors. A real dead mount isn't tried.
 - When scans happen: four times a second, and before an answer once the process was paused or the wall clock has jumped ahead.
 - That the program doesn't crash or hang, whatever a file or a datagram holds. The proofs don't rule that out.
 - That any one reason fits in 512 bytes, the log, and the exit codes.
