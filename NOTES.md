@@ -1,18 +1,21 @@
 # Notes
 
 ## Open questions about the spec
-- **How many hung files must a host outlast?** Optional files have readers of their own, at most one for every two descriptors. But on a dead mount each hung read keeps a thread, and a process has stacks for 28,000 reads. So if the system allows fewer threads than there are hung files, or that many hang, required files wait too. The alternative is a fixed limit on optional reads, which would let fewer hung files hold up the other optional ones.
-- **Is a file repaired while a read of it still hangs?** Not here. It's read again only once that read ends, as the ticket's rule for scans has it. So a file that's replaced while its old mount stays dead is `unreadable busy` until a restart. The alternative is to give up on the read and start another, which costs a thread each time.
+- **Does a good config still take effect if a bad one follows close behind?** Not if it's still waiting when the bad one is read, since the last signal decides. The config in effect stays, with `config host rejected`. The alternative is to let the good one take effect, and report the rejection beside it.
+- **Should a config file that hangs count as rejected?** Not here, since a start would wait for it too. The old config applies, with no new reason, until the read ends or another signal starts a new one. The alternative is a time limit, which would show the hang in replies, but refuse a slow file that a start accepts.
 
 ## Rules that must always hold
 1. A check whose result is too old never counts as passing.
 2. A host whose rule isn't met gets no traffic.
 3. A recovered host gets no traffic until it has stayed healthy for the hold time, and then its share climbs no faster than the ramp. Any relapse starts that again.
-4. Optional checks can reduce the weight, but never take the host out of service. However many of their files hang, a healthy host keeps some traffic.
+4. Optional checks can reduce the weight, but never take the host out of service. However many of their files hang, a healthy host keeps some traffic, up to the limit on hung reads below.
 5. A reply has as many reasons as fit, most serious first, and states exactly how many were left out.
 6. Nobody can use the responder to flood someone else: a probe gets one reply, which is no longer than the probe unless it's the status line alone.
 7. A file that's seen to hold more than one result never counts as passing.
-8. A file that's repaired is noticed, whatever was wrong with it.
+8. A file that's repaired is noticed, whatever was wrong with it, once any read of it that hung has ended.
+9. A host that meets both its old rule and its new one never loses its place in service, or in its recovery, to a reload.
+10. A reload never makes a kept check's result younger, and never shortens a hold or a ramp that has begun.
+11. Every reply follows one whole config that was accepted, never a mix or a rejected one.
 
 ## Other rules that a user would notice
 - A start is a recovery: the host waits, with a weight of 0, and then ramps. So restart responders one host at a time.
@@ -35,7 +38,10 @@
 - A check's name is a letter and up to 63 more letters, digits, `_`, `-` or `.`, and is unique.
 - A config needs at least one required check, and can't have unknown fields, unless STET_UNKNOWN_KEYS=warn is set. A rule can't name an optional check, repeat a part in one group, ask for none or for more than a group has, or be over 32 levels deep.
 - A rule means just what it says. A part that's only written differently isn't a repeat, so one pass may meet `2 of (a, any(a), b)`.
-- The config is read once, at the start.
+- A reload takes effect at a scan, just after the old config has taken that scan in.
+- A reload waits up to 2 s for a new check's file that's empty, as for one that's slow, since it may be in the middle of a rewrite.
+- A host needn't outlast more hung reads than it can have threads.
+- A file is read again only once its hung read ends, even if its check is moved, or dropped and added again. Until then, that read counts among the required or the optional ones, as it did when it began.
 - A file that takes 2 s to read is `unreadable busy`. Until then its check keeps its last result, which goes on aging.
 - At most one optional file is read at a time for every two descriptors that the process may have, or fewer if memory is short. If that many hang, the other optional checks keep their last results, which go on aging. The same goes for required files, which are counted apart.
 - A scan holds up a probe for at most 50 ms, and leaves the reads that haven't ended to the next scan. At the start, the first answer waits up to 2 s for them.
