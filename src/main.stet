@@ -1,4 +1,5 @@
 // readiness --listen HOST:PORT --config FILE --results FOLDER
+// readiness --check --config FILE
 //
 // Tells a load balancer, over UDP, whether this machine should get work.
 
@@ -17,24 +18,33 @@ claim never uses Udp.reply except [responder.answer]
 claim never uses responder.answer except [responder.serve]
 
 data Options is cli.Cli {
-  listen: net.Address,  // where probes arrive
-  config: cli.File,     // the checks and their rules, in JSON
-  results: cli.File,    // the folder where the checks leave their results
+  listen: net.Address?,  // where probes arrive (required, except with --check)
+  config: cli.File,      // the checks and their rules, in JSON
+  results: cli.File?,    // the folder of the checks' results (required, except with --check)
+  check: Bool,           // only say whether the config would be accepted
 }
 
-// The exit code is 0 after SIGTERM, 2 for a bad option or config, and 1 for any other failure.
+// The exit code is 0 after SIGTERM or a good --check, 2 for a bad option or config, and 1 for any
+// other failure.
 fn main() {
   options = cli.read<Options>("readiness")
+  if options.check {
+    _ = config.load(options.config.path())
+    return Console.line("ok")
+  }
+
+  address = options.listen else fail cli.invalid("readiness", "--listen is needed")
+  results = options.results else fail cli.invalid("readiness", "--results is needed")
   var machine = config.load(options.config.path())
   _serving = serving.begin()
-  socket = net.listen_udp(options.listen.host, options.listen.port)
-  port = net.LocalPort.of_socket(socket) else Int(options.listen.port)  // 0 means any free one.
-  Console.line("listening on {options.listen.line_with_port(port)}")
+  socket = net.listen_udp(address.host, address.port)
+  port = net.LocalPort.of_socket(socket) else Int(address.port)  // 0 means any free one.
+  Console.line("listening on {address.line_with_port(port)}")
   with Desk = readers.Slots(machine.required_names(), machine.optional_names()) {
     tasks.cancel_when(
       () => responder.serve(socket, edit machine),
       () => tasks.cancel_when(
-        () => readers.run(options.results.path()),
+        () => readers.run(results.path()),
         () => { _ = Signal.wait_for_term() },
       ),
     )

@@ -676,3 +676,36 @@ test "a file that's repaired is noticed, whatever was wrong with it, and for how
     }
   })
 }
+
+test "--check accepts a good config, and uses neither the port nor the results" {
+  with_server(sample_config.utf8_lossy(), () => {
+    report("app", "pass")
+    set_disk_fault(:stalled("results"), optional: true)
+    others = each("", "--listen 127.0.0.1:8090", "--results results")
+    expect run_command("--check --config config.json {others}")
+      == scenarios.CommandResult { stdout: "ok\n" }
+  })
+}
+
+test "--check refuses a bad config just as a start does" {
+  scenarios.run(main, autostart: false, () => {
+    (contents, complaint): (Str?, Str) = each(
+      (`{"required":[]}`, "at least one check has to be required"),
+      (`{`, "must be JSON"),
+      (none, "no such file"),
+    )
+    if contents is some(text) { write_file("config.json", text) }
+    checked = run_command("--check --config config.json")
+    expect checked.exit_code == 2 and checked.stdout == "" and checked.stderr.contains(complaint)
+    expect checked == run_command(arguments.join(" "))
+  })
+}
+
+test "a start still needs --listen and --results" {
+  scenarios.run(main, autostart: false, files: [("config.json", sample_config)], () => {
+    (given, left_out) =
+      each(("--results results", "--listen"), ("--listen 127.0.0.1:8090", "--results"))
+    ended = run_command("--config config.json {given}")
+    expect ended.exit_code == 2 and ended.stderr.contains("{left_out} is needed")
+  })
+}
