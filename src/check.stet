@@ -200,6 +200,14 @@ pub fn Check.record(edit self, take reading: Reading, now: Now) {
   }
 }
 
+// The same result, just as old, judged by another limit.
+pub fn Check.with_max_age(self, max_age: Duration) -> Check {
+  claim result.name == @name and result.max_age == max_age
+  claim result.latest == @latest and result.stamp == @stamp
+
+  Check { ..self, max_age }
+}
+
 // What `record` makes of a check, for claims about a whole scan.
 pub spec fn Check.after(self, reading: Reading, now: Now) -> Check {
   var next = self

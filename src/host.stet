@@ -1,7 +1,7 @@
 // Combines the checks into one verdict and one weight.
 import ./check { Check, Name, Now }
 import ./reason { Penalty, Reason }
-import ./recovery { Pace, Stage, Weight }
+import ./recovery { Pace, Recovery, Stage, Weight }
 import ./result_file { Reading }
 import ./rule { Rule }
 
@@ -16,8 +16,8 @@ pub type Host {
   pub readonly required: List<Check>,
   pub readonly optional: List<Optional>,
   pub readonly rule: Rule,
-  pub readonly pace: Pace,
-  healthy_since: MonotonicTime? = none,  // The rule has held without a break since this scan.
+  pub readonly pace: Pace,     // for the next recovery
+  recovery: Recovery? = none,  // The rule has held without a break since this began.
 }
   claim @rule.is_sound(@required.size)
 
@@ -29,7 +29,7 @@ pub fn Host.new(
 ) -> Host {
   proved require rule.is_sound(required.size)
   claim result.required == required and result.optional == optional
-  claim result.rule == rule and result.pace == pace and result.healthy_since is none
+  claim result.rule == rule and result.pace == pace and result.recovery is none
 
   Host { required, optional, rule, pace }
 }
@@ -65,13 +65,13 @@ spec fn is_updated(before: Check, after: Check, readings: Map<Text, Reading>, no
 // Takes in one scan of the result files, which ended at `now`.
 pub fn Host.record(edit self, readings: Map<Text, Reading>, now: Now) {
   // A healthy spell goes on only if the old results lasted until the new ones came.
-  claim @healthy_since
+  claim @recovery
     == if not @is_healthy(now.steady) {
       none
-    } else if (old self).is_healthy(now.steady) and old @healthy_since is not none {
-      old @healthy_since
+    } else if (old self).is_healthy(now.steady) and old @recovery is not none {
+      old @recovery
     } else {
-      now.steady
+      Recovery { since: now.steady, pace: @pace }
     }
 
   // A scan changes nothing that the config set.
@@ -85,38 +85,123 @@ pub fn Host.record(edit self, readings: Map<Text, Reading>, now: Now) {
     is_updated(before.check, @optional[at].check, readings, now)
   }
 
-  unbroken_since = if @rule.holds(@required, now.steady) { @healthy_since } else { none }
+  unbroken = @unbroken_recovery(now.steady)
   for edit each in @required { each.record(readings.get(each.name) else :missing, now) }
   for edit each in @optional {
     each.check.record(readings.get(each.check.name) else :missing, now)
   }
 
-  @healthy_since = if @rule.holds(@required, now.steady) {
-    unbroken_since else now.steady
-  } else {
-    none
+  @recovery = @next_recovery(unbroken, now.steady)
+}
+
+fn Host.unbroken_recovery(self, now: MonotonicTime) -> Recovery? {
+  if @rule.holds(@required, now) { @recovery } else { none }
+}
+
+fn Host.next_recovery(self, unbroken: Recovery?, now: MonotonicTime) -> Recovery? {
+  if not @rule.holds(@required, now) { return none }
+  unbroken else Recovery { since: now, pace: @pace }
+}
+
+spec fn Host.has_check(self, wanted: Check) -> Bool {
+  @required.has(wanted) or @optional.any(each => each.check == wanted)
+}
+
+spec fn Host.has_name(self, name: Text) -> Bool {
+  @required.any(each => each.name == name) or @optional.any(each => each.check.name == name)
+}
+
+// A check has its new max_age. If the host had one of that name, it has that one's result and age.
+spec fn is_carried_over(before: Host, given: Check, after: Check) -> Bool {
+  after.name == given.name
+    and after.max_age == given.max_age
+    and if before.has_name(given.name) {
+      before.required.any(each => has_same_result(each, after))
+        or before.optional.any(each => has_same_result(each.check, after))
+    } else {
+      after == given
+    }
+}
+
+spec fn has_same_result(a: Check, b: Check) -> Bool {
+  a.name == b.name and a.latest == b.latest and a.stamp == b.stamp
+}
+
+// Changes to the config of `next`, which also has the results of the checks that are new.
+pub fn Host.reload(edit self, next: Host, now: MonotonicTime) {
+  // All of the config is the new one's.
+  claim @rule == next.rule and @pace == next.pace
+  claim @required.size == next.required.size and @optional.size == next.optional.size
+  claim every at, given in next.optional { @optional[at].penalty == given.penalty }
+  claim every at, given in next.required { is_carried_over(old self, given, @required[at]) }
+  claim every at, given in next.optional {
+    is_carried_over(old self, given.check, @optional[at].check)
   }
+
+  // A recovery goes on if both rules are met, and begins if only the new one is.
+  claim @recovery
+    == if not @is_healthy(now) {
+      none
+    } else if (old self).is_healthy(now) and old @recovery is not none {
+      old @recovery
+    } else {
+      Recovery { since: now, pace: next.pace }
+    }
+
+  // A host that meets both rules is neither set back nor hurried, now or later.
+  claim every later: MonotonicTime {
+    if (old self).stage(now) is not none and (old self).stage(later) is some(due) {
+      if @is_healthy(now) and @is_healthy(later) { @stage(later) == due }
+    }
+  }
+
+  // A reload is no way around the hold for a host that was down.
+  claim every later: MonotonicTime {
+    if not (old self).is_healthy(now) and later - now < next.pace.hold {
+      @assess(later).weight == 0
+    }
+  }
+
+  unbroken = @unbroken_recovery(now)
+  known = @checks_by_name()
+  self = Host(
+    next.required.map(each => carry_over(known, each)),
+    next.optional.map(each => Optional { ..each, check: carry_over(known, each.check) }),
+    next.rule,
+    next.pace,
+  )
+  @recovery = @next_recovery(unbroken, now)
+}
+
+fn Host.checks_by_name(self) -> Map<Name, Check> {
+  claim every name: Text { result.has(name) == @has_name(name) }
+  claim every name, each in result { each.name == name and @has_check(each) }
+
+  var found = Map<Name, Check>()
+  for each in @required { found[each.name] = each }
+  for each in @optional { found[each.check.name] = each.check }
+  found
+}
+
+fn carry_over(known: Map<Name, Check>, given: Check) -> Check {
+  if known.get(given.name) is some(kept) { kept.with_max_age(given.max_age) } else { given }
 }
 
 // Returns none if the host is down. Results may have expired since the last scan.
 fn Host.stage(self, now: MonotonicTime) -> Stage? {
   claim result
-    == if @is_healthy(now) and @healthy_since is some(since) {
-      @pace.stage(now - since)
-    } else {
-      none
-    }
+    == if @is_healthy(now) and @recovery is some(spell) { spell.stage(now) } else { none }
 
-  if @rule.holds(@required, now) { @pace.stage(now - try @healthy_since) } else { none }
+  @unbroken_recovery(now)?.stage(now)
 }
 
 // README.md's table of verdicts.
 spec fn Host.due_verdict(self, now: MonotonicTime) -> Verdict {
   if not @is_healthy(now) { return :down }
-  since = @healthy_since else return :down
+  Recovery { since, pace } = @recovery else return :down
   healthy_for = (now - since).micros()
-  if healthy_for < @pace.hold.micros() { return :waiting }
-  if healthy_for < @pace.hold.micros() + @pace.ramp.micros() { return :ramping }
+  if healthy_for < pace.hold.micros() { return :waiting }
+  if healthy_for < pace.hold.micros() + pace.ramp.micros() { return :ramping }
   if @optional.any(each => each.penalty > 0 and not each.check.is_fresh_pass(now)) {
     :degraded
   } else {
@@ -128,15 +213,14 @@ pub fn Host.assess(self, now: MonotonicTime) -> Assessment {
   // It gets traffic exactly when it's healthy, and has been for the hold time. So no
   // optional check can take it out of service.
   claim (result.weight > 0)
-    == (@is_healthy(now) and @healthy_since is some(since) and now - since >= @pace.hold)
+    == (@is_healthy(now) and @recovery is some(spell) and now - spell.since >= spell.pace.hold)
 
   // It never gets more than the ramp allows.
-  claim if @healthy_since is some(since) { result.weight <= @pace.stage(now - since).share() }
+  claim if @recovery is some(spell) { result.weight <= spell.stage(now).share() }
 
   // Each optional check without a fresh pass takes off its penalty, but 1 is always left.
-  claim if result.weight > 0 and @healthy_since is some(since) {
-    result.weight
-      == max(1, @pace.stage(now - since).share() * max(0, 100 - @lost_percent(now)) / 100)
+  claim if result.weight > 0 and @recovery is some(spell) {
+    result.weight == max(1, spell.stage(now).share() * max(0, 100 - @lost_percent(now)) / 100)
   }
 
   // A host with no fresh pass at all never gets traffic, whatever its rule is.
@@ -183,10 +267,10 @@ spec fn Optional.reason(self, now: MonotonicTime) -> Reason? {
 }
 
 spec fn Host.recovery_reasons(self, now: MonotonicTime) -> [Reason] {
-  since = @healthy_since else return []
+  Recovery { since, pace } = @recovery else return []
   match @due_verdict(now) {
-    :waiting => [:waiting(@pace.hold - (now - since))]
-    :ramping => [:ramping(@pace.ramp - (now - since - @pace.hold))]
+    :waiting => [:waiting(pace.hold - (now - since))]
+    :ramping => [:ramping(pace.ramp - (now - since - pace.hold))]
     :down | :degraded | :ready => []
   }
 }

@@ -46,40 +46,99 @@ test "reasons are most serious first, and ties keep the config's order" {
 // The model below is written from the rules, not from the code. It keeps each file's last word and
 // time, and looks at the host's health every half second, where the real one looks only at scans.
 type Which = a | b | c | d | x | y | z
-type Step = all_pass | passes(Which) | breaks(Which) | remove(Which) | tick | scan_and_tick
+
+type Step =
+  | all_pass
+  | passes(Which)
+  | breaks(Which)
+  | remove(Which)
+  | tick
+  | scan_and_tick
+  | reload(Plan)
+
+// The configs that a reload changes between. Checks are added, dropped, reordered and moved.
+table Plan | rule_text: Str           | max_age: Duration | hold: Duration | ramp: Duration {
+  usual    | "all(a, 2 of (b, c, d))" | 3s                | 2s             | 3s
+  loose    | "any(b, a)"              | 5s                | 0s             | 1s
+  strict   | "all(x, a)"              | 1s                | 4s             | 0s
+}
+
+fn Plan.required(self) -> List<Which> {
+  match self {
+    :usual => [:a, :b, :c, :d]
+    :loose => [:b, :a]
+    :strict => [:x, :a]
+  }
+}
+
+fn Plan.penalties(self) -> List<(Which, Penalty)> {
+  match self {
+    :usual => [(:x, 10), (:y, 50), (:z, 10)]
+    :loose => [(:y, 20), (:c, 5)]
+    :strict => []
+  }
+}
+
+fn Plan.has(self, which: Which) -> Bool {
+  @required().has(which) or @penalties().any(each => each.0 == which)
+}
+
+fn Plan.host(self) -> Host {
+  names = @required().map(which => Name(which.name))
+  Host(
+    names.map(name => Check(name, @max_age)),
+    @penalties()
+      .map(((which, penalty)) => Optional { check: Check(Name(which.name), @max_age), penalty }),
+    rule.parse(@rule_text, names),
+    Pace { hold: @hold, ramp: @ramp },
+  )
+}
 
 data Written { is_pass: Bool, time: Duration }
 
 data Model {
+  plan: Plan = :usual,
+  began_with: Plan = :usual,  // the plan when the host was last down
   scanned: Map<Which, Written> = Map(),
   time: Duration = 0s,
   healthy_for: Duration? = none,
 }
 
 fn Model.passes(self, which: Which) -> Bool {
-  @scanned.get(which) is some(file) and file.is_pass and @time - file.time <= 3s
+  @scanned.get(which) is some(file) and file.is_pass and @time - file.time <= @plan.max_age
 }
 
 fn Model.is_healthy(self) -> Bool {
-  @passes(:a) and [Which.b, :c, :d].count(which => @passes(which)) >= 2
+  match @plan {
+    :usual => @passes(:a) and [Which.b, :c, :d].count(which => @passes(which)) >= 2
+    :loose => @passes(:a) or @passes(:b)
+    :strict => @passes(:a) and @passes(:x)
+  }
+}
+
+fn Model.judge(edit self) {
+  if @healthy_for is none { @began_with = @plan }
+  @healthy_for = if @is_healthy() { @healthy_for else 0s } else { none }
 }
 
 fn Model.expected(self) -> Assessment {
   ms = (@healthy_for else return Assessment { verdict: :down, weight: 0 }).ms()
-  if ms < 2000 { return Assessment { verdict: :waiting, weight: 0 } }
+  (hold, ramp) = (@began_with.hold.ms(), @began_with.ramp.ms())
+  if ms < hold { return Assessment { verdict: :waiting, weight: 0 } }
   var kept = 100
-  if not @passes(:x) { kept -= 10 }
-  if not @passes(:y) { kept -= 50 }
-  if not @passes(:z) { kept -= 10 }
-  if ms >= 5000 {
+  for (which, penalty) in @plan.penalties() {
+    if not @passes(which) { kept -= penalty }
+  }
+
+  if ms >= hold + ramp {
     return Assessment { verdict: if kept == 100 { :ready } else { :degraded }, weight: kept }
   }
 
-  Assessment { verdict: :ramping, weight: max(1, (1 + 99 * (ms - 2000) / 3000) * kept / 100) }
+  Assessment { verdict: :ramping, weight: max(1, (1 + 99 * (ms - hold) / ramp) * kept / 100) }
 }
 
 fn run_beside_model(steps: [Step]) {
-  var machine = new_host("all(a, 2 of (b, c, d))"), model = Model {}, files = Map<Which, Written>()
+  var machine = Plan.usual.host(), model = Model {}, files = Map<Which, Written>()
   for step in steps {
     match step {
       :all_pass => for which in Which.all {
@@ -92,7 +151,19 @@ fn run_beside_model(steps: [Step]) {
       :scan_and_tick => {
         machine.record(readings_of(files), at(model.time))
         model.scanned = files
-        model.healthy_for = if model.is_healthy() { model.healthy_for else 0s } else { none }
+        model.judge()
+      }
+      :reload(plan) => {
+        var next = plan.host()
+        next.record(readings_of(files), at(model.time))
+        machine.reload(next, start + model.time)
+        for which in Which.all.filter(each => not model.plan.has(each)) {
+          model.scanned.swap_remove(which)
+          if files.get(which) is some(file) { model.scanned[which] = file }
+        }
+
+        model.plan = plan
+        model.judge()
       }
     }
 
@@ -107,7 +178,9 @@ fn run_beside_model(steps: [Step]) {
 
     expect machine.assess(start + model.time) == model.expected()
     expect checks_blamed(machine.reasons(start + model.time))
-      == Which.all.filter(which => not model.passes(which)).map(which => Text(which.name))
+      == Which.all
+        .filter(which => model.plan.has(which) and not model.passes(which))
+        .map(which => Text(which.name))
   }
 }
 
@@ -138,4 +211,11 @@ test "a host agrees with a plain model" (healthy_ticks: u8, steps: List<Step>) {
 
 test "a lapse between two scans starts the recovery again" {
   run_beside_model(healthy + List.filled(each(5, 6), Step.tick) + healthy + healthy)
+}
+
+test "two reloads agree with the model, at each point of a recovery and as results expire" {
+  recovering = List.filled(each(1, 5, 11), healthy).flat_map(pair => copy pair)
+  aging = List.filled(each(0, 3, 7), Step.tick)
+  reloads: List<Step> = [:reload(each(Plan.all)), :tick, :reload(each(Plan.all))]
+  run_beside_model(recovering + aging + reloads + recovering)
 }

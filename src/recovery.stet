@@ -5,6 +5,9 @@ pub type Weight = Int where 0 <= it <= 100
 
 pub data Pace { hold: Duration, ramp: Duration } where hold >= 0s, ramp >= 0s
 
+// A spell of health. It keeps the pace that it began with, even if the config changes.
+pub data Recovery { since: MonotonicTime, pace: Pace }
+
 pub type Stage = waiting(left: Duration) | ramping(share: Weight, left: Duration) | recovered
 
 pub fn Stage.share(self) -> Weight {
@@ -36,6 +39,8 @@ pub fn Pace.stage(self, healthy_for: Duration) -> Stage {
   climbed = 99 * i128(ramped_for.micros()) / i128(@ramp.micros())
   :ramping(1 + Int(climbed), @ramp - ramped_for)
 }
+
+pub fn Recovery.stage(self, now: MonotonicTime) -> Stage { @pace.stage(now - @since) }
 
 // Staying healthy for longer never costs a host any traffic.
 pub proof fn share_never_falls(pace: Pace, shorter: Duration, longer: Duration) {
