@@ -18,6 +18,7 @@ pub type Host {
   pub readonly rule: Rule,
   pub readonly pace: Pace,     // for the next recovery
   recovery: Recovery? = none,  // The rule has held without a break since this began.
+  was_reload_rejected: Bool = false,
 }
   claim @rule.is_sound(@required.size)
 
@@ -30,6 +31,7 @@ pub fn Host.new(
   proved require rule.is_sound(required.size)
   claim result.required == required and result.optional == optional
   claim result.rule == rule and result.pace == pace and result.recovery is none
+  claim not result.was_reload_rejected
 
   Host { required, optional, rule, pace }
 }
@@ -76,6 +78,7 @@ pub fn Host.record(edit self, readings: Map<Text, Reading>, now: Now) {
 
   // A scan changes nothing that the config set.
   claim @rule == old @rule and @pace == old @pace
+  claim @was_reload_rejected == old @was_reload_rejected
   claim @required.size == old @required.size and @optional.size == old @optional.size
   claim every at, before in old @optional { @optional[at].penalty == before.penalty }
 
@@ -130,7 +133,7 @@ spec fn has_same_result(a: Check, b: Check) -> Bool {
 // Changes to the config of `next`, which also has the results of the checks that are new.
 pub fn Host.reload(edit self, next: Host, now: MonotonicTime) {
   // All of the config is the new one's.
-  claim @rule == next.rule and @pace == next.pace
+  claim @rule == next.rule and @pace == next.pace and not @was_reload_rejected
   claim @required.size == next.required.size and @optional.size == next.optional.size
   claim every at, given in next.optional { @optional[at].penalty == given.penalty }
   claim every at, given in next.required { is_carried_over(old self, given, @required[at]) }
@@ -171,6 +174,13 @@ pub fn Host.reload(edit self, next: Host, now: MonotonicTime) {
     next.pace,
   )
   @recovery = @next_recovery(unbroken, now)
+}
+
+pub fn Host.reject_reload(edit self) {
+  claim identical(self, Host { ..old self, was_reload_rejected: true })
+  claim every now: MonotonicTime { @assess(now) == (old self).assess(now) }
+
+  @was_reload_rejected = true
 }
 
 fn Host.checks_by_name(self) -> Map<Name, Check> {
@@ -275,11 +285,16 @@ spec fn Host.recovery_reasons(self, now: MonotonicTime) -> [Reason] {
   }
 }
 
+spec fn Host.config_reasons(self) -> [Reason] {
+  if @was_reload_rejected { [:config_rejected] } else { [] }
+}
+
 // All that's keeping the host from its best, in the config's order.
 spec fn Host.due_reasons(self, now: MonotonicTime) -> [Reason] {
   range_list(0, @required.size).filter_map(at => @required_reason(at, now))
     + @optional.filter_map(each => each.reason(now))
     + @recovery_reasons(now)
+    + @config_reasons()
 }
 
 // Most serious first. Ties are in the config's order.
@@ -295,11 +310,13 @@ pub fn Host.reasons(self, now: MonotonicTime) -> List<Reason> {
   // The first reason is a critical check exactly when the rule isn't met.
   claim (result.first() is some(:critical(_, _))) == not @is_healthy(now)
 
-  // There's one for each check without a fresh pass, and one for a recovery that's under way.
+  // There's one for each check without a fresh pass, one for a recovery that's under way, and one
+  // for a rejected config.
   claim result.size
     == @required.count(each => not each.is_fresh_pass(now))
       + @optional.count(each => not each.check.is_fresh_pass(now))
-      + if @due_verdict(now) is :waiting | :ramping { 1 } else { 0 }
+      + (if @due_verdict(now) is :waiting | :ramping { 1 } else { 0 })
+      + if @was_reload_rejected { 1 } else { 0 }
 
   var found = @find_reasons(now)
   spec unsorted = found
@@ -343,6 +360,7 @@ fn Host.find_reasons(self, now: MonotonicTime) -> List<Reason> {
     some(:recovered) | none => {}
   }
 
+  if @was_reload_rejected { found.push(:config_rejected) }
   found
 }
 
@@ -350,7 +368,8 @@ proof fn due_reasons_add_up(machine: Host, now: MonotonicTime) {
   claim machine.due_reasons(now).size
     == machine.required.count(each => not each.is_fresh_pass(now))
       + machine.optional.count(each => not each.check.is_fresh_pass(now))
-      + if machine.due_verdict(now) is :waiting | :ramping { 1 } else { 0 }
+      + (if machine.due_verdict(now) is :waiting | :ramping { 1 } else { 0 })
+      + if machine.was_reload_rejected { 1 } else { 0 }
 
   prove every n in 0..=machine.required.size {
     range_list(0, n).filter_map(at => machine.required_reason(at, now)).size

@@ -43,6 +43,15 @@ test "reasons are most serious first, and ties keep the config's order" {
   expect reasons_for("any(a, b, c, d)", "b c d y z") == "recovery host, optional x, tolerated a"
 }
 
+test "a rejected config is the least serious reason, until a reload is accepted" {
+  var machine = new_host("any(a, b, c, d)")
+  machine.reject_reload()
+  machine.record(Map.of_pairs([("a", Reading.written(:passed, at(0s).wall))]), at(0s))
+  expect machine.reasons(start).last_items(2) == [:tolerated("d", :missing), :config_rejected]
+  machine.reload(new_host("any(a, b, c, d)"), start)
+  expect machine.reasons(start).last() == :tolerated("d", :missing)
+}
+
 // The model below is written from the rules, not from the code. It keeps each file's last word and
 // time, and looks at the host's health every half second, where the real one looks only at scans.
 type Which = a | b | c | d | x | y | z

@@ -10,15 +10,17 @@ pub type Reason =
   | ramping(left: Duration)
   | optional(name: Name, problem: Problem, penalty: Penalty)
   | tolerated(name: Name, problem: Problem)  // a required check that others are covering for
+  | config_rejected                          // by the latest reload
 
 // The order in README.md's table of reasons.
 pub spec fn Reason.is_more_serious(self, other: Reason) -> Bool {
   match self {
     :critical(_, _) => other is not :critical(_, _)
-    :waiting(_) | :ramping(_) => other is :optional(_, _, _) | :tolerated(_, _)
-    :optional(_, _, penalty) =>
-      other is :tolerated(_, _) or (other is :optional(_, _, smaller) and smaller < penalty)
-    :tolerated(_, _) => false
+    :waiting(_) | :ramping(_) => other is :optional(_, _, _) | :tolerated(_, _) | :config_rejected
+    :optional(_, _, penalty) => other is :tolerated(_, _) | :config_rejected
+      or (other is :optional(_, _, smaller) and smaller < penalty)
+    :tolerated(_, _) => other is :config_rejected
+    :config_rejected => false
   }
 }
 
@@ -33,6 +35,7 @@ pub fn Reason.rank(self) -> Int {
     :waiting(_) | :ramping(_) => 1
     :optional(_, _, penalty) => 102 - penalty
     :tolerated(_, _) => 103
+    :config_rejected => 104
   }
 }
 
@@ -47,6 +50,7 @@ pub spec fn Reason.wording(self) -> [u8] {
     :ramping(left) => "recovery host ramping " + seconds_wording(left) + " left\n"
     :optional(name, problem, _) => "optional " + name + " " + problem_wording(problem) + "\n"
     :tolerated(name, problem) => "tolerated " + name + " " + problem_wording(problem) + "\n"
+    :config_rejected => "config host rejected\n"
   }
 }
 
@@ -82,6 +86,7 @@ pub fn Reason.line(self) -> Line {
     :ramping(left) => "recovery host ramping {whole_seconds(left)}s left\n"
     :optional(name, problem, _) => "optional {name} {describe(problem)}\n"
     :tolerated(name, problem) => "tolerated {name} {describe(problem)}\n"
+    :config_rejected => "config host rejected\n"
   }
 }
 

@@ -9,6 +9,7 @@ expect Reason.waiting(1us).line() == "recovery host waiting 1s left\n"
 expect Reason.ramping(60s).line() == "recovery host ramping 60s left\n"
 expect Reason.optional("gpu", :future, 5).line() == "optional gpu future\n"
 expect Reason.tolerated("dns", :unreadable("denied")).line() == "tolerated dns unreadable denied\n"
+expect Reason.config_rejected.line() == "config host rejected\n"
 
 test "whatever a check writes, its reason is one printable line" (message: List<u8>) {
   :failed(text) = result_file.parse(concat(["fail ", message])) else panic("it begins with fail")
