@@ -19,7 +19,7 @@ const asked = tasks.Notify.new()
 const delivered = tasks.Notify.new()
 const completed = tasks.Notify.new()
 
-pub shared port Desk = Slots { ask, start_next, deliver, is_clear, is_complete, readings }
+pub shared port Desk = Slots { assign, ask, start_next, deliver, is_clear, is_complete, readings }
 
 // Runs until it's canceled.
 pub fn run(folder: Path) {
@@ -88,6 +88,9 @@ pub type Slots {
   required: Turns = Turns {},
   optional: Turns = Turns {},
   awaited: Set<Text> = Set(),  // the reads that this scan asked for, and hasn't had yet
+
+  // When each read began that's still under way, though its check was dropped meanwhile.
+  abandoned: Map<Name, MonotonicTime> = Map(),
 }
   // A file that's marked as waiting really is in its lane's queue.
   claim every name, slot in @by_name {
@@ -103,6 +106,67 @@ pub fn Slots.new(required: [Name], optional: [Name]) -> Slots {
   for name in optional { by_name[name] = Slot { lane: :optional } }
   for name in required { by_name[name] = Slot { lane: :required } }
   Slots { by_name }
+}
+
+// Changes which files are read. The next `ask` wakes the readers.
+fn Slots.assign(edit self, required: [Name], optional: [Name]) {
+  // Just these files have slots, and a required one is never in the optional lane.
+  claim every name: Name {
+    @by_name.has(name) == (required.has(name) or optional.has(name))
+  }
+
+  claim every name, slot in @by_name { (slot.lane is :required) == required.has(name) }
+
+  // A file that stays keeps its reading, and any read that's waiting or under way. A new one has
+  // no reading.
+  claim every name, slot in @by_name {
+    if (old @by_name).get(name) is some(before) {
+      slot.latest == before.latest and slot.progress == before.progress
+    } else {
+      slot.latest == :unreadable("busy")
+    }
+  }
+
+  var by_name = Slots(required, optional).by_name
+  var abandoned = @abandoned
+  for name, slot in @by_name {
+    if slot.progress is :under_way(since) and not by_name.has(name) { abandoned[name] = since }
+  }
+
+  for name, edit slot in by_name {
+    if @by_name.get(name) is some(before) {
+      slot = Slot { ..before, lane: slot.lane }
+    } else if abandoned.get(name) is some(since) {
+      slot.progress = :under_way(since)
+    }
+  }
+
+  self = Slots {
+    required: @requeued(by_name, :required),
+    optional: @requeued(by_name, :optional),
+    by_name,
+    abandoned,
+  }
+}
+
+// The waiting files that `by_name` puts in this lane, in the order that they had.
+fn Slots.requeued(self, by_name: Map<Name, Slot>, lane: Lane) -> Turns {
+  claim every name: Name {
+    result.queue.has(name)
+      == (by_name.get(name)?.lane == lane
+        and (@required.queue.has(name) or @optional.queue.has(name)))
+  }
+
+  var queue = Deque<Name>()
+  for name in @required.queue {
+    if by_name.get(name)?.lane == lane { queue.push_back(name) }
+  }
+
+  for name in @optional.queue {
+    if by_name.get(name)?.lane == lane { queue.push_back(name) }
+  }
+
+  Turns { queue }
 }
 
 fn Slots.turns(self, lane: Lane) -> edit Turns {
@@ -157,13 +221,20 @@ fn Slots.start_next(edit self, lane: Lane, now: MonotonicTime) -> Name? {
 }
 
 fn Slots.deliver(edit self, name: Name, take reading: Reading) {
-  // A reading is kept under its own name, and no other.
-  claim @by_name.get(name) is some(slot) and slot.latest == reading and slot.progress is :idle
+  // A reading is kept under its own name, and no other. A dropped check's is thrown away.
+  claim if (old @by_name).has(name) {
+    @by_name.get(name) is some(slot) and slot.latest == reading and slot.progress is :idle
+  } else {
+    not @by_name.has(name)
+  }
+
+  claim not @abandoned.has(name)
   claim every other: Text {
     other == name or @by_name.get(other) == (old @by_name).get(other)
   }
 
-  lane = @by_name[name].lane
+  @abandoned.swap_remove(name)
+  lane = @by_name.get(name)?.lane else return
   @by_name[name] = Slot { lane, latest: reading }
   if @turns(lane).newest == name { @turns(lane).newest = none }
   @awaited.swap_remove(name)

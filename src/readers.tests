@@ -1,0 +1,47 @@
+const start = MonotonicTime.distant_past() + 1_000_000h
+
+// Starts every read that's waiting in the lane, and returns the names in order.
+fn Slots.start_all(edit self, lane: Lane) -> Text {
+  var names = List<Text>()
+  while @start_next(lane, start) is some(name) { names.push(name) }
+  names.join(" ")
+}
+
+test "a waiting file keeps its turn in its new lane, unless it's dropped" {
+  var slots = Slots(["a", "b", "c"], ["x", "y", "z"])
+  slots.ask()
+  slots.assign(["z", "x", "a"], ["b"])
+  expect slots.start_all(:required) == "a x z"
+  expect slots.start_all(:optional) == "b"
+}
+
+test "a file that moves keeps its reading, and one that's dropped and added again doesn't" {
+  var slots = Slots(["a", "b"], [])
+  slots.ask()
+  expect slots.start_all(:required) == "a b"
+  slots.deliver("a", :missing)
+  slots.assign([], ["a"])
+  slots.deliver("b", :missing)
+  expect slots.readings(start).keys() == ["a"]
+
+  slots.assign(["b"], ["a"])
+  expect slots.readings(start).values() == [:missing, :unreadable("busy")]
+  slots.ask()
+  expect slots.start_all(:required) == "b"
+}
+
+test "a file that hangs has one read, however often it's dropped and added" {
+  var slots = Slots([], ["x"])
+  slots.ask()
+  expect slots.start_all(:optional) == "x"
+  for _ in 0..3 {
+    slots.assign([], [])
+    slots.assign(["x"], [])
+    slots.ask()
+    expect slots.start_all(:required) == ""
+  }
+
+  slots.deliver("x", :missing)
+  slots.ask()
+  expect slots.start_all(:required) == "x"
+}
