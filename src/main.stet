@@ -9,6 +9,7 @@ import serving
 import tasks
 import ./config
 import ./readers { Desk }
+import ./reload { Inbox }
 import ./responder
 
 // Nothing is sent but the answers to probes, so their claims cover all that leaves by the network.
@@ -40,12 +41,16 @@ fn main() {
   socket = net.listen_udp(address.host, address.port)
   port = net.LocalPort.of_socket(socket) else Int(address.port)  // 0 means any free one.
   Console.line("listening on {address.line_with_port(port)}")
-  with Desk = readers.Slots(machine.required_names(), machine.optional_names()) {
+  with Desk = readers.Slots(machine.required_names(), machine.optional_names()),
+      Inbox = reload.Mailbox {} {
     tasks.cancel_when(
       () => responder.serve(socket, edit machine),
       () => tasks.cancel_when(
         () => readers.run(results.path()),
-        () => { _ = Signal.wait_for_term() },
+        () => tasks.cancel_when(
+          () => reload.read_at_signals(options.config.path()),
+          () => { _ = Signal.wait_for_term() },
+        ),
       ),
     )
   }

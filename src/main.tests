@@ -3,8 +3,8 @@ import file_details
 import io
 import tasks
 import server/scenarios {
-  checkpoint, close, kill, main_host, start, move_clock, remove_file, run_command, send_sigterm,
-  set_disk_fault, udp_connect_to, wait, write_bytes, write_file,
+  checkpoint, close, kill, main_host, start, move_clock, reload_config, remove_file, run_command,
+  send_sigterm, set_disk_fault, udp_connect_to, wait, write_bytes, write_file,
 }
 
 with scenarios
@@ -707,5 +707,145 @@ test "a start still needs --listen and --results" {
       each(("--results results", "--listen"), ("--listen 127.0.0.1:8090", "--results"))
     ended = run_command("--config config.json {given}")
     expect ended.exit_code == 2 and ended.stderr.contains("{left_out} is needed")
+  })
+}
+
+// `required` is a list of names, and `optional` one of NAME:PENALTY.
+fn config_of(
+  required: Str,
+  optional: Str = "",
+  max_age: Str = "1h",
+  hold: Str = "0s",
+  ramp: Str = "0s",
+) -> Text {
+  needed = required.words().map(name => "\{\"name\": \"{name}\", \"max_age\": \"{max_age}\"}")
+  extra = optional.words().map(word => {
+    (name, penalty) = word.cut(':')
+    "\{\"name\": \"{name}\", \"max_age\": \"1h\", \"penalty\": {penalty else "5"}}"
+  })
+
+  "\{\"required\": [{needed.join(", ")}], \"optional\": [{extra.join(", ")}], "
+    + "\"hold\": \"{hold}\", \"ramp\": \"{ramp}\"}"
+}
+
+fn signal_with(config_text: Str) { reload_config([("config.json", config_text)]) }
+
+// Returns once the reload has been accepted or rejected. With no text, the file is removed.
+fn reload_with(config_text: Str?) {
+  since = checkpoint()
+  if config_text is some(text) {
+    write_file("config.json", text)
+  } else {
+    remove_file("config.json")
+  }
+
+  reload_config([])
+  while not since.log_lines().any(line => line.starts_with("a reload was")) {
+    expect checkpoint().since - since.since < 3000
+    wait(10ms)
+  }
+}
+
+fn wait_until(since: scenarios.Checkpoint, elapsed: Duration) {
+  wait(elapsed - (checkpoint().since - since.since) * 1ms)
+}
+
+// Probes every 10 ms, and returns each reply that differs from the one before.
+fn replies_during(length: Duration, client: Str = "balancer") -> List<Text> {
+  since = checkpoint()
+  var given = List<Text>()
+  while checkpoint().since - since.since < length.ms() {
+    given.push(send("probe".pad_end(512), client))
+    wait(10ms)
+  }
+
+  given.dedup()
+  given
+}
+
+const ready_but_rejected = "ready weight=100 omitted=0\nconfig host rejected\n"
+
+test "a penalty changes, checks come and go, and a bad config is rejected, all without a restart" {
+  with_server(config_of("app", "cache:30"), () => {
+    report("app db", "pass")
+    report("cache", "fail cold")
+    cold = "omitted=0\noptional cache failed cold\n"
+    expect full_reply() == "degraded weight=70 {cold}"
+    write_file("config.json", config_of("app", "cache:10", hold: "1h"))
+    wait(5s)
+    expect full_reply() == "degraded weight=70 {cold}"
+    reload_config([])
+    wait(300ms)
+    expect full_reply() == "degraded weight=90 {cold}"
+
+    signal_with(config_of("app db"))
+    expect replies_during(1s) == ["degraded weight=90 {cold}", ready]
+
+    reload_with(`{`)
+    expect full_reply() == ready_but_rejected
+    reload_with(none)
+    expect full_reply() == ready_but_rejected
+    expect send("probe".pad_end(48)) == ready_but_rejected
+    expect send("probe".pad_end(47)) == "ready weight=100 omitted=1\n"
+    reload_with(config_of("app db"))
+    expect full_reply() == ready
+
+    reload_with(config_of("app db disk"))
+    expect full_reply() == "down weight=0 omitted=0\ncritical disk missing\n"
+    reload_with(config_of("app db", "disk:20", hold: "4s"))
+    wait(500ms)
+    expect full_reply()
+      == "waiting weight=0 omitted=0\nrecovery host waiting 4s left\noptional disk missing\n"
+    wait(4s)
+    expect full_reply() == "degraded weight=80 omitted=0\noptional disk missing\n"
+  })
+}
+
+test "a ramp that has begun keeps its length, and the next recovery has the new one" {
+  with_server(config_of("app", ramp: "100s"), () => {
+    report("app", "pass")
+    began = checkpoint()
+    wait(10s)
+    reload_with(config_of("app"))
+    wait_until(began, 20.5s)
+    expect full_reply() == "ramping weight=21 omitted=0\nrecovery host ramping 80s left\n"
+    _ = reply_to("fail")
+    expect reply_to("pass") == ready
+  })
+}
+
+test "a kept check has its result and its age, and is judged by its new max_age" {
+  config_text = config_of("app", max_age: "1m", hold: "2s")
+  with_server(config_text, () => {
+    written = checkpoint()
+    report("app", "pass")
+    wait(3s)
+    report("app", "")
+    reload_with(config_text)
+    expect full_reply() == ready
+    wait_until(written, 30s)
+    reload_with(config_of("app", max_age: "10s", hold: "2s"))
+    wait_until(written, 35.5s)
+    expect full_reply() == "down weight=0 omitted=0\ncritical app stale 36s old\n"
+    reload_with(config_text)
+    wait(1.9s)
+    expect status() == "waiting weight=0"
+    wait(200ms)
+    expect full_reply() == ready
+    wait_until(written, 59.9s)
+    expect full_reply() == ready
+    wait(200ms)
+    expect status() == "down weight=0"
+  })
+}
+
+const slow_is_busy = "degraded weight=95 omitted=0\noptional slow unreadable busy\n"
+
+test "a new check whose file hangs is busy within three seconds, and the old config applies until then" {
+  with_server(config_of("app"), () => {
+    report("app slow", "pass")
+    set_disk_fault(:stalled("results/slow"))
+    signal_with(config_of("app", "slow:5"))
+    expect replies_during(3s) == [ready, slow_is_busy]
   })
 }

@@ -9,6 +9,7 @@ import ./host { Host, Verdict }
 import ./probe
 import ./readers
 import ./reason
+import ./reload { Pending }
 import ./reply
 
 const scan_interval = 250ms
@@ -46,6 +47,7 @@ pub fn serve(socket: net.Socket, edit machine: Host) {
 
   var next_scan = read_clocks(), datagram = List<u8>()
   var logged: Verdict? = none
+  var pending: Pending? = none
   datagram.reserve(max_datagram_size + 1)
   while not tasks.is_canceled() {
     datagram.clear()
@@ -57,7 +59,8 @@ pub fn serve(socket: net.Socket, edit machine: Host) {
     // This comes before the answer, in case the process was paused while it waited. If the whole
     // machine was suspended, only the wall clock shows that.
     if Clock.monotonic() >= next_scan.steady or Clock.now() >= next_scan.wall {
-      scan(edit machine, edit logged)
+      reload.begin(edit machine, edit pending)
+      scan(edit machine, edit pending, edit logged)
       ended = read_clocks()
       next_scan = Now { steady: ended.steady + scan_interval, wall: ended.wall + scan_interval }
     }
@@ -70,8 +73,11 @@ pub fn serve(socket: net.Socket, edit machine: Host) {
   }
 }
 
-fn scan(edit machine: Host, edit logged: Verdict?) {
-  claim if succeeds { Host.record.calls.size == 1 }
+fn scan(edit machine: Host, edit pending: Pending?, edit logged: Verdict?) {
+  // The host takes in each scan once, and so does a config that's pending.
+  claim if succeeds {
+    Host.record.calls.size == if old pending is none { 1 } else { 2 }
+  }
 
   // The host is given what the readers found, and judges it by what the clocks said after that.
   claim before Host.record(_, given, now) {
@@ -92,6 +98,10 @@ fn scan(edit machine: Host, edit logged: Verdict?) {
   if logged is not none { log_if_changed(machine, now.steady, edit logged) }
   machine.record(readings, now)
   log_if_changed(machine, now.steady, edit logged)
+  if pending is not none {
+    reload.advance(edit machine, edit pending, readings, now)
+    log_if_changed(machine, now.steady, edit logged)
+  }
 }
 
 fn read_clocks() -> Now { Now { steady: Clock.monotonic(), wall: Clock.now() } }

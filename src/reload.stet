@@ -1,0 +1,111 @@
+// Changes the config of a running host. A task of its own reads the file at each SIGHUP, since that
+// may hang, and posts what it found. The responder does the rest around its scans, so a reply never
+// sees half a reload.
+import cores
+import net { Reload }
+import settings
+import tasks
+import ./check { Name, Now }
+import ./config
+import ./host { Host }
+import ./readers { Desk }
+import ./result_file { Reading }
+
+pub shared port Inbox = Mailbox { post, collect }
+
+type Loaded = valid(Host) | invalid(settings.Invalid)
+
+pub data Mailbox { latest: Loaded? = none }
+
+// Returns whether this replaced one that hadn't been collected.
+fn Mailbox.post(edit self, take loaded: Loaded) -> Bool {
+  replace(edit @latest, loaded) is not none
+}
+
+fn Mailbox.collect(edit self) -> Loaded? { @latest.take() }
+
+// Runs until it's canceled. A signal abandons any read that's under way, so the last one decides.
+pub fn read_at_signals(path: Path) {
+  var seen = 0
+  while Reload.wait(seen) is :again(total) {
+    seen = total
+    tasks.cancel_when(() => read_once(path), () => { _ = Reload.wait(total) })
+  }
+}
+
+fn read_once(path: Path) {
+  loaded = cores.without_blocking(() => load(path)) catch cores.Interrupted(_) {
+    return log_superseded()
+  }
+
+  if Inbox.post(loaded) { log_superseded() }
+}
+
+fn load(path: Path) -> Loaded {
+  Loaded.valid(config.load(path)) catch e { :invalid(e) }
+}
+
+fn log_superseded() { Log.line("a reload was superseded by a later signal") }
+
+// A valid config that's waiting for its new checks' files to be read.
+pub type Pending {
+  next: Host,
+  added: Map<Name, MonotonicTime>,  // when each of those files was first asked for
+}
+
+// A file that `earlier` was waiting for gets no more time, or steady signals could delay it
+// forever.
+fn Pending.new(machine: Host, take next: Host, earlier: Pending?, now: MonotonicTime) -> Pending {
+  kept = Set.of(machine.required_names() + machine.optional_names())
+  var added = Map<Name, MonotonicTime>()
+  for name in next.required_names() + next.optional_names() {
+    if not kept.has(name) { added[name] = earlier?.added.get(name) else now }
+  }
+
+  Pending { next, added }
+}
+
+fn Pending.is_ready(self, readings: Map<Text, Reading>, now: MonotonicTime) -> Bool {
+  @added.all((name, asked) => now - asked >= readers.read_limit or is_settled(readings[name]))
+}
+
+// A file is busy until its first read ends. An empty one may be a pass that's being rewritten.
+fn is_settled(reading: Reading) -> Bool { reading is not :unreadable("busy") | :empty }
+
+// Takes up the config that was read since the last scan, if there is one.
+pub fn begin(edit machine: Host, edit pending: Pending?) {
+  loaded = Inbox.collect() else return
+  earlier = pending.take()
+  if earlier is not none { log_superseded() }
+  match take loaded {
+    :valid(next) => pending = Pending(machine, next, earlier, Clock.monotonic())
+    :invalid(why) => {
+      machine.reject_reload()
+      Log.line("a reload was rejected: {why}")
+    }
+  }
+
+  assign_readers(machine, pending)
+}
+
+// Gives a scan to the pending config, and puts that into effect if it's ready.
+pub fn advance(edit machine: Host, edit pending: Pending?, readings: Map<Text, Reading>, now: Now) {
+  edit waiting = pending else return
+  waiting.next.record(readings, now)
+  if not waiting.is_ready(readings, now.steady) { return }
+  machine.reload(waiting.next, now.steady)
+  pending = none
+  assign_readers(machine, pending)
+  Log.line("a reload was accepted")
+}
+
+// A check that a pending config moves stays in its lane until that takes effect.
+fn assign_readers(machine: Host, pending: Pending?) {
+  var required = machine.required_names(), optional = machine.optional_names()
+  if pending is some(waiting) {
+    required += waiting.next.required_names().filter(name => waiting.added.has(name))
+    optional += waiting.next.optional_names().filter(name => waiting.added.has(name))
+  }
+
+  Desk.assign(required, optional)
+}
