@@ -849,3 +849,150 @@ test "a new check whose file hangs is busy within three seconds, and the old con
     expect replies_during(3s) == [ready, slow_is_busy]
   })
 }
+
+test "each reload is logged, and a rejected one as a start would put it" {
+  with_server(config_of("app"), () => {
+    report("app", "pass")
+    since = checkpoint()
+    reload_with(each<Str?>(`{"required": []}`, `{`, "", none))
+    complaint = run_command(arguments.join(" ")).stderr.trim().trim_prefix("error: ")
+    reload_with(config_of("app db"))
+    expect since.log_lines().filter(line => not line.starts_with("error: ")) == [
+      "a reload was rejected: {complaint}",
+      "a reload was accepted",
+      "the host is down: critical db missing",
+    ]
+  })
+}
+
+test "adding a passing check costs nothing, even if its file is slow or is being rewritten" {
+  with_server(config_of("app"), () => {
+    is_slow = each(true, false)
+    report("app db", "pass")
+    if is_slow { set_disk_fault(:stalled("results/db")) } else { report("db", "") }
+    signal_with(config_of("app db", "cache:5", hold: "1h"))
+    expect replies_during(1.8s) == [ready]
+    set_disk_fault(:ok)
+    write_file("results/db", "pass")
+    expect replies_during(1s).filter(reply => reply != ready)
+      == ["degraded weight=95 omitted=0\noptional cache missing\n"]
+  })
+}
+
+test "a check that moves is still `future`, and one that's dropped is forgotten" {
+  with_server(config_of("app", "db:5"), () => {
+    write_pass_dated("results/db", 5s)
+    report("app", "pass")
+    wait(10s)
+    reload_with(config_of("app db"))
+    wait(1s)
+    expect full_reply() == "down weight=0 omitted=0\ncritical db future\n"
+    reload_with(config_of("app"))
+    reload_with(config_of("app db"))
+    expect full_reply() == ready
+  })
+}
+
+test "a config file that hangs holds up no probe, no scan and no SIGTERM" {
+  with_server(config_of("app"), () => {
+    report("app", "pass")
+    write_file("config.json", config_of("db"))
+    set_disk_fault(:stalled("config.json"))
+    reload_config([])
+    expect replies_during(5s) == [ready]
+    expect reply_to("oops") == app_malformed
+    set_disk_fault(:ok)
+    wait(1s)
+    expect full_reply() == "down weight=0 omitted=0\ncritical db missing\n"
+
+    set_disk_fault(:stalled("config.json"))
+    reload_config([])
+    wait(1s)
+    since = checkpoint()
+    send_sigterm()
+    expect since.exit_codes() == [0] and checkpoint().at - since.at < 1000
+    expect since.log_lines().is_empty()
+  })
+}
+
+test "after several signals, the file as it was at the last one decides" {
+  with_server(config_of("app"), () => {
+    report("app slow", "pass")
+    set_disk_fault(:stalled("results/slow"), optional: true)
+    since = checkpoint()
+    signal_with(each<Text>(config_of("app slow"), `{`))
+    wait(each(10ms, 1s))
+    (last, due): (Text, Str) = each((config_of("app"), ready), (Text(`{`), ready_but_rejected))
+    signal_with(last)
+    wait(10ms)
+    write_file("config.json", config_of("unsignaled"))
+    given = replies_during(4s)
+    expect given.all(reply => reply.starts_with(ready)) and given.last() == due
+    expect since.log_lines().size == 2
+  })
+}
+
+test "signals that keep coming don't put off a config whose new file hangs" {
+  with_server(config_of("app"), () => {
+    report("app slow", "pass")
+    set_disk_fault(:stalled("results/slow"))
+    for _ in 0..15 {
+      signal_with(config_of("app", "slow:5"))
+      wait(200ms)
+    }
+
+    expect full_reply() == slow_is_busy
+  })
+}
+
+test "a thousand new optional files that hang delay neither the reload nor a required result" {
+  set_time_limit(120s)
+  names = numbered("o", 1000)
+  with_server(app_alone("1s"), () => {
+    pass_on_mount(names)
+    set_disk_fault(:stalled("results/mount"))
+    report("app", "pass\n")
+    signal_with(app_and_optional("1s", names))
+    expect not statuses_while_app_passes(3).any(given => given.ends_with("weight=0"))
+    expect send("probe") == "degraded weight=1 omitted=1000\n"
+  })
+}
+
+// Only app and db have passes, so the host meets each rule, and each config has its own reply.
+table Edit | required: Str | optional: Str | reply: Str {
+  plain    | "app"         | ""            | "ready weight=100 omitted=0\n"
+  swapped  | "db"          | "app:50 x:10" | "degraded weight=90 omitted=0\noptional x missing\n"
+  both     | "db app"      | "x:20"        | "degraded weight=80 omitted=0\noptional x missing\n"
+  hung     | "db"          | "slow:5"      | "degraded weight=95 omitted=0\noptional slow unreadable busy\n"
+  bad      | "app app"     | "y:40"        | "no reply"
+}
+
+test "balancers that probe during reloads only see whole configs, and a host in service" (
+  edits: List<(Edit, u8)>,
+) {
+  set_time_limit(120s)
+  with_server(config_of("app"), () => {
+    report("app db slow", "pass")
+    set_disk_fault(:stalled("results/slow"), optional: true)
+    made = edits.first_items(4)
+    (_, first, second) = tasks.all(
+      () => for (change, pause) in made {
+        signal_with(config_of(change.required, change.optional, hold: "1h"))
+        wait(Int(pause) * 2ms)
+      },
+      () => replies_during(2s, "first"),
+      () => replies_during(2s, "second"),
+    )
+    for given in first + second {
+      expect Edit.all.any(change => change.reply == given.trim_suffix("config host rejected\n"))
+    }
+
+    wait(3s)
+    last = made.last()?.0 else :plain
+    if last is :bad {
+      expect full_reply().ends_with("config host rejected\n")
+    } else {
+      expect full_reply() == last.reply
+    }
+  })
+}

@@ -29,16 +29,16 @@ pub fn read_at_signals(path: Path) {
   var seen = 0
   while Reload.wait(seen) is :again(total) {
     seen = total
-    tasks.cancel_when(() => read_once(path), () => { _ = Reload.wait(total) })
+    loaded = tasks.cancel_when(() => try_load(path), () => { _ = Reload.wait(total) })
+    if tasks.is_canceled() { return }
+    has_superseded = if loaded is some(found) { Inbox.post(found) } else { true }
+    if has_superseded { log_superseded() }
   }
 }
 
-fn read_once(path: Path) {
-  loaded = cores.without_blocking(() => load(path)) catch cores.Interrupted(_) {
-    return log_superseded()
-  }
-
-  if Inbox.post(loaded) { log_superseded() }
+// Returns none if it's canceled.
+fn try_load(path: Path) -> Loaded? {
+  cores.without_blocking(() => load(path)) catch cores.Interrupted(_) { return none }
 }
 
 fn load(path: Path) -> Loaded {
