@@ -1,4 +1,5 @@
 // The operator's config file, and the host that it describes.
+import cores
 import json { Json }
 import settings
 import time
@@ -34,7 +35,16 @@ data Config is Json {
   ramp: Span = Span { duration: 60s },
 }
 
-pub fn load(path: Path) -> Host { settings.json_file<Config>(path).host() }
+pub fn load(path: Path) -> Host { decode(path).host() }
+
+// Like `load`, but other tasks go on while the file hangs or a long rule is parsed. Returns none if
+// it's canceled.
+pub fn load_without_blocking(path: Path) -> Host? {
+  decoded = cores.without_blocking(() => decode(path)) catch cores.Interrupted(_) { return none }
+  cores.compute(() => decoded.host())
+}
+
+fn decode(path: Path) -> Config { settings.json_file<Config>(path) }
 
 fn invalid(reason: LogLine) -> settings.Invalid { settings.invalid("--config", reason) }
 

@@ -36,6 +36,7 @@ fn main() {
 
   address = options.listen else fail cli.invalid("readiness", "--listen is needed")
   results = options.results else fail cli.invalid("readiness", "--results is needed")
+  _ = net.Reload.wait(-1)  // From here on, SIGHUP asks for a reload and doesn't end the process.
   var machine = config.load(options.config.path())
   _serving = serving.begin()
   socket = net.listen_udp(address.host, address.port)

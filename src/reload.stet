@@ -1,7 +1,6 @@
 // Changes the config of a running host. A task of its own reads the file at each SIGHUP, since that
 // may hang, and posts what it found. The responder does the rest around its scans, so a reply never
 // sees half a reload.
-import cores
 import net { Reload }
 import settings
 import tasks
@@ -38,11 +37,8 @@ pub fn read_at_signals(path: Path) {
 
 // Returns none if it's canceled.
 fn try_load(path: Path) -> Loaded? {
-  cores.without_blocking(() => load(path)) catch cores.Interrupted(_) { return none }
-}
-
-fn load(path: Path) -> Loaded {
-  Loaded.valid(config.load(path)) catch e { :invalid(e) }
+  next = config.load_without_blocking(path) catch why { return :invalid(why) }
+  :valid(try next)
 }
 
 fn log_superseded() { Log.line("a reload was superseded by a later signal") }

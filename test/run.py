@@ -15,12 +15,16 @@ import time
 LARGEST_DATAGRAM = 65507
 
 
-@contextlib.contextmanager
-def responder(folder, names, optional_names=(), max_descriptors=None):
+def write_config(path, names, optional_names=(), **others):
     required = [{"name": name, "max_age": "1h"} for name in names]
     optional = [{"name": name, "max_age": "1h", "penalty": 30} for name in optional_names]
-    with open("config.json", "w") as file:
-        json.dump({"required": required, "optional": optional, "hold": "0s", "ramp": "0s"}, file)
+    config = {"required": required, "optional": optional, "hold": "0s", "ramp": "0s", **others}
+    write(path, json.dumps(config))
+
+
+@contextlib.contextmanager
+def responder(folder, names, optional_names=(), max_descriptors=None):
+    write_config("config.json", names, optional_names)
     options = ["--listen", "127.0.0.1:0", "--config", "config.json", "--results", folder]
 
     def set_limit():
@@ -178,6 +182,49 @@ def many_checks():
             assert 0 <= size - len(status + "".join(shown)) < len(reasons[0])
 
 
+def reloads_of_real_files():
+    os.mkdir("reloaded")
+    write("reloaded/app", "pass\n")
+    signal.signal(signal.SIGIO, signal.SIG_IGN)
+    with responder("reloaded", ["app"]) as (server, address):
+        options = ["--check", "--config", "config.json", "--listen", f"127.0.0.1:{address[1]}"]
+        assert subprocess.check_output([os.environ["PROGRAM"]] + options) == b"ok\n"
+
+        # Some tools publish a config by swapping a link.
+        os.mkdir("published")
+        write_config("published/config.json", ["app"], ["cache"])
+        os.symlink("published/config.json", "next.json")
+        os.rename("next.json", "config.json")
+        server.send_signal(signal.SIGHUP)
+        degraded = "degraded weight=70 omitted=0\noptional cache missing\n"
+        wait_for(address, degraded)
+
+        # A config that hangs holds up neither a probe nor the next reload.
+        with open("config.json", "w") as held:
+            fcntl.fcntl(held, fcntl.F_SETLEASE, fcntl.F_WRLCK)
+            server.send_signal(signal.SIGHUP)
+            time.sleep(1)
+            assert "".join(probe(address)) == degraded
+            write_config("next.json", ["app"])
+            os.rename("next.json", "config.json")
+            server.send_signal(signal.SIGHUP)
+            wait_for(address, READY)
+
+
+def reload_adds_many_checks():
+    names = [f"check{number:04}" for number in range(2000)]
+    os.mkdir("grown")
+    for name in ["app"] + names:
+        write(f"grown/{name}", "pass\n")
+    with responder("grown", ["app"], ["cache"]) as (server, address):
+        wait_for(address, "degraded weight=70 omitted=0\noptional cache missing\n")
+
+        # With this hold, a host that lost its place for a moment wouldn't be ready in time.
+        write_config("config.json", names, rule=f"all({', '.join(names)})", hold="1h")
+        server.send_signal(signal.SIGHUP)
+        wait_for(address, READY)
+
+
 def flood(address):
     end = time.monotonic() + 30
     with socket.socket(socket.AF_INET, socket.SOCK_DGRAM) as client:
@@ -210,4 +257,6 @@ if __name__ == "__main__":
     leased_optional_file()
     more_leased_files_than_descriptors()
     many_checks()
+    reloads_of_real_files()
+    reload_adds_many_checks()
     scans_and_stops_in_a_flood()
