@@ -38,12 +38,14 @@ pub fn Host.new(
 
 pub fn Host.required_names(self) -> List<Name> {
   claim every each in @required { result.has(each.name) }
+  claim every name in result { @has_name(name) }
 
   @required.map(each => copy each.name)
 }
 
 pub fn Host.optional_names(self) -> List<Name> {
   claim every each in @optional { result.has(each.check.name) }
+  claim every name in result { @has_name(name) }
 
   @optional.map(each => copy each.check.name)
 }
@@ -110,7 +112,7 @@ spec fn Host.has_check(self, wanted: Check) -> Bool {
   @required.has(wanted) or @optional.any(each => each.check == wanted)
 }
 
-spec fn Host.has_name(self, name: Text) -> Bool {
+pub spec fn Host.has_name(self, name: Text) -> Bool {
   @required.any(each => each.name == name) or @optional.any(each => each.check.name == name)
 }
 
@@ -153,15 +155,18 @@ pub fn Host.reload(edit self, next: Host, now: MonotonicTime) {
 
   // A host that meets both rules is neither set back nor hurried, now or later.
   claim every later: MonotonicTime {
-    if (old self).stage(now) is not none and (old self).stage(later) is some(due) {
-      if @is_healthy(now) and @is_healthy(later) { @stage(later) == due }
+    if (old self).due_verdict(now) is not :down and @is_healthy(now) {
+      if (old self).is_healthy(later) and @is_healthy(later) {
+        @due_verdict(later) is not :down
+          and @recovery_reasons(later) == (old self).recovery_reasons(later)
+      }
     }
   }
 
   // A reload is no way around the hold for a host that was down.
   claim every later: MonotonicTime {
     if not (old self).is_healthy(now) and later - now < next.pace.hold {
-      @assess(later).weight == 0
+      @due_verdict(later) is :down | :waiting
     }
   }
 

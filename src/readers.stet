@@ -101,6 +101,9 @@ pub fn Slots.new(required: [Name], optional: [Name]) -> Slots {
   // Every check has a slot, and a required one is never in the optional lane.
   claim every name in required { result.by_name.get(name) == Slot { lane: :required } }
   claim every name in optional { result.by_name.get(name)?.progress == :idle }
+  claim every name, slot in result.by_name {
+    required.has(name) or (optional.has(name) and slot == Slot { lane: :optional })
+  }
 
   var by_name = Map<Name, Slot>()
   for name in optional { by_name[name] = Slot { lane: :optional } }
@@ -127,18 +130,16 @@ fn Slots.assign(edit self, required: [Name], optional: [Name]) {
     }
   }
 
-  var by_name = Slots(required, optional).by_name
-  var abandoned = @abandoned
+  fresh = Slots(required, optional).by_name
+  var by_name = Map<Name, Slot>(), abandoned = @abandoned
+  for name, slot in fresh { by_name[name] = @carry_over(name, slot.lane) }
   for name, slot in @by_name {
-    if slot.progress is :under_way(since) and not by_name.has(name) { abandoned[name] = since }
+    if slot.progress is :under_way(since) and not fresh.has(name) { abandoned[name] = since }
   }
 
-  for name, edit slot in by_name {
-    if @by_name.get(name) is some(before) {
-      slot = Slot { ..before, lane: slot.lane }
-    } else if abandoned.get(name) is some(since) {
-      slot.progress = :under_way(since)
-    }
+  prove every name, slot in by_name { slot == @carry_over(name, slot.lane) }
+  prove every name, slot in by_name {
+    if slot.progress is :queued { @required.queue.has(name) or @optional.queue.has(name) }
   }
 
   self = Slots {
@@ -149,6 +150,12 @@ fn Slots.assign(edit self, required: [Name], optional: [Name]) {
   }
 }
 
+fn Slots.carry_over(self, name: Name, lane: Lane) -> Slot {
+  if @by_name.get(name) is some(kept) { return Slot { ..kept, lane } }
+  since = @abandoned.get(name) else return Slot { lane }
+  Slot { lane, progress: :under_way(since) }
+}
+
 // The waiting files that `by_name` puts in this lane, in the order that they had.
 fn Slots.requeued(self, by_name: Map<Name, Slot>, lane: Lane) -> Turns {
   claim every name: Name {
@@ -157,12 +164,13 @@ fn Slots.requeued(self, by_name: Map<Name, Slot>, lane: Lane) -> Turns {
         and (@required.queue.has(name) or @optional.queue.has(name)))
   }
 
+  waiting = @required.queue.map(name => copy name) + @optional.queue.map(name => copy name)
   var queue = Deque<Name>()
-  for name in @required.queue {
-    if by_name.get(name)?.lane == lane { queue.push_back(name) }
-  }
+  for at, name in waiting {
+    invariant every other: Name {
+      queue.has(other) == (by_name.get(other)?.lane == lane and waiting[..at].has(other))
+    }
 
-  for name in @optional.queue {
     if by_name.get(name)?.lane == lane { queue.push_back(name) }
   }
 

@@ -52,9 +52,24 @@ pub type Pending {
 // A file that `earlier` was waiting for gets no more time, or steady signals could delay it
 // forever.
 fn Pending.new(machine: Host, take next: Host, earlier: Pending?, now: MonotonicTime) -> Pending {
+  claim identical(result.next, next)
+  claim every name: Name {
+    result.added.has(name) == (next.has_name(name) and not machine.has_name(name))
+  }
+
+  claim every name, asked in result.added { asked == (earlier?.added.get(name) else now) }
+
   kept = Set.of(machine.required_names() + machine.optional_names())
+  wanted = next.required_names() + next.optional_names()
+  prove every name: Name { kept.has(name) == machine.has_name(name) }
+  prove every name: Name { wanted.has(name) == next.has_name(name) }
+
   var added = Map<Name, MonotonicTime>()
-  for name in next.required_names() + next.optional_names() {
+  for at, name in wanted {
+    invariant every other: Name {
+      added.has(other) == (wanted[..at].has(other) and not kept.has(other))
+    }
+
     if not kept.has(name) { added[name] = earlier?.added.get(name) else now }
   }
 
@@ -70,6 +85,13 @@ fn is_settled(reading: Reading) -> Bool { reading is not :unreadable("busy") | :
 
 // Takes up the config that was read since the last scan, if there is one.
 pub fn begin(edit machine: Host, edit pending: Pending?) {
+  // Nothing of a config takes effect here, and a rejected one leaves none pending.
+  claim machine.required == old machine.required and machine.optional == old machine.optional
+  claim machine.rule == old machine.rule and machine.pace == old machine.pace
+  claim Host.reload never called
+  claim if Inbox.collect returned some(:invalid(_)) { pending is none }
+  claim (Host.reject_reload called) == (Inbox.collect returned some(:invalid(_)))
+
   loaded = Inbox.collect() else return
   earlier = pending.take()
   if earlier is not none { log_superseded() }
@@ -86,6 +108,18 @@ pub fn begin(edit machine: Host, edit pending: Pending?) {
 
 // Gives a scan to the pending config, and puts that into effect if it's ready.
 pub fn advance(edit machine: Host, edit pending: Pending?, readings: Map<Text, Reading>, now: Now) {
+  // It takes effect in one step, or not at all.
+  claim Host.reload.calls.size == if old pending is not none and pending is none { 1 } else { 0 }
+  claim if Host.reload never called { identical(machine, old machine) }
+
+  // It waits just until each new file has given an answer, or has had two seconds to.
+  claim if old pending is some(before) {
+    (pending is none) == every name, asked in before.added {
+      now.steady - asked >= 2s
+        or (readings.get(name) is some(found) and found != :empty and found != :unreadable("busy"))
+    }
+  }
+
   edit waiting = pending else return
   waiting.next.record(readings, now)
   if not waiting.is_ready(readings, now.steady) { return }
