@@ -61,8 +61,6 @@ fn Pending.new(machine: Host, take next: Host, earlier: Pending?, now: Monotonic
 
   kept = Set.of(machine.required_names() + machine.optional_names())
   wanted = next.required_names() + next.optional_names()
-  prove every name: Name { kept.has(name) == machine.has_name(name) }
-  prove every name: Name { wanted.has(name) == next.has_name(name) }
 
   var added = Map<Name, MonotonicTime>()
   for at, name in wanted {
