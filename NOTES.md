@@ -18,7 +18,7 @@
 11. Every reply follows one whole config that was accepted, never a mix or a rejected one.
 
 ## Other rules that a user would notice
-- A start is a recovery: the host waits, with a weight of 0, and then ramps. So restart responders one host at a time.
+- A start is a recovery: the host waits, with a weight of 0, and then ramps. So restart responders one host at a time, and change a config by a reload.
 - A reply stops at the first reason that doesn't fit in the probe's own size, even if a shorter and less serious one would.
 - A pause or a suspend is a relapse only if a scan finds the rule unmet. So a check that fails and recovers meanwhile goes unnoticed.
 - A result counts from when it's read, which can be 300 ms after it's written. That's why `max_age` needs its half second of room.

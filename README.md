@@ -19,7 +19,7 @@ The reply is:
     optional cache missing
     tolerated dns3 failed timed out
 
-It logs each change of verdict to standard error. It exits with 0 on SIGTERM, 2 for a bad option or config, and 1 for any other failure. Anyone who can reach the port can read the reasons, so listen on a private address.
+It logs each change of verdict, and each reload, to standard error. It exits with 0 on SIGTERM, 2 for a bad option or config, and 1 for any other failure. Anyone who can reach the port can read the reasons, so listen on a private address.
 
 ## Result files
 A check writes the file with its name in the results folder, replacing what was there. The first line is `pass` or `fail`, and a `fail` may be followed by a message.
@@ -27,6 +27,10 @@ A check writes the file with its name in the results folder, replacing what was 
 Write it with `>`, and not `>>`. A file whose first line is a pass is `malformed` if any later line has `pass` or `fail` as its first word. Other later lines are ignored, as is all that follows a first line of `fail`. Only the first 1,024 bytes are read, so a result beyond them isn't seen, and a later word that they cut off is judged by the part that was read.
 
 The file's modification time is the result's time. The files are read four times a second, and their ages are judged again at each probe. Reading takes about 3% of a core for 50 checks, and over half a core for 2,000.
+
+A file that takes 2 s to read is `unreadable busy`. There are two limits on files that hang:
+- On a dead mount each hung read keeps a thread. If the system allows no more threads, or 28,000 reads hang, all files wait, and a healthy host can go down.
+- A file is read again only once its hung read ends, and a reload doesn't change that. So one that's replaced while its old mount stays dead is `unreadable busy` until a restart.
 
 ## Config
 [example.json](example.json) has every field.
@@ -38,6 +42,25 @@ The file's modification time is the result's time. The files are read four times
 | `optional` | Checks that also have a `penalty`, which is the percentage of the weight that they take off while they aren't passing. Penalties add up, but a weight of 1 is always left |
 | `hold` | How long the host has to stay healthy before it gets any traffic. The default is `30s` |
 | `ramp` | How long its weight then takes to climb from 1 to 100. The default is `60s` |
+
+## Changing the config
+Edit the file, check it, and send SIGHUP. This starts a responder with a copy of the sample, and lowers a penalty:
+
+    cp example.json tmp/config.json
+    tmp/main --listen 127.0.0.1:7071 --config tmp/config.json --results tmp/results &
+    responder=$!
+    sleep 0.5
+    sed -i 's/"penalty": 30/"penalty": 10/' tmp/config.json
+    tmp/main --check --config tmp/config.json && kill -HUP $responder
+
+`--check` prints `ok` and exits with 0, or gives a start's error and exits with 2. It opens no port and reads no result, and doesn't need `--listen` or `--results`.
+
+The responder then logs `a reload was accepted`. The new config takes effect whole, within three seconds of being read, and usually within half a second. Until then the old one applies, even if the config file hangs. After several signals close together the last one decides, and a reload that it overtakes is logged as superseded.
+
+- **Checks** are matched by name, even if they move between required and optional. One that stays keeps its result and that result's age, and is judged by its new `max_age`. A new one's file is read first, and gets 2 s for that. One that's dropped is forgotten.
+- **A recovery** goes on with the hold and ramp that it began with, if the host meets both its old rule and its new one, and a recovered host stays recovered. If it meets only the new rule, a recovery begins with the new times. If it doesn't meet the new rule, it's down.
+- **Penalties** apply at once.
+- **A bad config,** which is any that a start would refuse, is rejected whole. The log has `a reload was rejected:` and what was wrong. The old config stays, and replies have the reason `config host rejected` until a reload is accepted.
 
 ## Protocol
 A probe is one datagram: `probe`, perhaps a space and an id of up to 64 visible ASCII characters, and then padding of spaces, line ends or zero bytes. Anything else gets no reply.
@@ -62,6 +85,7 @@ A probe is one datagram: `probe`, perhaps a space and an id of up to 64 visible 
 | `recovery host waiting 5s left` | The time left in the hold, or with `ramping`, in the ramp |
 | `optional NAME PROBLEM` | An optional check, largest penalty first |
 | `tolerated NAME PROBLEM` | A required check that isn't passing, in a group that has enough others |
+| `config host rejected` | The latest reload was rejected. This changes neither the verdict nor the weight |
 
 A problem is `failed [MESSAGE]`, `stale 42s old`, `future`, `missing`, `empty`, `malformed` or `unreadable CAUSE`.
 
@@ -70,12 +94,20 @@ A problem is `failed [MESSAGE]`, `stale 42s old`, `future`, `missing`, `empty`, 
 The proofs believe what the disk, the clocks and the socket report. Each is about one step, such as a scan or a reply.
 
 **Config**
-- The host has the checks, ages, penalties, hold and ramp of the decoded config, and no scan changes them or the rule. No optional check has a required one's name.
+- The host has the checks, ages, penalties, hold and ramp of the decoded config, and taking in results never changes them or the rule. No optional check has a required one's name.
 - With no `rule`, every required check has to pass. No rule that's accepted can be met with nothing passing.
+
+**Reloads**
+- A config takes effect in one step, which gives the host all of its checks, ages, penalties, rule and times. While it waits for that, the host keeps the old ones.
+- It waits just until each new check's file has a reading that's neither busy nor empty, or was asked for 2 s ago.
+- A check that stays has the same result as before, of the same age.
+- A host that meets both rules keeps its recovery, with the same start, hold and ramp. One that meets only the new rule starts the new hold.
+- A rejection adds its reason and changes nothing else about the host. No scan of results clears that, and an accepted reload does.
+- When the readers are given other files, just those are asked for, and one that stays keeps any read that's waiting or under way.
 
 **Results**
 - What's read from a file is kept under that file's name, and a scan gives each check, required or optional, the latest reading under its own name, or `unreadable busy`. A file's time is taken before its contents, and the clocks are read last.
-- Each scan asks for a new read of every file that has none waiting or under way, whatever the file held before. A file that's waiting is in a queue for its readers, and a read that ends is delivered, whatever it found, which frees the file for the next scan.
+- Each scan asks for a new read of every file that has none waiting or under way, whatever the file held before. A file that's waiting is in a queue for its readers, and a read that ends is delivered, whatever it found, which frees the file for the next scan. A dropped check's is thrown away.
 - The task that answers probes never opens or reads a file.
 - A file whose first 1,024 bytes hold more than one result is never a pass. It's a pass exactly when the first word of its first line is `pass`, read whole, and no later line in those bytes has `pass` or `fail` as its first word. It has failed exactly when that first word is `fail`, and is `empty` only if it has no bytes.
 - A check passes only if its result says so and is no older than its `max_age`, and a new result like that is enough. An empty file can only keep a pass that was already there.
@@ -87,7 +119,7 @@ The proofs believe what the disk, the clocks and the socket report. Each is abou
 - The verdict is the one in the table above. During the ramp it's `ramping`, with or without penalties.
 
 **Reasons**
-- There's exactly one for each check that isn't passing, with that check's name and problem, and one with the time left during a recovery. They have the order and the wording given above, and ties keep the config's order.
+- There's exactly one for each check that isn't passing, with that check's name and problem, one with the time left during a recovery, and one for a rejected config. They have the order and the wording given above, and ties keep the config's order.
 - A required check is `critical` exactly when no group around it has enough passes, in at least one place where the rule names it. Mending the critical checks is enough to meet the rule, and mending only the others never is. The first reason is critical exactly when the rule isn't met.
 
 **Replies**
@@ -98,6 +130,8 @@ The proofs believe what the disk, the clocks and the socket report. Each is abou
 
 ### Only tested
 - Decoding the config's JSON and its durations, that a valid config is accepted, and that a written rule is parsed to the rule that it means.
+- That SIGHUP gets the file read, that what was read at the last signal is what takes effect, and does so within three seconds, and that the readers are given that config's files.
+- That a config file that hangs holds up no probe, and that a start, a reload and `--check` accept the same configs.
 - Which datagrams are probes, and which id they have.
 - Telling `missing` from `unreadable`, that a good file is read at all, and cleaning and cutting a message.
 - That the loop uses the host and the folder that the options name, and joins that folder to a check's name correctly.
@@ -107,7 +141,7 @@ The proofs believe what the disk, the clocks and the socket report. Each is abou
 - That the program doesn't crash or hang, whatever a file or a datagram holds. The proofs don't rule that out.
 - That any one reason fits in 512 bytes, the log, and the exit codes.
 
-The tests compare the host with a plain model, and run the server on a simulated clock, disk and network. They also run the built program with odd files, 300 that hang, 2,000 checks, the largest datagram and a flood.
+The tests compare the host with a plain model, and run the server on a simulated clock, disk and network. They also run the built program with odd files, 300 that hang, 2,000 checks, a reload that adds as many, the largest datagram and a flood.
 
 ### Checked at run time
 That a reason is exactly one line. If one weren't, the responder would stop rather than send it.
