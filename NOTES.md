@@ -3,6 +3,7 @@
 ## Open questions about the spec
 - **Does a good config still take effect if a bad one follows close behind?** Not if it's still waiting when the bad one is read, since the last signal decides. The config in effect stays, with `config host rejected`. The alternative is to let the good one take effect, and report the rejection beside it.
 - **Should a config file that hangs count as rejected?** Not here, since a start would wait for it too. The old config applies, with no new reason, until the read ends or another signal starts a new one. The alternative is a time limit, which would show the hang in replies, but refuse a slow file that a start accepts.
+- **Should a reload free the readers that hung required files hold?** Not here. If so many hang that they hold every required reader, which is one for every two descriptors, the other required files wait. They still do after a reload makes those checks optional or drops them, which is a limit on rule 4. The alternative is to abandon those reads, though on a dead mount they'd keep their threads.
 
 ## Rules that must always hold
 1. A check whose result is too old never counts as passing.

@@ -32,6 +32,8 @@ A file that takes 2 s to read is `unreadable busy`. There are two limits on file
 - On a dead mount each hung read keeps a thread. If the system allows no more threads, or 28,000 reads hang, all files wait, and a healthy host can go down.
 - A file is read again only once its hung read ends, and a reload doesn't change that. So one that's replaced while its old mount stays dead is `unreadable busy` until a restart.
 
+A hung read also keeps its reader, even if a reload moves or drops its check. Required files have one reader for every two descriptors, and optional files have as many again.
+
 ## Config
 [example.json](example.json) has every field.
 
