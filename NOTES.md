@@ -1,15 +1,14 @@
 # Notes
 
 ## Open questions about the spec
-- **Does a good config still take effect if a bad one follows close behind?** Not if it's still waiting when the bad one is read, since the last signal decides. The config in effect stays, with `config host rejected`. The alternative is to let the good one take effect, and report the rejection beside it.
-- **Should a config file that hangs count as rejected?** Not here, since a start would wait for it too. The old config applies, with no new reason, until the read ends or another signal starts a new one. The alternative is a time limit, which would show the hang in replies, but refuse a slow file that a start accepts.
-- **Should a reload free the readers that hung required files hold?** Not here. If so many hang that they hold every required reader, which is one for every two descriptors, the other required files wait. They still do after a reload makes those checks optional or drops them, which is a limit on rule 4. The alternative is to abandon those reads, though on a dead mount they'd keep their threads.
+- **Should a grace cover a result that's too old?** Not here. The ticket on `grace` covers any problem, but rule 1 is in the brief, and the ticket doesn't lift it. So a pass that goes `stale` gets no grace, and a grace ends for good once the check's last result is older than `max_age`, even if its file has since gone missing or become unreadable. For a check that runs late, raise `max_age`. The alternative lets a dead check count for `max_age` and then its `grace`.
+- **Should a grace cover a file that holds more than one result?** Not here, by rule 7. Such a file gets no grace, and ends one that has begun, even if its first line is `fail`. Any other `malformed` file gets the grace. The alternative is to treat them all alike.
 
 ## Rules that must always hold
 1. A check whose result is too old never counts as passing.
 2. A host whose rule isn't met gets no traffic.
 3. A recovered host gets no traffic until it has stayed healthy for the hold time, and then its share climbs no faster than the ramp. Any relapse starts that again.
-4. Optional checks can reduce the weight, but never take the host out of service. However many of their files hang, a healthy host keeps some traffic, up to the limit on hung reads below.
+4. Optional checks can reduce the weight, but never take the host out of service. However many of their files hang, a healthy host keeps some traffic, up to the limits on hung reads below.
 5. A reply has as many reasons as fit, most serious first, and states exactly how many were left out.
 6. Nobody can use the responder to flood someone else: a probe gets one reply, which is no longer than the probe unless it's the status line alone.
 7. A file that's seen to hold more than one result never counts as passing.
@@ -17,6 +16,9 @@
 9. A host that meets both its old rule and its new one never loses its place in service, or in its recovery, to a reload.
 10. A reload never makes a kept check's result younger, and never shortens a hold or a ramp that has begun.
 11. Every reply follows one whole config that was accepted, never a mix or a rejected one.
+12. A check that doesn't pass again stops counting by the end of its grace, whatever happens to its file or the config.
+13. A check that's in its grace always has a reason, shown or counted as omitted.
+14. A config with no `grace` gets the same replies as it did before there was such a field, once any grace from an earlier config has ended.
 
 ## Other rules that a user would notice
 - A start is a recovery: the host waits, with a weight of 0, and then ramps. So restart responders one host at a time, and change a config by a reload.
@@ -39,10 +41,18 @@
 - A check's name is a letter and up to 63 more letters, digits, `_`, `-` or `.`, and is unique.
 - A config needs at least one required check, and can't have unknown fields, unless STET_UNKNOWN_KEYS=warn is set. A rule can't name an optional check, repeat a part in one group, ask for none or for more than a group has, or be over 32 levels deep.
 - A rule means just what it says. A part that's only written differently isn't a repeat, so one pass may meet `2 of (a, any(a), b)`.
+- A required check that's passing and gets a problem counts as passing for its `grace`, from the scan that finds the problem. Meanwhile it's `tolerated`, even if the host is down, and it's no relapse. At exactly the grace's end it no longer counts.
+- Only a pass earns a new grace. One that was read while its check was still waiting for a reload to add it doesn't.
+- A grace that has begun keeps its end through a reload, unless its check stops being required. A check that's already failing gains no grace from a reload.
+- A suspend, or setting the clock forward, uses up a grace as it ages a result. Setting the clock back doesn't prolong one.
+- A `future` file has no age, so it gets the whole grace.
+- The last signal decides. A good config that's still waiting is dropped if a bad one is read after it, and the config in effect stays, with `config host rejected`.
+- A config file that hangs isn't rejected. The old config applies, with no new reason, until the read ends or another signal starts a new one.
 - A reload takes effect at a scan, just after the old config has taken that scan in.
 - A reload waits up to 2 s for a new check's file that's empty, as for one that's slow, since it may be in the middle of a rewrite.
 - A host needn't outlast more hung reads than it can have threads.
 - A file is read again only once its hung read ends, even if its check is moved, or dropped and added again. Until then, that read counts among the required or the optional ones, as it did when it began.
 - A file that takes 2 s to read is `unreadable busy`. Until then its check keeps its last result, which goes on aging.
 - At most one optional file is read at a time for every two descriptors that the process may have, or fewer if memory is short. If that many hang, the other optional checks keep their last results, which go on aging. The same goes for required files, which are counted apart.
+- A reload needn't free the readers that hung files hold. If they hold every required reader, the other required files wait, even after a reload makes the hung checks optional or drops them.
 - A scan holds up a probe for at most 50 ms, and leaves the reads that haven't ended to the next scan. At the start, the first answer waits up to 2 s for them.
