@@ -75,8 +75,10 @@ pub spec fn Check.has_problem(self, problem: Problem, now: MonotonicTime) -> Boo
   age = @stamp?.age(now)
   is_fresh = age is some(known) and known <= @max_age
   match problem {
-    :failed(message) => is_fresh and @latest is :found(:failed(written)) and message == written
-    :malformed => is_fresh and @latest is :found(:malformed)
+    :failed(message) => is_fresh
+      and @latest is :found(:failed(written) | :several(some(written)))
+      and message == written
+    :malformed => is_fresh and @latest is :found(:malformed | :several(none))
     :stale(stated) => @latest is :found(_) and age == stated and stated > @max_age
     :future => @latest is :found(_) and age is none
     :empty => @latest is :empty
@@ -101,8 +103,8 @@ pub fn Check.problem(self, now: MonotonicTime) -> Problem? {
   if age > @max_age { return :stale(age) }
   match outcome {
     :passed => none
-    :failed(message) => :failed(message)
-    :malformed => :malformed
+    :failed(message) | :several(some(message)) => :failed(message)
+    :malformed | :several(none) => :malformed
   }
 }
 

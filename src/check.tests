@@ -26,6 +26,8 @@ test "a newer reading replaces a pass at once" {
   (reading, problem): (Reading, Problem) = each(
     (:written(:failed("full"), noon + 2s), :failed("full")),
     (:written(:malformed, noon + 2s), :malformed),
+    (:written(:several("full"), noon + 2s), :failed("full")),
+    (:written(:several(none), noon + 2s), :malformed),
     (:written(:passed, noon - 1h), :stale(1h + 2s)),
     (:missing, :missing),
     (:unreadable("denied"), :unreadable("denied")),

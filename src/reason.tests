@@ -12,7 +12,8 @@ expect Reason.tolerated("dns", :unreadable("denied")).line() == "tolerated dns u
 expect Reason.config_rejected.line() == "config host rejected\n"
 
 test "whatever a check writes, its reason is one printable line" (message: List<u8>) {
-  :failed(text) = result_file.parse(concat(["fail ", message])) else panic("it begins with fail")
+  outcome = result_file.parse(concat(["fail ", message]))
+  :failed(text) | :several(some(text)) = outcome else panic("it begins with fail")
   line = Reason.critical("db", :failed(text)).line()
   expect line.char_list().count(char => char.is_unsafe_to_print()) == 1 and line.ends_with("\n")
 }

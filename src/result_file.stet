@@ -5,7 +5,11 @@ import io
 const max_read_size = 1024
 const max_message_size = 200
 
-pub type Outcome = passed | failed(message: Text) | malformed
+pub type Outcome =
+  | passed
+  | failed(message: Text)
+  | malformed
+  | several(failure: Text?)  // more than one result, with the message if the first line is a fail
 
 pub type Reading =
   | written(outcome: Outcome, modified: Moment)
@@ -61,7 +65,7 @@ spec fn holds_result(line: [u8]) -> Bool {
 pub fn parse(contents: [u8]) -> Outcome {
   // A file that's seen to hold more than one result never passes, wherever they are.
   spec seen = contents.parts('\n')
-  claim if seen.count(line => holds_result(line)) > 1 { result is not :passed }
+  claim (result is :several(_)) == (seen.count(line => holds_result(line)) > 1)
 
   // It passes exactly when the first word of the first line is `pass`, that word was read whole,
   // and no later line holds a result.
@@ -71,18 +75,22 @@ pub fn parse(contents: [u8]) -> Outcome {
       and not seen[1..].any(line => holds_result(line)))
 
   // A file that begins with `fail` has failed, whatever follows. So all others are malformed.
-  claim (result is :failed(_)) == begins_with_word(seen[0], "fail")
+  claim (result is :failed(_) | :several(some(_))) == begins_with_word(seen[0], "fail")
 
   lines = contents.split('\n').list()
   (word, message) = cut_first_word(lines[0])
+
+  // A check that appends to its file would otherwise keep its first pass fresh for good.
+  if lines.count(line => is_result(line)) > 1 {
+    return :several(if word == "fail" { printable(message) } else { none })
+  }
+
   if word == "fail" { return :failed(printable(message)) }
   if word != "pass" { return :malformed }
 
   // The read ended with this word, which may really be `passive`.
   if contents.size == max_read_size and contents.trim_start() == "pass" { return :malformed }
-
-  // A check that appends to its file would otherwise keep its first pass fresh for good.
-  if lines[1..].any(line => is_result(line)) { :malformed } else { :passed }
+  :passed
 }
 
 fn is_result(line: [u8]) -> Bool {

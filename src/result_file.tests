@@ -5,7 +5,10 @@ with Fs, Disk, FileInfo, FileControl = FakeDisk.new()
 expect parse("pass") == :passed
 expect parse("pass 41% used\r\nand more\n") == :passed
 expect parse("fail\n") == :failed("")
-expect parse("fail\t no route \r\npass\n") == :failed("no route")
+expect parse("fail\t no route \r\nand more\n") == :failed("no route")
+expect parse("fail\t no route \r\npass\n") == :several("no route")
+expect parse("pass\nfail\n") == :several(none)
+expect parse("oops\npass\npass\n") == :several(none)
 
 test "only the word pass, at the start of the first line, passes" {
   expect parse(each("pas", "passed", "PASS", "ok", "\npass", "not pass", "pass\0")) == :malformed
@@ -46,5 +49,5 @@ test "a later word that's cut off by the end of the read is judged by the part t
   letters_read = each(0..=6)
   io.save("disk", "pass\n".pad_end(1024 - letters_read) + word)
   :written(outcome, _) = read("disk") else panic("it was just saved")
-  expect outcome == if letters_read == 4 { :malformed } else { :passed }
+  expect outcome == if letters_read == 4 { :several(none) } else { :passed }
 }
