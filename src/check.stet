@@ -1,4 +1,4 @@
-// One check's latest result, and whether it's fresh enough to count.
+// One check's latest result, and whether it counts as passing.
 import ./result_file { Outcome, Reading }
 
 // How far ahead of the wall clock a file's time may be, as it is after a small correction.
@@ -39,6 +39,11 @@ fn Stamp.aged_to(self, now: Now) -> Stamp {
   Stamp { modified: @modified, seen: now, age_when_seen }
 }
 
+// How much further the wall clock has moved than the steady one, since the last scan.
+fn Stamp.suspended_for(self, now: Now) -> Duration {
+  max((now.wall - @seen.wall) - (now.steady - @seen.steady), 0s)
+}
+
 pub type Latest = found(Outcome) | empty | missing | unreadable(cause: Text)
 
 pub type Problem =
@@ -53,14 +58,17 @@ pub type Problem =
 pub type Check {
   pub readonly name: Name,
   pub readonly max_age: Duration,
+  pub readonly grace: Duration,  // for the next time that it stops passing
   pub readonly latest: Latest = :missing,
   pub readonly stamp: Stamp? = none,  // This outlasts the file, in case the same one comes back.
+  pub readonly grace_end: MonotonicTime? = none,
 }
 
-pub fn Check.new(take name: Name, max_age: Duration) -> Check {
+pub fn Check.new(take name: Name, max_age: Duration, grace: Duration = 0s) -> Check {
   claim result.name == name and result.max_age == max_age and result.latest is :missing
+  claim result.grace == grace and result.grace_end is none
 
-  Check { name, max_age }
+  Check { name, max_age, grace }
 }
 
 pub spec fn Check.is_fresh_pass(self, now: MonotonicTime) -> Bool {
@@ -108,6 +116,14 @@ pub fn Check.problem(self, now: MonotonicTime) -> Problem? {
   }
 }
 
+// The check has a problem, but counts as passing for now. No grace covers a result that's too old,
+// even if its file has gone since.
+pub fn Check.is_in_grace(self, now: MonotonicTime) -> Bool {
+  end = @grace_end else return false
+  is_too_old = @stamp?.age(now) is some(age) and age > @max_age
+  now < end and not is_too_old
+}
+
 // The file says pass and is young enough by the wall clock, or else it's being rewritten.
 pub spec fn allows_pass(reading: Reading, max_age: Duration, now: Now) -> Bool {
   reading is :empty or (reading is :written(:passed, modified) and now.wall - modified <= max_age)
@@ -129,7 +145,7 @@ spec fn Check.outlasts_wall(self, wall: Moment) -> Bool {
 
 // Takes in what the check's file held, just before `now`.
 pub fn Check.record(edit self, take reading: Reading, now: Now) {
-  claim @name == old @name and @max_age == old @max_age
+  claim @name == old @name and @max_age == old @max_age and @grace == old @grace
 
   claim if @is_fresh_pass(now.steady) { allows_pass(reading, @max_age, now) }
   claim if (old self).deserves_pass(reading, now) { @is_fresh_pass(now.steady) }
@@ -188,7 +204,9 @@ pub fn Check.record(edit self, take reading: Reading, now: Now) {
     }
   }
 
-  @stamp = @stamp.map(known => known.aged_to(now))
+  @age_to(now)
+  end_if_failing = @end_of_grace_for_problem(now.steady)
+  @grace_end = none
   match take reading {
     :written(outcome, modified) => {
       @latest = :found(outcome)
@@ -200,6 +218,29 @@ pub fn Check.record(edit self, take reading: Reading, now: Now) {
     :missing => @latest = :missing
     :unreadable(cause) => @latest = :unreadable(cause)
   }
+
+  if @latest is not :found(:several(_)) and @problem(now.steady) is not none {
+    @grace_end = end_if_failing
+    @forget_lapsed_grace(now.steady)
+  }
+}
+
+// A suspend uses up a grace, just as it ages a result.
+fn Check.age_to(edit self, now: Now) {
+  known = @stamp else return
+  @grace_end = @grace_end.map(end => end - known.suspended_for(now))
+  @stamp = known.aged_to(now)
+}
+
+// When the check would stop counting, if a problem were found now.
+fn Check.end_of_grace_for_problem(self, now: MonotonicTime) -> MonotonicTime? {
+  if @problem(now) is none { return now + @grace }
+  if @is_in_grace(now) { @grace_end } else { none }
+}
+
+// A grace that has lapsed is over for good, whatever result or max_age comes next.
+fn Check.forget_lapsed_grace(edit self, now: MonotonicTime) {
+  if not @is_in_grace(now) { @grace_end = none }
 }
 
 // The same result, just as old, judged by another limit.
