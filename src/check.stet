@@ -124,6 +124,10 @@ pub fn Check.is_in_grace(self, now: MonotonicTime) -> Bool {
   now < end and not is_too_old
 }
 
+pub spec fn Check.counts_as_passing(self, now: MonotonicTime) -> Bool {
+  @is_fresh_pass(now) or @is_in_grace(now)
+}
+
 // The file says pass and is young enough by the wall clock, or else it's being rewritten.
 pub spec fn allows_pass(reading: Reading, max_age: Duration, now: Now) -> Bool {
   reading is :empty or (reading is :written(:passed, modified) and now.wall - modified <= max_age)
@@ -221,7 +225,7 @@ pub fn Check.record(edit self, take reading: Reading, now: Now) {
 
   if @latest is not :found(:several(_)) and @problem(now.steady) is not none {
     @grace_end = end_if_failing
-    @forget_lapsed_grace(now.steady)
+    if not @is_in_grace(now.steady) { @grace_end = none }
   }
 }
 
@@ -234,22 +238,23 @@ fn Check.age_to(edit self, now: Now) {
 
 // When the check would stop counting, if a problem were found now.
 fn Check.end_of_grace_for_problem(self, now: MonotonicTime) -> MonotonicTime? {
-  if @problem(now) is none { return now + @grace }
-  if @is_in_grace(now) { @grace_end } else { none }
+  if @problem(now) is none { now + @grace } else { @running_grace_end(now) }
 }
 
 // A grace that has lapsed is over for good, whatever result or max_age comes next.
-fn Check.forget_lapsed_grace(edit self, now: MonotonicTime) {
-  if not @is_in_grace(now) { @grace_end = none }
+fn Check.running_grace_end(self, now: MonotonicTime) -> MonotonicTime? {
+  if @is_in_grace(now) { @grace_end } else { none }
 }
 
-// The same result, just as old, judged by another limit.
-pub fn Check.with_max_age(self, max_age: Duration) -> Check {
-  claim result.name == @name and result.max_age == max_age
+// The same result, just as old, judged by other limits. A grace that's under way keeps its end.
+pub fn Check.with_limits_of(self, given: Check, now: MonotonicTime) -> Check {
+  claim result.name == @name and result.max_age == given.max_age and result.grace == given.grace
   claim result.latest == @latest and result.stamp == @stamp
 
-  Check { ..self, max_age }
+  Check { ..self, max_age: given.max_age, grace: given.grace, grace_end: @running_grace_end(now) }
 }
+
+pub fn Check.with_grace_ended(self) -> Check { Check { ..self, grace_end: none } }
 
 // What `record` makes of a check, for claims about a whole scan.
 pub spec fn Check.after(self, reading: Reading, now: Now) -> Check {

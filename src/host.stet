@@ -116,15 +116,16 @@ pub spec fn Host.has_name(self, name: Text) -> Bool {
   @required.any(each => each.name == name) or @optional.any(each => each.check.name == name)
 }
 
-// A check has its new max_age. If the host had one of that name, it has that one's result and age.
+// A check has its new limits. If the host had one of that name, it has that one's result and age.
 spec fn is_carried_over(before: Host, given: Check, after: Check) -> Bool {
   after.name == given.name
     and after.max_age == given.max_age
+    and after.grace == given.grace
     and if before.has_name(given.name) {
       before.required.any(each => has_same_result(each, after))
         or before.optional.any(each => has_same_result(each.check, after))
     } else {
-      after == given
+      has_same_result(given, after)
     }
 }
 
@@ -173,8 +174,11 @@ pub fn Host.reload(edit self, next: Host, now: MonotonicTime) {
   unbroken = @unbroken_recovery(now)
   known = @checks_by_name()
   self = Host(
-    next.required.map(each => carry_over(known, each)),
-    next.optional.map(each => Optional { ..each, check: carry_over(known, each.check) }),
+    next.required.map(each => carry_over(known, each, now)),
+    next.optional.map(each => Optional {
+      ..each,
+      check: carry_over(known, each.check, now).with_grace_ended(),
+    }),
     next.rule,
     next.pace,
   )
@@ -198,8 +202,10 @@ fn Host.checks_by_name(self) -> Map<Name, Check> {
   found
 }
 
-fn carry_over(known: Map<Name, Check>, given: Check) -> Check {
-  if known.get(given.name) is some(kept) { kept.with_max_age(given.max_age) } else { given }
+// A pass that was read before a check was added earns it no grace.
+fn carry_over(known: Map<Name, Check>, given: Check, now: MonotonicTime) -> Check {
+  kept = known.get(given.name) else return given.with_grace_ended()
+  kept.with_limits_of(given, now)
 }
 
 // Returns none if the host is down. Results may have expired since the last scan.
@@ -238,9 +244,9 @@ pub fn Host.assess(self, now: MonotonicTime) -> Assessment {
     result.weight == max(1, spell.stage(now).share() * max(0, 100 - @lost_percent(now)) / 100)
   }
 
-  // A host with no fresh pass at all never gets traffic, whatever its rule is.
-  claim if result.weight > 0 { @required.any(each => each.is_fresh_pass(now)) } by {
-    if not @required.any(each => each.is_fresh_pass(now)) {
+  // A host with no fresh pass and no grace at all never gets traffic, whatever its rule is.
+  claim if result.weight > 0 { @required.any(each => each.counts_as_passing(now)) } by {
+    if not @required.any(each => each.counts_as_passing(now)) {
       rule.needs_a_pass(@rule, @required, now)
     }
   }

@@ -70,21 +70,30 @@ table Plan | rule_text: Str           | max_age: Duration | hold: Duration | ram
   usual    | "all(a, 2 of (b, c, d))" | 3s                | 2s             | 3s
   loose    | "any(b, a)"              | 5s                | 0s             | 1s
   strict   | "all(x, a)"              | 1s                | 4s             | 0s
+  patient  | "all(a, 2 of (b, c, d))" | 3s                | 2s             | 3s
+  lenient  | "all(x, a)"              | 5s                | 0s             | 1s
+}
+
+table grace_of(plan: Plan, which: Which) -> Duration {
+  :patient | :a or :b or :c => 1500ms
+  :lenient | :a or :x       => 4s
+  _        | _              => 0s
 }
 
 fn Plan.required(self) -> List<Which> {
   match self {
-    :usual => [:a, :b, :c, :d]
+    :usual | :patient => [:a, :b, :c, :d]
     :loose => [:b, :a]
-    :strict => [:x, :a]
+    :strict | :lenient => [:x, :a]
   }
 }
 
 fn Plan.penalties(self) -> List<(Which, Penalty)> {
   match self {
-    :usual => [(:x, 10), (:y, 50), (:z, 10)]
+    :usual | :patient => [(:x, 10), (:y, 50), (:z, 10)]
     :loose => [(:y, 20), (:c, 5)]
     :strict => []
+    :lenient => [(:b, 20)]
   }
 }
 
@@ -95,7 +104,7 @@ fn Plan.has(self, which: Which) -> Bool {
 fn Plan.host(self) -> Host {
   names = @required().map(which => Name(which.name))
   Host(
-    names.map(name => Check(name, @max_age)),
+    @required().map(which => Check(Name(which.name), @max_age, grace_of(self, which))),
     @penalties()
       .map(((which, penalty)) => Optional { check: Check(Name(which.name), @max_age), penalty }),
     rule.parse(@rule_text, names),
@@ -109,6 +118,8 @@ data Model {
   plan: Plan = :usual,
   began_with: Plan = :usual,  // the plan when the host was last down
   scanned: Map<Which, Written> = Map(),
+  last_result: Map<Which, Duration> = Map(),  // when it was written, even if it's been removed
+  excused_until: Map<Which, Duration> = Map(),
   time: Duration = 0s,
   healthy_for: Duration? = none,
 }
@@ -117,15 +128,35 @@ fn Model.passes(self, which: Which) -> Bool {
   @scanned.get(which) is some(file) and file.is_pass and @time - file.time <= @plan.max_age
 }
 
+fn Model.counts(self, which: Which) -> Bool { @passes(which) or @excused_until.has(which) }
+
 fn Model.is_healthy(self) -> Bool {
   match @plan {
-    :usual => @passes(:a) and [Which.b, :c, :d].count(which => @passes(which)) >= 2
-    :loose => @passes(:a) or @passes(:b)
-    :strict => @passes(:a) and @passes(:x)
+    :usual | :patient => @counts(:a) and [Which.b, :c, :d].count(which => @counts(which)) >= 2
+    :loose => @counts(:a) or @counts(:b)
+    :strict | :lenient => @counts(:a) and @counts(:x)
   }
 }
 
+fn Model.scan(edit self, files: Map<Which, Written>) {
+  passed_before = @plan.required().filter(which => @passes(which))
+  @scanned = files
+  for which in passed_before { @excused_until[which] = @time + grace_of(@plan, which) }
+}
+
+fn Model.end_graces(edit self) {
+  for which, file in @scanned { @last_result[which] = file.time }
+  @excused_until = Map.of_pairs(@excused_until.filter_map((which, end) => {
+    is_over = @time >= end
+      or @passes(which)
+      or not @plan.required().has(which)
+      or @time - @last_result[which] > @plan.max_age
+    if is_over { none } else { (which, end) }
+  }))
+}
+
 fn Model.judge(edit self) {
+  @end_graces()
   if @healthy_for is none { @began_with = @plan }
   @healthy_for = if @is_healthy() { @healthy_for else 0s } else { none }
 }
@@ -159,7 +190,7 @@ fn run_beside_model(steps: [Step]) {
       :tick => {}
       :scan_and_tick => {
         machine.record(readings_of(files), at(model.time))
-        model.scanned = files
+        model.scan(files)
         model.judge()
       }
       :reload(plan) => {
@@ -178,6 +209,7 @@ fn run_beside_model(steps: [Step]) {
 
     if step is :tick | :scan_and_tick {
       model.time += 500ms
+      model.end_graces()
       model.healthy_for = if model.is_healthy() {
         model.healthy_for.map(so_far => so_far + 500ms)
       } else {
@@ -190,6 +222,10 @@ fn run_beside_model(steps: [Step]) {
       == Which.all
         .filter(which => model.plan.has(which) and not model.passes(which))
         .map(which => Text(which.name))
+    for which, _ in model.excused_until {
+      expect machine.reasons(start + model.time)
+        .any(each => each is :tolerated(name, _) and name == which.name)
+    }
   }
 }
 
@@ -227,4 +263,19 @@ test "two reloads agree with the model, at each point of a recovery and as resul
   aging = List.filled(each(0, 3, 7), Step.tick)
   reloads: List<Step> = [:reload(each(Plan.all)), :tick, :reload(each(Plan.all))]
   run_beside_model(recovering + aging + reloads + recovering)
+}
+
+test "a host with graces agrees with the model" (healthy_ticks: u8, steps: List<Step>) {
+  recovering = List.filled(healthy_ticks % 14, healthy).flat_map(pair => copy pair)
+  run_beside_model([Step.reload(each(Plan.patient, Plan.lenient))] + recovering + steps)
+}
+
+test "two reloads agree with the model, at each point of a grace" {
+  which = each(Which.a, Which.b)
+  recovered = [Step.reload(:patient)] + List.filled(11, healthy).flat_map(pair => copy pair)
+  failing: List<Step> = [each(Step.breaks(which), Step.remove(which)), :scan_and_tick]
+  reloads: List<Step> = [:reload(each(Plan.all)), :reload(each(Plan.all))]
+  aging = List.filled(each(0, 1, 2), Step.tick)
+  relapse = failing + List.filled(9, Step.scan_and_tick)
+  run_beside_model(recovered + failing + aging + reloads + relapse + healthy + relapse)
 }

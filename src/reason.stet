@@ -9,7 +9,7 @@ pub type Reason =
   | waiting(left: Duration)
   | ramping(left: Duration)
   | optional(name: Name, problem: Problem, penalty: Penalty)
-  | tolerated(name: Name, problem: Problem)  // a required check that others are covering for
+  | tolerated(name: Name, problem: Problem)  // a required check that others, or its grace, cover
   | config_rejected                          // by the latest reload
 
 // The order in README.md's table of reasons.

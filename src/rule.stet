@@ -20,7 +20,7 @@ pub fn all_of(check_count: Size) -> Rule {
   claim every checks: List<Check> {
     every now: MonotonicTime {
       if checks.size == check_count {
-        result.is_met(checks, now) == checks.all(each => each.is_fresh_pass(now))
+        result.is_met(checks, now) == checks.all(each => each.counts_as_passing(now))
       }
     }
   }
@@ -28,10 +28,10 @@ pub fn all_of(check_count: Size) -> Rule {
   :at_least(check_count, List.filled_by(check_count, at => Rule.check(at)))
 }
 
-// What a rule means, in terms of fresh passes.
+// What a rule means, in terms of fresh passes and graces.
 pub spec fn Rule.is_met(self, checks: [Check], now: MonotonicTime) -> Bool {
   match self {
-    :check(at) => at < checks.size and checks[at].is_fresh_pass(now)
+    :check(at) => at < checks.size and checks[at].counts_as_passing(now)
     :at_least(needed, parts) => parts.count(part => part.is_met(checks, now)) >= needed
   }
 }
@@ -40,7 +40,7 @@ pub fn Rule.holds(self, checks: [Check], now: MonotonicTime) -> Bool {
   claim result == @is_met(checks, now)
 
   match self {
-    :check(at) => checks[at].problem(now) is none
+    :check(at) => checks[at].problem(now) is none or checks[at].is_in_grace(now)
     :at_least(needed, parts) => parts.count(part => part.holds(checks, now)) >= needed
   }
 }
@@ -143,9 +143,9 @@ pub proof fn met_earlier(rule: Rule, checks: [Check], earlier: MonotonicTime, no
   }
 }
 
-// However a rule is written, a host can't meet it with nothing passing.
+// However a rule is written, a host can't meet it with nothing that counts as passing.
 pub proof fn needs_a_pass(rule: Rule, checks: [Check], now: MonotonicTime) {
-  require rule.is_sound(checks.size), every each in checks { not each.is_fresh_pass(now) }
+  require rule.is_sound(checks.size), every each in checks { not each.counts_as_passing(now) }
   claim not rule.is_met(checks, now)
 
   if rule is :at_least(_, parts) {
@@ -164,7 +164,9 @@ pub proof fn mending_the_blamed_is_enough(
 ) {
   require rule.is_sound(checks.size), mended.size == checks.size
   require every at, each in checks {
-    if each.is_fresh_pass(now) or rule.blames(at, checks, now) { mended[at].is_fresh_pass(now) }
+    if each.counts_as_passing(now) or rule.blames(at, checks, now) {
+      mended[at].counts_as_passing(now)
+    }
   }
 
   claim rule.is_met(mended, now)
@@ -187,7 +189,7 @@ pub proof fn mending_the_others_is_no_use(
 ) {
   require not rule.is_met(checks, now), mended.size == checks.size
   require every at, each in mended {
-    if rule.blames(at, checks, now) { not each.is_fresh_pass(now) }
+    if rule.blames(at, checks, now) { not each.counts_as_passing(now) }
   }
 
   claim not rule.is_met(mended, now)
@@ -204,7 +206,7 @@ pub proof fn mending_the_others_is_no_use(
 pub proof fn unmet_rule_blames_a_check(rule: Rule, checks: [Check], now: MonotonicTime) {
   require rule.is_sound(checks.size), not rule.is_met(checks, now)
   claim any at in 0..checks.size {
-    rule.blames(at, checks, now) and not checks[at].is_fresh_pass(now)
+    rule.blames(at, checks, now) and not checks[at].counts_as_passing(now)
   }
 
   if rule is :at_least(_, parts)
