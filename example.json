@@ -1,6 +1,6 @@
 {
   "required": [
-    {"name": "app", "max_age": "1m"},
+    {"name": "app", "max_age": "1m", "grace": "3s"},
     {"name": "dns1", "max_age": "5m"},
     {"name": "dns2", "max_age": "5m"},
     {"name": "dns3", "max_age": "5m"}

@@ -24,7 +24,7 @@ Span is Shown, FromText {
 
 type MaxAge = Span where it.duration > 0s, "must be more than 0s"
 
-data Required is Json { name: Name, max_age: MaxAge }
+data Required is Json { name: Name, max_age: MaxAge, grace: Span = Span { duration: 0s } }
 data Optional is Json { name: Name, max_age: MaxAge, penalty: Penalty }
 
 data Config is Json {
@@ -51,7 +51,8 @@ fn invalid(reason: LogLine) -> settings.Invalid { settings.invalid("--config", r
 fn Config.host(self) -> Host {
   // The host has just the checks, the limits and the times that the config gives.
   claim if succeeds {
-    result.required == @required.map(each => Check(each.name, each.max_age.duration))
+    result.required
+        == @required.map(each => Check(each.name, each.max_age.duration, each.grace.duration))
       and result.optional.size == @optional.size
       and result.pace.hold == @hold.duration
       and result.pace.ramp == @ramp.duration
@@ -76,7 +77,7 @@ fn Config.host(self) -> Host {
   if @required.is_empty() { fail invalid("at least one check has to be required") }
   @refuse_repeated_names()
   Host(
-    @required.map(each => Check(each.name, each.max_age.duration)),
+    @required.map(each => Check(each.name, each.max_age.duration, each.grace.duration)),
     @optional.map(each => host.Optional {
       check: Check(each.name, each.max_age.duration),
       penalty: each.penalty,

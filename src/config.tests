@@ -43,7 +43,10 @@ test "each field reaches the host" {
     "config.json",
     `
       {
-        "required": [{"name": "app", "max_age": "1s"}, {"name": "disk", "max_age": "2m"}],
+        "required": [
+          {"name": "app", "max_age": "1s"},
+          {"name": "disk", "max_age": "2m", "grace": "7s"}
+        ],
         "optional": [{"name": "cache", "max_age": "3h", "penalty": 4}],
         "rule": "any(disk, app)",
         "hold": "5s",
@@ -52,7 +55,7 @@ test "each field reaches the host" {
       `,
   )
   machine = load("config.json")
-  expect machine.required == [Check("app", 1s), Check("disk", 2m)]
+  expect machine.required == [Check("app", 1s), Check("disk", 2m, grace: 7s)]
   expect machine.optional == [host.Optional { check: Check("cache", 3h), penalty: 4 }]
   expect machine.rule == :at_least(1, [:check(1), :check(0)])
   expect machine.pace == Pace { hold: 5s, ramp: 600ms }
