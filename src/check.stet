@@ -63,6 +63,12 @@ pub type Check {
   pub readonly stamp: Stamp? = none,  // This outlasts the file, in case the same one comes back.
   pub readonly grace_end: MonotonicTime? = none,
 }
+  // A pass ends a grace, and so does a file with more than one result.
+  claim if @grace_end is not none {
+    @stamp is some(stamp)
+      and @latest is not :found(:several(_))
+      and not (@latest is :found(:passed) and stamp.age_when_seen is not none)
+  }
 
 pub fn Check.new(take name: Name, max_age: Duration, grace: Duration = 0s) -> Check {
   claim result.name == name and result.max_age == max_age and result.latest is :missing
@@ -116,16 +122,33 @@ pub fn Check.problem(self, now: MonotonicTime) -> Problem? {
   }
 }
 
+pub spec fn Check.is_too_old(self, now: MonotonicTime) -> Bool {
+  @stamp is some(stamp) and stamp.age(now) is some(age) and age > @max_age
+}
+
 // The check has a problem, but counts as passing for now. No grace covers a result that's too old,
 // even if its file has gone since.
 pub fn Check.is_in_grace(self, now: MonotonicTime) -> Bool {
-  end = @grace_end else return false
+  claim result == (@grace_end is some(due) and now < due and not @is_too_old(now))
+  claim if result { @problem(now) is not none }
+
+  @grace_end is some(end) and @can_have_grace(end, now)
+}
+
+fn Check.can_have_grace(self, end: MonotonicTime, now: MonotonicTime) -> Bool {
   is_too_old = @stamp?.age(now) is some(age) and age > @max_age
   now < end and not is_too_old
 }
 
 pub spec fn Check.counts_as_passing(self, now: MonotonicTime) -> Bool {
   @is_fresh_pass(now) or @is_in_grace(now)
+}
+
+// Whatever its grace, a check never counts on a result that's too old or that isn't alone.
+pub proof fn grace_has_limits(each: Check, now: MonotonicTime) {
+  claim if each.is_too_old(now) or each.latest is :found(:several(_)) {
+    not each.counts_as_passing(now)
+  }
 }
 
 // The file says pass and is young enough by the wall clock, or else it's being rewritten.
@@ -145,6 +168,23 @@ spec fn Check.outlasts_wall(self, wall: Moment) -> Bool {
   @stamp is some(stamp)
     and stamp.age_when_seen is some(age)
     and age + (wall - stamp.seen.wall) <= @max_age
+}
+
+// By either clock, the last result got too old before this scan could replace it.
+spec fn Check.has_expired(self, now: Now) -> Bool {
+  @stamp is some(stamp)
+    and stamp.age_when_seen is not none
+    and (@is_too_old(now.steady)
+      or not @outlasts_wall(now.wall)
+      or now.wall - stamp.modified > @max_age)
+}
+
+// A passing check has its whole grace ahead. Any other has what's left of one, less any suspend.
+spec fn Check.due_grace_end(self, now: Now) -> MonotonicTime? {
+  if @has_expired(now) { return none }
+  if @is_fresh_pass(now.steady) { return now.steady + @grace }
+  seen = (try @stamp).seen
+  (try @grace_end) - max((now.wall - seen.wall) - (now.steady - seen.steady), 0s)
 }
 
 // Takes in what the check's file held, just before `now`.
@@ -208,6 +248,24 @@ pub fn Check.record(edit self, take reading: Reading, now: Now) {
     }
   }
 
+  // Any problem gets the grace that's due, except a result that's too old or that isn't alone.
+  claim if @is_fresh_pass(now.steady) or @is_too_old(now.steady) or @latest is :found(:several(_)) {
+    @grace_end is none
+  } else {
+    @grace_end
+      == if (old self).due_grace_end(now) is some(end) and now.steady < end { end } else { none }
+  }
+
+  // Whatever the file holds, a check that wasn't passing gains no time unless it passes again.
+  claim every later: MonotonicTime {
+    if not (old self).is_fresh_pass(now.steady) and @is_in_grace(later) {
+      old @grace_end is some(end) and later < end
+    }
+  }
+
+  // A check that's given no grace counts only while it passes.
+  claim if @grace == 0s and old @grace_end is none { @grace_end is none }
+
   @age_to(now)
   end_if_failing = @end_of_grace_for_problem(now.steady)
   @grace_end = none
@@ -223,10 +281,8 @@ pub fn Check.record(edit self, take reading: Reading, now: Now) {
     :unreadable(cause) => @latest = :unreadable(cause)
   }
 
-  if @latest is not :found(:several(_)) and @problem(now.steady) is not none {
-    @grace_end = end_if_failing
-    if not @is_in_grace(now.steady) { @grace_end = none }
-  }
+  if @latest is :found(:several(_)) or @problem(now.steady) is none { return }
+  if end_if_failing is some(end) and @can_have_grace(end, now.steady) { @grace_end = end }
 }
 
 // A suspend uses up a grace, just as it ages a result.

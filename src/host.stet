@@ -133,6 +133,20 @@ spec fn has_same_result(a: Check, b: Check) -> Bool {
   a.name == b.name and a.latest == b.latest and a.stamp == b.stamp
 }
 
+spec fn has_kept_grace(before: Host, after: Check, now: MonotonicTime) -> Bool {
+  if before.has_name(after.name) {
+    before.required.any(each => has_grace_of(each, after, now))
+      or before.optional.any(each => has_grace_of(each.check, after, now))
+  } else {
+    after.grace_end is none
+  }
+}
+
+spec fn has_grace_of(before: Check, after: Check, now: MonotonicTime) -> Bool {
+  after.name == before.name
+    and after.grace_end == if before.is_in_grace(now) { before.grace_end } else { none }
+}
+
 // Changes to the config of `next`, which also has the results of the checks that are new.
 pub fn Host.reload(edit self, next: Host, now: MonotonicTime) {
   // All of the config is the new one's.
@@ -143,6 +157,10 @@ pub fn Host.reload(edit self, next: Host, now: MonotonicTime) {
   claim every at, given in next.optional {
     is_carried_over(old self, given.check, @optional[at].check)
   }
+
+  // A required check keeps a grace that's under way, with the same end. No other check has one.
+  claim every each in @required { has_kept_grace(old self, each, now) }
+  claim every each in @optional { each.check.grace_end is none }
 
   // A recovery goes on if both rules are met, and begins if only the new one is.
   claim @recovery
@@ -321,6 +339,13 @@ pub fn Host.reasons(self, now: MonotonicTime) -> List<Reason> {
   // The first reason is a critical check exactly when the rule isn't met.
   claim (result.first() is some(:critical(_, _))) == not @is_healthy(now)
 
+  // A check that's in its grace is tolerated, with its problem, even if the host is down.
+  claim every each in @required {
+    if each.is_in_grace(now) {
+      each.problem(now) is some(problem) and result.has(:tolerated(each.name, problem))
+    }
+  }
+
   // There's one for each check without a fresh pass, one for a recovery that's under way, and one
   // for a rejected config.
   claim result.size
@@ -333,6 +358,7 @@ pub fn Host.reasons(self, now: MonotonicTime) -> List<Reason> {
   spec unsorted = found
   proof due_reasons_add_up(self, now)
   proof critical_only_when_down(self, now)
+  proof graces_are_tolerated(self, now)
   found.sort_by(each => each.rank())
   proof stable_sorts_agree(
     found,
@@ -398,5 +424,25 @@ proof fn critical_only_when_down(machine: Host, now: MonotonicTime) {
 
   if not machine.is_healthy(now) {
     rule.unmet_rule_blames_a_check(machine.rule, machine.required, now)
+  }
+}
+
+proof fn graces_are_tolerated(machine: Host, now: MonotonicTime) {
+  claim every each in machine.required {
+    if each.is_in_grace(now) {
+      each.problem(now) is some(problem)
+        and machine.due_reasons(now).has(:tolerated(each.name, problem))
+    }
+  }
+
+  prove every at, each in machine.required {
+    if each.is_in_grace(now) {
+      each.problem(now) is some(problem)
+        and machine.required_reason(at, now) == :tolerated(each.name, problem)
+    }
+  } by {
+    if each.is_in_grace(now) {
+      rule.blames_no_check_that_counts(machine.rule, at, machine.required, now)
+    }
   }
 }

@@ -203,6 +203,17 @@ pub proof fn mending_the_others_is_no_use(
   }
 }
 
+pub proof fn blames_no_check_that_counts(rule: Rule, at: Int, checks: [Check], now: MonotonicTime) {
+  require 0 <= at < checks.size, checks[at].counts_as_passing(now)
+  claim not rule.blames(at, checks, now)
+
+  if rule is :at_least(_, parts) {
+    prove every part in parts { not part.blames(at, checks, now) } by {
+      blames_no_check_that_counts(part, at, checks, now)
+    }
+  }
+}
+
 pub proof fn unmet_rule_blames_a_check(rule: Rule, checks: [Check], now: MonotonicTime) {
   require rule.is_sound(checks.size), not rule.is_met(checks, now)
   claim any at in 0..checks.size {
