@@ -23,8 +23,8 @@ def write_config(path, names, optional_names=(), **others):
 
 
 @contextlib.contextmanager
-def responder(folder, names, optional_names=(), max_descriptors=None):
-    write_config("config.json", names, optional_names)
+def responder(folder, names, optional_names=(), max_descriptors=None, **others):
+    write_config("config.json", names, optional_names, **others)
     options = ["--listen", "127.0.0.1:0", "--config", "config.json", "--results", folder]
 
     def set_limit():
@@ -182,6 +182,23 @@ def many_checks():
             assert 0 <= size - len(status + "".join(shown)) < len(reasons[0])
 
 
+def many_graces():
+    names = [f"check{number:04}" for number in range(2000)]
+    os.mkdir("graced")
+    for name in names:
+        write(f"graced/{name}", "pass\n")
+    required = [{"name": name, "max_age": "1h", "grace": "8s"} for name in names]
+    with responder("graced", names, required=required) as (_, address):
+        wait_for(address, READY)
+        began = time.monotonic()
+        for name in names:
+            write(f"graced/{name}", "fail\n")
+        reasons = "".join(f"tolerated {name} failed\n" for name in names)
+        wait_for(address, READY + reasons, size=LARGEST_DATAGRAM)
+        wait_for(address, "down weight=0 omitted=2000\n", size=0)
+        assert time.monotonic() - began >= 7.9
+
+
 def reloads_of_real_files():
     os.mkdir("reloaded")
     write("reloaded/app", "pass\n")
@@ -257,6 +274,7 @@ if __name__ == "__main__":
     leased_optional_file()
     more_leased_files_than_descriptors()
     many_checks()
+    many_graces()
     reloads_of_real_files()
     reload_adds_many_checks()
     scans_and_stops_in_a_flood()
