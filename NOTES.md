@@ -41,9 +41,9 @@
 - A check's name is a letter and up to 63 more letters, digits, `_`, `-` or `.`, and is unique.
 - A config needs at least one required check, and can't have unknown fields, unless STET_UNKNOWN_KEYS=warn is set. A rule can't name an optional check, repeat a part in one group, ask for none or for more than a group has, or be over 32 levels deep.
 - A rule means just what it says. A part that's only written differently isn't a repeat, so one pass may meet `2 of (a, any(a), b)`.
-- A required check that's passing and gets a problem counts as passing for its `grace`, from the scan that finds the problem. Meanwhile it's `tolerated`, even if the host is down, and it's no relapse. At exactly the grace's end it no longer counts.
-- Only a pass earns a new grace. One that was read while its check was still waiting for a reload to add it doesn't.
-- A grace that has begun keeps its end through a reload, unless its check stops being required. A check that's already failing gains no grace from a reload.
+- A grace begins at the scan that finds the problem, and at exactly its end the check no longer counts. One that runs out before a scan has found the next pass is a lapse, however short.
+- A pass that was read while its check was still waiting for a reload to add it earns no grace.
+- A check that's already failing gains no grace from a reload, even one that makes it required again. A grace that has ended stays ended, even if a reload raises `max_age`.
 - A suspend, or setting the clock forward, uses up a grace as it ages a result. Setting the clock back doesn't prolong one.
 - A `future` file has no age, so it gets the whole grace.
 - The last signal decides. A good config that's still waiting is dropped if a bad one is read after it, and the config in effect stays, with `config host rejected`.

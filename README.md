@@ -24,7 +24,7 @@ It logs each change of verdict, and each reload, to standard error. It exits wit
 ## Result files
 A check writes the file with its name in the results folder, replacing what was there. The first line is `pass` or `fail`, and a `fail` may be followed by a message.
 
-Write it with `>`, and not `>>`. A file whose first line is a pass is `malformed` if any later line has `pass` or `fail` as its first word. Other later lines are ignored, as is all that follows a first line of `fail`. Only the first 1,024 bytes are read, so a result beyond them isn't seen, and a later word that they cut off is judged by the part that was read.
+Write it with `>`, and not `>>`. A file whose first line is a pass is `malformed` if any later line has `pass` or `fail` as its first word. Other later lines are ignored, as is all that follows a first line of `fail`, except that a file with more than one result gets no [grace](#grace). Only the first 1,024 bytes are read, so a result beyond them isn't seen, and a later word that they cut off is judged by the part that was read.
 
 The file's modification time is the result's time. The files are read four times a second, and their ages are judged again at each probe. Reading takes about 3% of a core for 50 checks, and over half a core for 2,000.
 
@@ -39,11 +39,25 @@ A hung read also keeps its reader, even if a reload moves or drops its check. Re
 
 | Field | Meaning |
 |-|-|
-| `required` | The checks that decide whether the host is healthy, each with a `name` and a `max_age`. Make `max_age` at least half a second more than the longest time between a check's runs |
+| `required` | The checks that decide whether the host is healthy, each with a `name` and a `max_age`. Make `max_age` at least half a second more than the longest time between a check's runs. Each may also have a [`grace`](#grace). The default is `0s`, which is none |
 | `rule` | A required check's name, `all(…)`, `any(…)` or `N of (…)`, which may be nested. It has to name every required check. By default, all of them have to pass |
 | `optional` | Checks that also have a `penalty`, which is the percentage of the weight that they take off while they aren't passing. Penalties add up, but a weight of 1 is always left |
 | `hold` | How long the host has to stay healthy before it gets any traffic. The default is `30s` |
 | `ramp` | How long its weight then takes to climb from 1 to 100. The default is `60s` |
+
+### Grace
+A `grace` rides out a check's brief failure. With the sample's `"grace": "3s"`, if `app` is passing and then gets a problem, it goes on counting as passing for 3 s from when that's first seen. The verdict, the weight and any recovery are as if it passed. Its reason is `tolerated`, with its present problem, even if the host is down:
+
+    ready weight=100 omitted=0
+    tolerated app failed timed out
+
+A pass ends the grace, and the next problem gets a whole new one. A change from one problem to another doesn't extend it. Once it has run out the check counts as not passing, so a host that's really broken keeps its traffic for that much longer. To ride out one bad run, make it at least half a second more than the longest time between the check's runs.
+
+There's no grace for:
+- **A check that hasn't passed** since the start, or since a reload added it.
+- **A result that's older than `max_age`.** A pass that goes `stale` stops counting at once, so raise `max_age` for a check that runs late. A grace also ends when the check's last result gets that old, even if its file is now missing or unreadable.
+- **A file that holds more than one result,** which also ends a grace that has begun.
+- **An optional check,** which can't have the field.
 
 ## Changing the config
 Edit the file, check it, and send SIGHUP. This starts a responder with a copy of the sample, and lowers a penalty:
@@ -60,6 +74,7 @@ Edit the file, check it, and send SIGHUP. This starts a responder with a copy of
 The responder then logs `a reload was accepted`. The new config takes effect whole, within three seconds of being read, and usually within half a second. Until then the old one applies, even if the config file hangs. After several signals close together the last one decides, and a reload that it overtakes is logged as superseded.
 
 - **Checks** are matched by name, even if they move between required and optional. One that stays keeps its result and that result's age, and is judged by its new `max_age`. A new one's file is read first, and gets 2 s for that. One that's dropped is forgotten.
+- **A grace** that has begun keeps its end, unless its check stops being required, or its result is too old for the new `max_age`. A new `grace` applies from the next time that the check stops passing.
 - **A recovery** goes on with the hold and ramp that it began with, if the host meets both its old rule and its new one, and a recovered host stays recovered. If it meets only the new rule, a recovery begins with the new times. If it doesn't meet the new rule, it's down.
 - **Penalties** apply at once.
 - **A bad config,** which is any that a start would refuse, is rejected whole. The log has `a reload was rejected:` and what was wrong. The old config stays, and replies have the reason `config host rejected` until a reload is accepted.
@@ -86,7 +101,7 @@ A probe is one datagram: `probe`, perhaps a space and an id of up to 64 visible 
 | `critical NAME PROBLEM` | A required check that's keeping the host down |
 | `recovery host waiting 5s left` | The time left in the hold, or with `ramping`, in the ramp |
 | `optional NAME PROBLEM` | An optional check, largest penalty first |
-| `tolerated NAME PROBLEM` | A required check that isn't passing, in a group that has enough others |
+| `tolerated NAME PROBLEM` | A required check that isn't passing, but is in its grace, or in a group that has enough others |
 | `config host rejected` | The latest reload was rejected. This changes neither the verdict nor the weight |
 
 A problem is `failed [MESSAGE]`, `stale 42s old`, `future`, `missing`, `empty`, `malformed` or `unreadable CAUSE`.
@@ -96,13 +111,14 @@ A problem is `failed [MESSAGE]`, `stale 42s old`, `future`, `missing`, `empty`, 
 The proofs believe what the disk, the clocks and the socket report. Each is about one step, such as a scan or a reply.
 
 **Config**
-- The host has the checks, ages, penalties, hold and ramp of the decoded config, and taking in results never changes them or the rule. No optional check has a required one's name.
-- With no `rule`, every required check has to pass. No rule that's accepted can be met with nothing passing.
+- The host has the checks, ages, graces, penalties, hold and ramp of the decoded config, and taking in results never changes them or the rule. No optional check has a required one's name.
+- With no `rule`, every required check has to pass or be in its grace. No rule that's accepted can be met with nothing passing and nothing in its grace.
 
 **Reloads**
-- A config takes effect in one step, which gives the host all of its checks, ages, penalties, rule and times. While it waits for that, the host keeps the old ones.
+- A config takes effect in one step, which gives the host all of its checks, ages, graces, penalties, rule and times. While it waits for that, the host keeps the old ones.
 - It waits just until each new check's file has a reading that's neither busy nor empty, or was asked for 2 s ago.
 - A check that stays has the same result as before, of the same age.
+- A check that stays required keeps the end of a grace that's under way. A reload gives no check a grace that it didn't have, and leaves none to a check that's optional or new.
 - A host that meets both rules keeps its recovery, with the same start, hold and ramp. One that meets only the new rule starts the new hold.
 - A rejection adds its reason and changes nothing else about the host. No scan of results clears that, and an accepted reload does.
 - When the readers are given other files, just those are asked for, and one that stays keeps any read that's waiting or under way.
@@ -115,14 +131,20 @@ The proofs believe what the disk, the clocks and the socket report. Each is abou
 - A check passes only if its result says so and is no older than its `max_age`, and a new result like that is enough. An empty file can only keep a pass that was already there.
 - Between scans a result ages by the steady clock. Reading it again never makes it younger, even if the clock was set back or the file was missing for a while. Each scan also ages it by at least as much as the wall clock has moved since the last one, which is how a suspend counts.
 
+**Grace**
+- A scan that finds a problem in a check that was still passing starts its whole `grace`. A pass ends it. Otherwise a scan keeps its end, less any time that the machine was suspended, and never puts it later.
+- A check is in its grace exactly until that end, or until its last result is too old. A scan that finds the result too old, or the one that it replaces, or a file with more than one result, leaves no grace.
+- A check that has no `grace`, and none left from an earlier config, counts only while it passes.
+- A check that's in its grace has a `tolerated` reason with its present problem, whatever the verdict.
+
 **Verdict and weight**
-- The weight is above 0 exactly when fresh passes meet the rule, and as far as the scans saw, have for the hold time. So no optional check's result can bring it to 0. A scan that finds the rule unmet, by the new results or the ones that they replace, starts the hold again.
+- The weight is above 0 exactly when fresh passes and checks in their grace meet the rule, and as far as the scans saw, have for the hold time. So no optional check's result can bring it to 0. A scan that finds the rule unmet, by the new results or the ones that they replace, starts the hold again.
 - The weight is never above the ramp's line, and is exactly that less the penalties, but at least 1.
 - The verdict is the one in the table above. During the ramp it's `ramping`, with or without penalties.
 
 **Reasons**
 - There's exactly one for each check that isn't passing, with that check's name and problem, one with the time left during a recovery, and one for a rejected config. They have the order and the wording given above, and ties keep the config's order.
-- A required check is `critical` exactly when no group around it has enough passes, in at least one place where the rule names it. Mending the critical checks is enough to meet the rule, and mending only the others never is. The first reason is critical exactly when the rule isn't met.
+- A required check is `critical` exactly when it's not in its grace and no group around it has enough passes, in at least one place where the rule names it. A grace counts as a pass there. Mending the critical checks is enough to meet the rule, and mending only the others never is. The first reason is critical exactly when the rule isn't met.
 
 **Replies**
 - Each probe that's received gets one attempt at a reply, which goes to its sender. The program sends nothing else.
@@ -143,7 +165,7 @@ The proofs believe what the disk, the clocks and the socket report. Each is abou
 - That the program doesn't crash or hang, whatever a file or a datagram holds. The proofs don't rule that out.
 - That any one reason fits in 512 bytes, the log, and the exit codes.
 
-The tests compare the host with a plain model, and run the server on a simulated clock, disk and network. They also run the built program with odd files, 300 that hang, 2,000 checks, a reload that adds as many, the largest datagram and a flood.
+The tests compare the host with a plain model, and run the server on a simulated clock, disk and network. They also run the built program with odd files, 300 that hang, 2,000 checks with and without a grace, a reload that adds as many, the largest datagram and a flood.
 
 ### Checked at run time
 That a reason is exactly one line. If one weren't, the responder would stop rather than send it.
