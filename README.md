@@ -108,7 +108,7 @@ A problem is `failed [MESSAGE]`, `stale 42s old`, `future`, `missing`, `empty`, 
 
 ## What's proved, and what's tested
 ### Proved
-The proofs believe what the disk, the clocks and the socket report. Each is about one step, such as a scan or a reply.
+The proofs believe what the disk, the clocks and the socket report. Each is about one step: a reply, a reload, or a scan, which takes in what has been read from the result files. They don't say how soon a file is read, so a check's result here is the last one that a scan took in, and its file may have changed since.
 
 **Config**
 - The host has the checks, ages, graces, penalties, hold and ramp of the decoded config, and taking in results never changes them or the rule. No optional check has a required one's name.
@@ -116,24 +116,26 @@ The proofs believe what the disk, the clocks and the socket report. Each is abou
 
 **Reloads**
 - A config takes effect in one step, which gives the host all of its checks, ages, graces, penalties, rule and times. While it waits for that, the host keeps the old ones.
-- It waits just until each new check's file has a reading that's neither busy nor empty, or was asked for 2 s ago.
+- It waits just until each new check's file has been read and isn't empty, or has had 2 s. A file that's missing or can't be opened counts as read.
 - A check that stays has the same result as before, of the same age.
 - A check that stays required keeps the end of a grace that's under way. A reload gives no check a grace that it didn't have, and leaves none to a check that's optional or new.
 - A host that meets both rules keeps its recovery, with the same start, hold and ramp. One that meets only the new rule starts the new hold.
 - A rejection adds its reason and changes nothing else about the host. No scan of results clears that, and an accepted reload does.
-- When the readers are given other files, just those are asked for, and one that stays keeps any read that's waiting or under way.
+- When the list of files to read changes, just the files on the new list are asked for, and one that stays keeps any read that's waiting or under way.
 
 **Results**
-- What's read from a file is kept under that file's name, and a scan gives each check, required or optional, the latest reading under its own name, or `unreadable busy`. A file's time is taken before its contents, and the clocks are read last.
-- Each scan asks for a new read of every file that has none waiting or under way, whatever the file held before. A file that's waiting is in a queue for its readers, and a read that ends is delivered, whatever it found, which frees the file for the next scan. A dropped check's is thrown away.
+- What's read from a file is kept under that file's name, and a scan gives each check, required or optional, only what's reported under its own name. A file's time is taken before its contents, and the clocks are read last.
+- Each scan asks for a new read of every file that has none waiting or under way, whatever the file held before. A waiting file is never lost from the queue. When a read ends, what it found is kept, unless its check was dropped, and the next scan can ask again.
 - The task that answers probes never opens or reads a file.
 - A file whose first 1,024 bytes hold more than one result is never a pass. It's a pass exactly when the first word of its first line is `pass`, read whole, and no later line in those bytes has `pass` or `fail` as its first word. It has failed exactly when that first word is `fail`, and is `empty` only if it has no bytes.
-- A check passes only if its result says so and is no older than its `max_age`, and a new result like that is enough. An empty file can only keep a pass that was already there.
+- A check passes only if its result says so and is no older than its `max_age`, and a new result like that is enough, unless it's dated in the future. An empty file can only keep a pass that was already there.
 - Between scans a result ages by the steady clock. Reading it again never makes it younger, even if the clock was set back or the file was missing for a while. Each scan also ages it by at least as much as the wall clock has moved since the last one, which is how a suspend counts.
 
 **Grace**
-- A scan that finds a problem in a check that was still passing starts its whole `grace`. A pass ends it. Otherwise a scan keeps its end, less any time that the machine was suspended, and never puts it later.
-- A check is in its grace exactly until that end, or until its last result is too old. A scan that finds the result too old, or the one that it replaces, or a file with more than one result, leaves no grace.
+- When a scan finds a problem in a check that was still passing, its whole `grace` begins. A pass ends it.
+- No later scan extends a grace. A suspend, or setting the clock forward, uses it up.
+- A check is in its grace exactly until that runs out, or until its last result is older than `max_age`.
+- There's no grace if the new result or the one before it is too old, or if the file holds more than one result.
 - A check that has no `grace`, and none left from an earlier config, counts only while it passes.
 - A check that's in its grace has a `tolerated` reason with its present problem, whatever the verdict.
 
@@ -144,7 +146,8 @@ The proofs believe what the disk, the clocks and the socket report. Each is abou
 
 **Reasons**
 - There's exactly one for each check that isn't passing, with that check's name and problem, one with the time left during a recovery, and one for a rejected config. They have the order and the wording given above, and ties keep the config's order.
-- A required check is `critical` exactly when it's not in its grace and no group around it has enough passes, in at least one place where the rule names it. A grace counts as a pass there. Mending the critical checks is enough to meet the rule, and mending only the others never is. The first reason is critical exactly when the rule isn't met.
+- A required check is `critical` exactly when it's neither passing nor in its grace, and none of the rule's groups around it is met. If the rule names it more than once, one such place is enough.
+- Mending the critical checks is enough to meet the rule, and mending only the others never is. The first reason is critical exactly when the rule isn't met.
 
 **Replies**
 - Each probe that's received gets one attempt at a reply, which goes to its sender. The program sends nothing else.
@@ -155,9 +158,11 @@ The proofs believe what the disk, the clocks and the socket report. Each is abou
 ### Only tested
 - Decoding the config's JSON and its durations, that a valid config is accepted, and that a written rule is parsed to the rule that it means.
 - That SIGHUP gets the file read, that what was read at the last signal is what takes effect, and does so within three seconds, and that the readers are given that config's files.
+- That a reload judges the graces and the two rules by the time at which it takes effect.
 - That a config file that hangs holds up no probe, and that a start, a reload and `--check` accept the same configs.
 - Which datagrams are probes, and which id they have.
-- Telling `missing` from `unreadable`, that a good file is read at all, and cleaning and cutting a message.
+- Telling `missing` from `unreadable`, that a good file is read at all, and that a failure's message is the one in its file, cleaned and cut.
+- That a scan is told what each file's last read found, or `unreadable busy` once a read has taken 2 s.
 - That the loop uses the host and the folder that the options name, and joins that folder to a check's name correctly.
 - That the readers take up each read that's asked for, so that a repaired file is noticed, and that a file that hangs holds up no other file and no probe.
 - That optional files that hang never delay a required one. That's tried with up to 1,200 of them, and with more under leases than the process has descriptors. A real dead mount isn't tried.
@@ -165,7 +170,7 @@ The proofs believe what the disk, the clocks and the socket report. Each is abou
 - That the program doesn't crash or hang, whatever a file or a datagram holds. The proofs don't rule that out.
 - That any one reason fits in 512 bytes, the log, and the exit codes.
 
-The tests compare the host with a plain model, and run the server on a simulated clock, disk and network. They also run the built program with odd files, 300 that hang, 2,000 checks with and without a grace, a reload that adds as many, the largest datagram and a flood.
+The tests compare the host with a plain model, and run the server on a simulated clock, disk and network. They also run the built program with odd files, 300 that hang, 2,000 checks with and without a grace, a reload that adds as many, the largest datagram and a flood. [REVIEWS.md](REVIEWS.md) has the bugs that a review found.
 
 ### Checked at run time
 That a reason is exactly one line. If one weren't, the responder would stop rather than send it.
