@@ -1,0 +1,69 @@
+#!/usr/bin/env python3
+# Runs checks in real shells, which write their results as README.md shows.
+import os
+import signal
+import subprocess
+import time
+
+from run import READY, down, probe, responder, wait_for, write_config
+
+FOLDER = "tmp/results"
+
+
+def command(name, check, shell="sh", before=""):
+    """Returns a command that runs `check` once, and leaves what it prints as `name`'s result."""
+    return [shell, "-c", f"{before}\n{{ {check}; }} > {FOLDER}/{name}"]
+
+
+def report(name, result):
+    subprocess.run(command(name, f"echo {result}"), check=True)
+
+
+def reply(address):
+    return "".join(probe(address))
+
+
+def stays_ready(address, run):
+    while run.poll() is None:
+        assert reply(address) == READY, reply(address)
+        time.sleep(0.01)
+
+
+def goes_down(address, reason):
+    """Within a second the host is down, with one reason, which begins like this."""
+    deadline = time.monotonic() + 1
+    while (lines := probe(address)) == [READY]:
+        assert time.monotonic() < deadline, f"still ready, and not {reason}"
+        time.sleep(0.01)
+    assert len(lines) == 2 and "".join(lines).startswith(down(reason)[:-1]), lines
+
+
+def back_to_back():
+    report("app", "pass")
+    with responder(FOLDER, [], required=[{"name": "app", "max_age": "3s"}]) as (_, address):
+        for _ in range(8):
+            stays_ready(address, subprocess.Popen(command("app", "sleep 1; echo pass")))
+        failing = command("app", "sleep 1; echo fail")
+        subprocess.run(failing)
+        with subprocess.Popen(failing):
+            goes_down(address, "failed")
+            assert reply(address) == down("failed")
+
+
+def added_in_mid_run_and_then_refused():
+    report("app", "pass")
+    report("db", "pass")
+    with responder(FOLDER, ["app"]) as (server, address):
+        wait_for(address, READY)
+        with subprocess.Popen(command("db", "sleep 4; echo pass")) as run:
+            write_config("config.json", ["app", "db"], hold="30s")
+            server.send_signal(signal.SIGHUP)
+            stays_ready(address, run)
+        subprocess.run(command("app", "echo fail disk full", before="ulimit -f 0"))
+        goes_down(address, "")
+
+
+if __name__ == "__main__":
+    os.makedirs(FOLDER)
+    back_to_back()
+    added_in_mid_run_and_then_refused()
