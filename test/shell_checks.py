@@ -1,5 +1,6 @@
 #!/usr/bin/env python3
 # Runs checks in real shells, which write their results as README.md shows.
+import itertools
 import os
 import signal
 import subprocess
@@ -63,7 +64,41 @@ def added_in_mid_run_and_then_refused():
         goes_down(address, "")
 
 
+def only_a_run_that_passes_leaves_a_pass():
+    """However a run or its write ends, the pass from before it doesn't hide that."""
+    runs = [
+        ("echo fail", ""),
+        ("echo fail; exit 1", ""),
+        ("true", ""),
+        ("exit 1", ""),
+        ("sh -c 'kill -KILL $$'", ""),
+        ("echo fail", "ulimit -f 0"),  # The write is refused by a signal,
+        ("echo fail", "ulimit -f 0; trap '' XFSZ"),  # or by an error, as on a full disk.
+        ("echo pass", "ulimit -f 0"),
+    ]
+    shells = itertools.product(["sh", "bash"], ["set +eu", "set -eu"])
+    with responder(FOLDER, ["app"]) as (_, address):
+        for (shell, options), (check, limit) in itertools.product(shells, runs):
+            report("app", "pass")
+            wait_for(address, READY)
+            subprocess.run(command("app", check, shell, f"{options}; {limit}"), capture_output=True)
+            goes_down(address, "")
+    assert set(os.listdir(FOLDER)) <= {"app", "db"}
+
+
+def runs_that_overlap():
+    report("app", "pass")
+    with responder(FOLDER, ["app"]) as (_, address):
+        wait_for(address, READY)
+        for _ in range(50):
+            for run in [subprocess.Popen(command("app", "echo pass")) for _ in range(2)]:
+                stays_ready(address, run)
+                assert run.returncode == 0
+
+
 if __name__ == "__main__":
     os.makedirs(FOLDER)
     back_to_back()
     added_in_mid_run_and_then_refused()
+    only_a_run_that_passes_leaves_a_pass()
+    runs_that_overlap()
