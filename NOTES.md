@@ -25,7 +25,6 @@
 - A reply stops at the first reason that doesn't fit in the probe's own size, even if a shorter and less serious one would.
 - A pause or a suspend is a relapse only if a scan finds the rule unmet. So a check that fails and recovers meanwhile goes unnoticed.
 - A result counts from when it's read, which can be 300 ms after it's written. That's why `max_age` needs its half second of room.
-- An empty file keeps the last result until `max_age`, since `echo pass > FILE` empties it for a moment.
 - A result that's replaced before a scan takes it in is never seen, even if it's a `fail`.
 - A result that's exactly `max_age` old still counts. An older one is reported as stale, even if it's a `fail` or malformed.
 - A result that expires before a scan has found the next one is a relapse, however short. So is one that expires while the responder is paused.

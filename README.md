@@ -19,12 +19,14 @@ The reply is:
     optional cache missing
     tolerated dns3 failed timed out
 
+That's enough to try it, but a real check should write its result [with `report`](#writing-a-result).
+
 It logs each change of verdict, and each reload, to standard error. It exits with 0 on SIGTERM, 2 for a bad option or config, and 1 for any other failure. Anyone who can reach the port can read the reasons, so listen on a private address.
 
 ## Result files
 A check writes the file with its name in the results folder, replacing what was there. The first line is `pass` or `fail`, and a `fail` may be followed by a message.
 
-Write it with `>`, and not `>>`. A file whose first line is a pass is `malformed` if any later line has `pass` or `fail` as its first word. Other later lines are ignored, as is all that follows a first line of `fail`, except that a file with more than one result gets no [grace](#grace). Only the first 1,024 bytes are read, so a result beyond them isn't seen, and a later word that they cut off is judged by the part that was read.
+Never append to it. A file whose first line is a pass is `malformed` if any later line has `pass` or `fail` as its first word. Other later lines are ignored, as is all that follows a first line of `fail`, except that a file with more than one result gets no [grace](#grace). Only the first 1,024 bytes are read, so a result beyond them isn't seen, and a later word that they cut off is judged by the part that was read.
 
 The file's modification time is the result's time. The files are read four times a second, and their ages are judged again at each probe. Reading takes about 3% of a core for 50 checks, and over half a core for 2,000.
 
@@ -33,6 +35,26 @@ A file that takes 2 s to read is `unreadable busy`. There are two limits on file
 - A file is read again only once its hung read ends, and a reload doesn't change that. So one that's replaced while its old mount stays dead is `unreadable busy` until a restart.
 
 A hung read also keeps its reader, even if a reload moves or drops its check. Required files have one reader for every two descriptors, and optional files have as many again.
+
+### Writing a result
+Let the check finish, write its result to another file, and rename that into place. If that fails, remove the old result, so that the check is `missing`. In sh or bash:
+
+    results=tmp/results
+    report() {
+      next="$results/.$1.$$"
+      (printf '%s\n' "$2" > "$next") && mv -f "$next" "$results/$1" || rm -f "$next" "$results/$1"
+    }
+
+Give it the check's name and what the check printed:
+
+    report app "$(sleep 1; echo pass)"
+
+The check needs the right to make and remove files in the folder. If even removing is refused, as on a read-only disk, the old result stays until `max_age`.
+
+**Don't write with `check > FILE`.** That empties the file first, and an empty file can't say why it's empty, so it keeps the last result until `max_age`. This has three effects:
+- A check that runs back to back isn't heard, since each run empties the file as soon as the last one has filled it. The host stays `ready`, with no reason, through its failures, and goes `stale` in spite of its passes.
+- If the write of a `fail` is refused, as on a full disk, the last pass goes on counting.
+- A reload that adds a check in mid-run has no last result to keep. After 2 s the check is `empty`, which can take a healthy host down and begin a whole hold.
 
 ## Config
 [example.json](example.json) has every field.

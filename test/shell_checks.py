@@ -2,6 +2,8 @@
 # Runs checks in real shells, which write their results as README.md shows.
 import itertools
 import os
+import pathlib
+import re
 import signal
 import subprocess
 import time
@@ -9,11 +11,13 @@ import time
 from run import READY, down, probe, responder, wait_for, write_config
 
 FOLDER = "tmp/results"
+README = (pathlib.Path(__file__).parent.parent / "README.md").read_text(encoding="utf-8")
+RECIPE = re.search(r"^    results=.*?^    }$", README, re.MULTILINE | re.DOTALL)[0]
 
 
 def command(name, check, shell="sh", before=""):
     """Returns a command that runs `check` once, and leaves what it prints as `name`'s result."""
-    return [shell, "-c", f"{before}\n{{ {check}; }} > {FOLDER}/{name}"]
+    return [shell, "-c", f'{RECIPE}\n{before}\nreport {name} "$({check})"']
 
 
 def report(name, result):
