@@ -1171,3 +1171,40 @@ test "--check accepts a grace only if it's a length of time, on a required check
     }
   })
 }
+
+const app_busy = "down weight=0 omitted=0\ncritical app unreadable busy\n"
+
+// Makes the check's file a link to one of the same name in this folder of results/.
+fn link_to(folder: Str, name: Str) {
+  main_host().run_function(() => {
+    results = io.Folder.open_to_edit("results")
+    file_details.make_symlink_below(results, ".next", "{folder}/{name}")
+    io.rename("results/.next", "results/{name}")
+  })
+}
+
+test "a pass that was replaced while its read hung doesn't bring the host back" {
+  with_ready_host(graceful_app, () => {
+    replacement = each("fail", "pass")
+    write_file("results/mount/app", "pass")
+    write_file("results/other/app", replacement)
+    link_to("mount", "app")
+    set_disk_fault(:stalled("results/mount"))
+    wait(6s)
+    expect full_reply() == app_busy
+    link_to("other", "app")
+    wait(2s)
+    since = checkpoint()
+    set_disk_fault(:stalled("results/other"))
+    wait(600ms)
+    expect since.log_lines().is_empty()
+    set_disk_fault(:ok)
+    if replacement == "pass" {
+      wait(700ms)
+      expect full_reply() == "waiting weight=0 omitted=0\nrecovery host waiting 2s left\n"
+    } else {
+      expect replies_during(900ms).filter(reply => reply != app_busy) == [app_failed]
+      expect replies_during(6s) == [app_failed] and since.log_lines().is_empty()
+    }
+  })
+}
