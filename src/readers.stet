@@ -51,7 +51,7 @@ fn wait_for_turn(lane: Lane) -> tasks.Next<Name> {
 
 fn read_one(folder: Path, name: Name) {
   // What's delivered under a name was just read from the file with that name.
-  claim before Desk.deliver(given, reading) {
+  claim before Desk.deliver(given, reading, _) {
     given == name and last result_file.read(path) returned reading and path == file_of(folder, name)
   }
 
@@ -59,7 +59,7 @@ fn read_one(folder: Path, name: Name) {
   claim if succeeds { Desk.deliver called } else { fails cores.Interrupted }
 
   reading = cores.without_blocking(() => result_file.read(file_of(folder, name)))
-  Desk.deliver(name, reading)
+  Desk.deliver(name, reading, Clock.monotonic())
 }
 
 fn file_of(folder: Path, name: Name) -> Path { "{folder}/{name}" }
@@ -228,12 +228,19 @@ fn Slots.start_next(edit self, lane: Lane, now: MonotonicTime) -> Name? {
   name
 }
 
-fn Slots.deliver(edit self, name: Name, take reading: Reading) {
+fn Slots.deliver(edit self, name: Name, take reading: Reading, now: MonotonicTime) {
   // A reading is kept under its own name, and no other. A dropped check's is thrown away.
   claim if (old @by_name).has(name) {
     @by_name.get(name) is some(slot) and slot.latest == reading and slot.progress is :idle
   } else {
     not @by_name.has(name)
+  }
+
+  // Nothing that a scan is told comes from a read that took 2 s.
+  claim every later: MonotonicTime {
+    if (old @by_name).get(name)?.progress is some(:under_way(since)) and now - since >= 2s {
+      @by_name.get(name)?.reading(later) == :unreadable("busy")
+    }
   }
 
   claim not @abandoned.has(name)

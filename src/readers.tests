@@ -19,9 +19,9 @@ test "a file that moves keeps its reading, and one that's dropped and added agai
   var slots = Slots(["a", "b"], [])
   slots.ask()
   expect slots.start_all(:required) == "a b"
-  slots.deliver("a", :missing)
+  slots.deliver("a", :missing, start)
   slots.assign([], ["a"])
-  slots.deliver("b", :missing)
+  slots.deliver("b", :missing, start)
   expect slots.readings(start).keys() == ["a"]
 
   slots.assign(["b"], ["a"])
@@ -41,7 +41,7 @@ test "a file that hangs has one read, however often it's dropped and added" {
     expect slots.start_all(:required) == ""
   }
 
-  slots.deliver("x", :missing)
+  slots.deliver("x", :missing, start)
   slots.ask()
   expect slots.start_all(:required) == "x"
 }
