@@ -16,7 +16,7 @@
 9. A host that meets both its old rule and its new one never loses its place in service, or in its recovery, to a reload.
 10. A reload never makes a kept check's result younger, and never shortens a hold or a ramp that has begun.
 11. Every reply follows one whole config that was accepted, never a mix or a rejected one.
-12. A check that doesn't pass again stops counting by the end of its grace, whatever happens to its file or the config.
+12. A check that doesn't pass again stops counting by the end of its grace, whatever happens to its file or the config, and however slow its file is.
 13. A check that's in its grace always has a reason, shown or counted as omitted.
 14. A config with no `grace` gets the same replies as it did before there was such a field, once any grace from an earlier config has ended.
 
@@ -51,7 +51,7 @@
 - A reload waits up to 2 s for a new check's file that's empty, as for one that's slow, since it may be in the middle of a rewrite.
 - A host needn't outlast more hung reads than it can have threads.
 - A file is read again only once its hung read ends, even if its check is moved, or dropped and added again. Until then, that read counts among the required or the optional ones, as it did when it began.
-- A file that takes 2 s to read is `unreadable busy`. Until then its check keeps its last result, which goes on aging.
+- Until a slow read has taken its 2 s, its check keeps its last result, which goes on aging.
 - At most one optional file is read at a time for every two descriptors that the process may have, or fewer if memory is short. If that many hang, the other optional checks keep their last results, which go on aging. The same goes for required files, which are counted apart.
 - A reload needn't free the readers that hung files hold. If they hold every required reader, the other required files wait, even after a reload makes the hung checks optional or drops them.
 - A scan holds up a probe for at most 50 ms, and leaves the reads that haven't ended to the next scan. At the start, the first answer waits up to 2 s for them.

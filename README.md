@@ -30,7 +30,7 @@ Never append to it. A file whose first line is a pass is `malformed` if any late
 
 The file's modification time is the result's time. The files are read four times a second, and their ages are judged again at each probe. Reading takes about 3% of a core for 50 checks, and over half a core for 2,000.
 
-A file that takes 2 s to read is `unreadable busy`. There are two limits on files that hang:
+A file that takes 2 s to read is `unreadable busy`. That read gives no result, even when it ends, so the file stays busy until a later read ends in time. There are two limits on files that hang:
 - On a dead mount each hung read keeps a thread. If the system allows no more threads, or 28,000 reads hang, all files wait, and a healthy host can go down.
 - A file is read again only once its hung read ends, and a reload doesn't change that. So one that's replaced while its old mount stays dead is `unreadable busy` until a restart.
 
@@ -147,7 +147,7 @@ The proofs believe what the disk, the clocks and the socket report. Each is abou
 
 **Results**
 - What's read from a file is kept under that file's name, and a scan gives each check, required or optional, only what's reported under its own name. A file's time is taken before its contents, and the clocks are read last.
-- Each scan asks for a new read of every file that has none waiting or under way, whatever the file held before. A waiting file is never lost from the queue. When a read ends, what it found is kept, unless its check was dropped, and the next scan can ask again.
+- Each scan asks for a new read of every file that has none waiting or under way, whatever the file held before. A waiting file is never lost from the queue. When a read ends, the next scan can ask again. What it found is kept if it took under 2 s and its check wasn't dropped. If it took longer, the file stays `unreadable busy`.
 - The task that answers probes never opens or reads a file.
 - A file whose first 1,024 bytes hold more than one result is never a pass. It's a pass exactly when the first word of its first line is `pass`, read whole, and no later line in those bytes has `pass` or `fail` as its first word. It has failed exactly when that first word is `fail`, and is `empty` only if it has no bytes.
 - A check passes only if its result says so and is no older than its `max_age`, and a new result like that is enough, unless it's dated in the future. An empty file can only keep a pass that was already there.

@@ -9,7 +9,8 @@ import tasks
 import ./check { Name }
 import ./result_file { Reading }
 
-// A file that takes this long to read is unreadable. Until then, its last reading stands.
+// A file that takes this long to read is unreadable, until a later read ends in time. While a read
+// has time left, the last reading stands.
 pub const read_limit = 2s
 
 // How long a read has before the next one starts. Starting all at once could use up descriptors.
@@ -69,12 +70,12 @@ type Progress = idle | queued | under_way(since: MonotonicTime)
 
 data Slot { lane: Lane, latest: Reading = :unreadable("busy"), progress: Progress = :idle }
 
+fn Slot.is_hung(self, now: MonotonicTime) -> Bool {
+  @progress is :under_way(since) and now - since >= read_limit
+}
+
 fn Slot.reading(self, now: MonotonicTime) -> Reading {
-  if @progress is :under_way(since) and now - since >= read_limit {
-    :unreadable("busy")
-  } else {
-    @latest
-  }
+  if @is_hung(now) { :unreadable("busy") } else { @latest }
 }
 
 // One lane's reads.
@@ -229,9 +230,12 @@ fn Slots.start_next(edit self, lane: Lane, now: MonotonicTime) -> Name? {
 }
 
 fn Slots.deliver(edit self, name: Name, take reading: Reading, now: MonotonicTime) {
-  // A reading is kept under its own name, and no other. A dropped check's is thrown away.
-  claim if (old @by_name).has(name) {
-    @by_name.get(name) is some(slot) and slot.latest == reading and slot.progress is :idle
+  // A reading that's in time is kept under its own name, and no other. A dropped check's is thrown
+  // away.
+  claim if (old @by_name).get(name) is some(before) {
+    @by_name.get(name) is some(slot)
+      and slot.progress is :idle
+      and (slot.latest == reading or (before.progress is :under_way(since) and now - since >= 2s))
   } else {
     not @by_name.has(name)
   }
@@ -249,8 +253,11 @@ fn Slots.deliver(edit self, name: Name, take reading: Reading, now: MonotonicTim
   }
 
   @abandoned.swap_remove(name)
-  lane = @by_name.get(name)?.lane else return
-  @by_name[name] = Slot { lane, latest: reading }
+  ended = @by_name.get(name) else return
+  lane = ended.lane
+
+  // What a hung read found may have been replaced long ago.
+  @by_name[name] = if ended.is_hung(now) { Slot { lane } } else { Slot { lane, latest: reading } }
   if @turns(lane).newest == name { @turns(lane).newest = none }
   @awaited.swap_remove(name)
   delivered.wake_all()

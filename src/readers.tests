@@ -45,3 +45,14 @@ test "a file that hangs has one read, however often it's dropped and added" {
   slots.ask()
   expect slots.start_all(:required) == "x"
 }
+
+test "a read's 2 s count from its start, even if its check is moved, or dropped and added again" {
+  var slots = Slots([], ["x"])
+  slots.ask()
+  expect slots.start_all(:optional) == "x"
+  if each(true, false) { slots.assign([], []) }
+  slots.assign(["x"], [])
+  (taken, due): (Duration, Reading) = each((1999ms, :missing), (2s, :unreadable("busy")))
+  slots.deliver("x", :missing, start + taken)
+  expect slots.readings(start + taken)["x"] == due
+}
