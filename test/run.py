@@ -6,10 +6,13 @@ import fcntl
 import json
 import multiprocessing
 import os
+import pathlib
 import resource
 import signal
 import socket
 import subprocess
+import sys
+import tempfile
 import time
 
 LARGEST_DATAGRAM = 65507
@@ -32,13 +35,16 @@ def responder(folder, names, optional_names=(), max_descriptors=None, **others):
             resource.setrlimit(resource.RLIMIT_NOFILE, (max_descriptors, max_descriptors))
 
     command = [os.environ["PROGRAM"]] + options
-    server = subprocess.Popen(command, stdout=subprocess.PIPE, preexec_fn=set_limit)
+    with tempfile.NamedTemporaryFile("a", dir=".", suffix=".log", delete=False) as log:
+        server = subprocess.Popen(command, stdout=subprocess.PIPE, stderr=log, preexec_fn=set_limit)
+    server.log = lambda: pathlib.Path(log.name).read_text().splitlines()
     try:
         yield server, ("127.0.0.1", int(server.stdout.readline().split(b":")[-1]))
         server.terminate()
         assert server.wait(10) == 0
     finally:
         server.kill()
+        print(*server.log(), sep="\n", file=sys.stderr)
 
 
 def probe(address, size=512):
@@ -182,6 +188,21 @@ def many_checks():
             assert 0 <= size - len(status + "".join(shown)) < len(reasons[0])
 
 
+def half_a_second_of_room_among_many_checks():
+    names = [f"c{number}" for number in range(2000)]
+    brief = names[99::100]
+    os.mkdir("roomy")
+    for name in sorted(names, key=lambda name: name in brief):
+        write(f"roomy/{name}", "pass\n")
+    required = [{"name": name, "max_age": "1.5s" if name in brief else "1h"} for name in names]
+    with responder("roomy", names, required=required) as (server, _):
+        began = time.monotonic()
+        for turn in range(430):
+            write(f"roomy/{brief[turn % 20]}", "pass\n")
+            time.sleep(max(0, began + (turn + 1) * 0.049 - time.monotonic()))
+        assert server.log() == ["the host is ready"]
+
+
 def many_graces():
     names = [f"check{number:04}" for number in range(2000)]
     os.mkdir("graced")
@@ -274,6 +295,7 @@ if __name__ == "__main__":
     leased_optional_file()
     more_leased_files_than_descriptors()
     many_checks()
+    half_a_second_of_room_among_many_checks()
     many_graces()
     reloads_of_real_files()
     reload_adds_many_checks()
