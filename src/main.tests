@@ -1208,3 +1208,22 @@ test "a pass that was replaced while its read hung doesn't bring the host back" 
     }
   })
 }
+
+// A read may end at any time after the scan that asked for it, as it does behind many other files.
+test "a result counts within 50 ms of its read's end, whenever that is" (
+  delay: u8,
+  is_required: Bool,
+  has_reload: Bool,
+) {
+  config_text = if is_required { config_of("app db") } else { config_of("app", "db:5") }
+  with_ready_host(config_text, () => {
+    set_disk_fault(:stalled("results/db"))
+    write_file("results/db", "fail")
+    if has_reload { signal_with(config_text) }
+    wait(300ms + Int(delay) * 5ms)
+    since = checkpoint()
+    set_disk_fault(:ok)
+    wait(55ms)  // The simulation adds a little.
+    expect since.log_lines().any(line => line.ends_with("db failed"))
+  })
+}
