@@ -24,7 +24,7 @@
 - A start is a recovery: the host waits, with a weight of 0, and then ramps. So restart responders one host at a time, and change a config by a reload.
 - A reply stops at the first reason that doesn't fit in the probe's own size, even if a shorter and less serious one would.
 - A pause or a suspend is a relapse only if a scan finds the rule unmet. So a check that fails and recovers meanwhile goes unnoticed.
-- A result counts from when it's read, which can be 300 ms after it's written. That's why `max_age` needs its half second of room.
+- A result counts from when a scan takes it in, which can be about 350 ms after it's written. That's why `max_age` needs its half second of room.
 - A result that's replaced before a scan takes it in is never seen, even if it's a `fail`.
 - A result that's exactly `max_age` old still counts. An older one is reported as stale, even if it's a `fail` or malformed.
 - A result that expires before a scan has found the next one is a relapse, however short. So is one that expires while the responder is paused.
@@ -54,4 +54,4 @@
 - Until a slow read has taken its 2 s, its check keeps its last result, which goes on aging.
 - At most one optional file is read at a time for every two descriptors that the process may have, or fewer if memory is short. If that many hang, the other optional checks keep their last results, which go on aging. The same goes for required files, which are counted apart.
 - A reload needn't free the readers that hung files hold. If they hold every required reader, the other required files wait, even after a reload makes the hung checks optional or drops them.
-- A scan holds up a probe for at most 50 ms, and leaves the reads that haven't ended to the next scan. At the start, the first answer waits up to 2 s for them.
+- A scan holds up a probe for at most 50 ms, and leaves the reads that haven't ended to later scans, which come every 25 ms until they have. At the start, the first answer waits up to 2 s for them.

@@ -28,7 +28,7 @@ A check writes the file with its name in the results folder, replacing what was 
 
 Never append to it. A file whose first line is a pass is `malformed` if any later line has `pass` or `fail` as its first word. Other later lines are ignored, as is all that follows a first line of `fail`, except that a file with more than one result gets no [grace](#grace). Only the first 1,024 bytes are read, so a result beyond them isn't seen, and a later word that they cut off is judged by the part that was read.
 
-The file's modification time is the result's time. The files are read four times a second, and their ages are judged again at each probe. Reading takes about 3% of a core for 50 checks, and over half a core for 2,000.
+The file's modification time is the result's time. The files are read four times a second, and their ages are judged again at each probe. Reading takes about 3% of a core for 50 checks, and over half a core for 2,000. A result counts within half a second of being written, with up to 2,000 checks on a local disk and an idle machine. Beyond that it may take longer.
 
 A file that takes 2 s to read is `unreadable busy`. That read gives no result, even when it ends, so the file stays busy until a later read ends in time. There are two limits on files that hang:
 - On a dead mount each hung read keeps a thread. If the system allows no more threads, or 28,000 reads hang, all files wait, and a healthy host can go down.
@@ -61,7 +61,7 @@ The check needs the right to make and remove files in the folder. If even removi
 
 | Field | Meaning |
 |-|-|
-| `required` | The checks that decide whether the host is healthy, each with a `name` and a `max_age`. Make `max_age` at least half a second more than the longest time between a check's runs. Each may also have a [`grace`](#grace). The default is `0s`, which is none |
+| `required` | The checks that decide whether the host is healthy, each with a `name` and a `max_age`. Make `max_age` at least half a second more than the longest time between a check's runs, which is enough for [up to 2,000 checks](#result-files). Each may also have a [`grace`](#grace). The default is `0s`, which is none |
 | `rule` | A required check's name, `all(…)`, `any(…)` or `N of (…)`, which may be nested. It has to name every required check. By default, all of them have to pass |
 | `optional` | Checks that also have a `penalty`, which is the percentage of the weight that they take off while they aren't passing. Penalties add up, but a weight of 1 is always left |
 | `hold` | How long the host has to stay healthy before it gets any traffic. The default is `30s` |
@@ -147,7 +147,7 @@ The proofs believe what the disk, the clocks and the socket report. Each is abou
 
 **Results**
 - What's read from a file is kept under that file's name, and a scan gives each check, required or optional, only what's reported under its own name. A file's time is taken before its contents, and the clocks are read last.
-- Each scan asks for a new read of every file that has none waiting or under way, whatever the file held before. A waiting file is never lost from the queue. When a read ends, the next scan can ask again. What it found is kept if it took under 2 s and its check wasn't dropped. If it took longer, the file stays `unreadable busy`.
+- Each round of reads asks for a new read of every file that has none waiting or under way, whatever the file held before. A waiting file is never lost from the queue. When a read ends, the next round can ask again. What it found is kept if it took under 2 s and its check wasn't dropped. If it took longer, the file stays `unreadable busy`.
 - The task that answers probes never opens or reads a file.
 - A file whose first 1,024 bytes hold more than one result is never a pass. It's a pass exactly when the first word of its first line is `pass`, read whole, and no later line in those bytes has `pass` or `fail` as its first word. It has failed exactly when that first word is `fail`, and is `empty` only if it has no bytes.
 - A check passes only if its result says so and is no older than its `max_age`, and a new result like that is enough, unless it's dated in the future. An empty file can only keep a pass that was already there.
@@ -188,7 +188,7 @@ The proofs believe what the disk, the clocks and the socket report. Each is abou
 - That the loop uses the host and the folder that the options name, and joins that folder to a check's name correctly.
 - That the readers take up each read that's asked for, so that a repaired file is noticed, and that a file that hangs holds up no other file and no probe.
 - That optional files that hang never delay a required one. That's tried with up to 1,200 of them, and with more under leases than the process has descriptors. A real dead mount isn't tried.
-- When scans happen: four times a second, and before an answer once the process was paused or the wall clock has jumped ahead.
+- When files are read: in four rounds a second, and before an answer once the process was paused or the wall clock has jumped ahead. That a scan takes in each read within 50 ms of its end, and that half a second of room is enough among 2,000 checks.
 - That the program doesn't crash or hang, whatever a file or a datagram holds. The proofs don't rule that out.
 - That any one reason fits in 512 bytes, the log, and the exit codes.
 

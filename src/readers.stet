@@ -20,7 +20,7 @@ const asked = tasks.Notify.new()
 const delivered = tasks.Notify.new()
 const completed = tasks.Notify.new()
 
-pub shared port Desk = Slots { assign, ask, start_next, deliver, is_clear, is_complete, readings }
+pub shared port Desk = Slots { assign, ask, start_next, deliver, is_clear, is_complete, findings }
 
 // Runs until it's canceled.
 pub fn run(folder: Path) {
@@ -36,13 +36,22 @@ fn run_lane(folder: Path, lane: Lane) {
 }
 
 // Has every file read again, and waits for that for no longer than `patience`.
-pub fn read_all(patience: Duration) -> Map<Text, Reading> {
-  claim before Desk.readings { Desk.ask called }
-  claim last Desk.readings returned found and identical(found, result)
+pub fn read_all(patience: Duration) {
+  claim Desk.ask called
 
   Desk.ask()
   _ = completed.wait_until(patience, () => Desk.is_complete())
-  Desk.readings(Clock.monotonic())
+}
+
+pub data Findings {
+  readings: Map<Text, Reading>,
+  has_more: Bool,  // whether a read is waiting, or is under way and has time left
+}
+
+pub fn findings() -> Findings {
+  claim last Desk.findings returned found and identical(found, result)
+
+  Desk.findings(Clock.monotonic())
 }
 
 fn wait_for_turn(lane: Lane) -> tasks.Next<Name> {
@@ -88,7 +97,7 @@ pub type Slots {
   by_name: Map<Name, Slot>,
   required: Turns = Turns {},
   optional: Turns = Turns {},
-  awaited: Set<Text> = Set(),  // the reads that this scan asked for, and hasn't had yet
+  awaited: Set<Text> = Set(),  // the reads that this round asked for, and hasn't had yet
 
   // When each read began that's still under way, though its check was dropped meanwhile.
   abandoned: Map<Name, MonotonicTime> = Map(),
@@ -271,10 +280,13 @@ fn Slots.is_clear(self, lane: Lane) -> Bool {
 
 fn Slots.is_complete(self) -> Bool { @awaited.is_empty() }
 
-fn Slots.readings(self, now: MonotonicTime) -> Map<Text, Reading> {
-  claim every name: Text { result.get(name) == @by_name.get(name)?.reading(now) }
+fn Slots.findings(self, now: MonotonicTime) -> Findings {
+  claim every name: Text {
+    result.readings.get(name) == @by_name.get(name)?.reading(now)
+  }
 
-  var found = Map<Text, Reading>()
-  for name, slot in @by_name { found[name] = slot.reading(now) }
-  found
+  var readings = Map<Text, Reading>()
+  for name, slot in @by_name { readings[name] = slot.reading(now) }
+  has_more = @by_name.any((_, slot) => slot.progress is not :idle and not slot.is_hung(now))
+  Findings { readings, has_more }
 }

@@ -22,10 +22,10 @@ test "a file that moves keeps its reading, and one that's dropped and added agai
   slots.deliver("a", :missing, start)
   slots.assign([], ["a"])
   slots.deliver("b", :missing, start)
-  expect slots.readings(start).keys() == ["a"]
+  expect slots.findings(start).readings.keys() == ["a"]
 
   slots.assign(["b"], ["a"])
-  expect slots.readings(start).values() == [:missing, :unreadable("busy")]
+  expect slots.findings(start).readings.values() == [:missing, :unreadable("busy")]
   slots.ask()
   expect slots.start_all(:required) == "b"
 }
@@ -54,5 +54,5 @@ test "a read's 2 s count from its start, even if its check is moved, or dropped 
   slots.assign(["x"], [])
   (taken, due): (Duration, Reading) = each((1999ms, :missing), (2s, :unreadable("busy")))
   slots.deliver("x", :missing, start + taken)
-  expect slots.readings(start + taken)["x"] == due
+  expect slots.findings(start + taken).readings["x"] == due
 }

@@ -1,6 +1,6 @@
-// The server's loop. It takes in a scan of the result files at a steady pace, whether or not anyone
-// asks, and answers probes from memory in between. One task does both, so a reply never sees half a
-// scan.
+// The server's loop. It starts a round of reads at a steady pace, whether or not anyone asks, and
+// takes in what they found by a scan, or by several if they take a while. In between it answers
+// probes from memory. One task does both, so a reply never sees half a scan.
 import net
 import system
 import tasks
@@ -12,7 +12,8 @@ import ./reason
 import ./reload { Pending }
 import ./reply
 
-const scan_interval = 250ms
+const round_interval = 250ms
+const scan_interval = 25ms  // while a round's reads go on
 const max_scan_wait = 50ms  // A slow file delays a probe by no more than this.
 const max_datagram_size = 65_535
 
@@ -43,26 +44,35 @@ pub fn serve(socket: net.Socket, edit machine: Host) {
   }
 
   // Until each file has been read once, there's no last reading for a scan to fall back on.
-  _ = readers.read_all(readers.read_limit)
+  readers.read_all(readers.read_limit)
 
-  var next_scan = read_clocks(), datagram = List<u8>()
+  var next_round = read_clocks(), next_scan = next_round.steady, datagram = List<u8>()
   var logged: Verdict? = none
   var pending: Pending? = none
   datagram.reserve(max_datagram_size + 1)
   while not tasks.is_canceled() {
     datagram.clear()
     received = tasks.limit_waits(
-      next_scan.steady - Clock.monotonic(),
+      next_scan - Clock.monotonic(),
       () => Udp.receive(socket, edit datagram, max_datagram_size),
     )
 
     // This comes before the answer, in case the process was paused while it waited. If the whole
     // machine was suspended, only the wall clock shows that.
-    if Clock.monotonic() >= next_scan.steady or Clock.now() >= next_scan.wall {
+    if Clock.monotonic() >= next_round.steady or Clock.now() >= next_round.wall {
       reload.begin(edit machine, edit pending)
-      scan(edit machine, edit pending, edit logged)
-      ended = read_clocks()
-      next_scan = Now { steady: ended.steady + scan_interval, wall: ended.wall + scan_interval }
+      readers.read_all(max_scan_wait)
+      now = read_clocks()
+      next_round = Now { steady: now.steady + round_interval, wall: now.wall + round_interval }
+      next_scan = now.steady
+    }
+
+    if Clock.monotonic() >= next_scan {
+      has_more = scan(edit machine, edit pending, edit logged)
+      next_scan = next_round.steady
+      if has_more {
+        next_scan = min(next_scan, Clock.monotonic() + scan_interval)
+      }
     }
 
     match received {
@@ -73,7 +83,8 @@ pub fn serve(socket: net.Socket, edit machine: Host) {
   }
 }
 
-fn scan(edit machine: Host, edit pending: Pending?, edit logged: Verdict?) {
+// Returns whether there may be more to take in before the next round.
+fn scan(edit machine: Host, edit pending: Pending?, edit logged: Verdict?) -> Bool {
   // The host takes in each scan once, and so does a config that's pending.
   claim if succeeds {
     Host.record.calls.size == if old pending is none { 1 } else { 2 }
@@ -81,27 +92,29 @@ fn scan(edit machine: Host, edit pending: Pending?, edit logged: Verdict?) {
 
   // The host is given what the readers found, and judges it by what the clocks said after that.
   claim before Host.record(_, given, now) {
-    last readers.read_all returned found
-      and identical(found, given)
+    last readers.findings returned found
+      and identical(found.readings, given)
       and last Clock.monotonic returned now.steady
       and last Clock.now returned now.wall
   }
 
-  claim before readers.read_all { Clock.monotonic never called and Clock.now never called }
+  claim before readers.findings { Clock.monotonic never called and Clock.now never called }
 
-  readings = readers.read_all(max_scan_wait)
+  found = readers.findings()
 
   // The clocks are read last, so that a file written during the scan isn't from the future.
   now = read_clocks()
 
   // A result may have expired since the last scan, and the new one would hide that lapse.
   if logged is not none { log_if_changed(machine, now.steady, edit logged) }
-  machine.record(readings, now)
+  machine.record(found.readings, now)
   log_if_changed(machine, now.steady, edit logged)
   if pending is not none {
-    reload.advance(edit machine, edit pending, readings, now)
+    reload.advance(edit machine, edit pending, found.readings, now)
     log_if_changed(machine, now.steady, edit logged)
   }
+
+  found.has_more
 }
 
 fn read_clocks() -> Now { Now { steady: Clock.monotonic(), wall: Clock.now() } }
@@ -139,7 +152,7 @@ fn answer(
   text = response(datagram, machine, now) else return
 
   // A prober whose reply is lost asks again, so a full socket mustn't hold up the scans for long.
-  _ = tasks.limit_waits(scan_interval, () => Udp.reply(socket, sender, text))
+  _ = tasks.limit_waits(round_interval, () => Udp.reply(socket, sender, text))
   log_if_changed(machine, now, edit logged)
 }
 
