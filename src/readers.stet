@@ -77,7 +77,12 @@ fn file_of(folder: Path, name: Name) -> Path { "{folder}/{name}" }
 type Lane = required | optional
 type Progress = idle | queued | under_way(since: MonotonicTime)
 
-data Slot { lane: Lane, latest: Reading = :unreadable("busy"), progress: Progress = :idle }
+data Slot {
+  lane: Lane,
+  latest: Reading = :unreadable("busy"),
+  last_ended: MonotonicTime = MonotonicTime.distant_future(),  // A new file's turn comes last.
+  progress: Progress = :idle,
+}
 
 fn Slot.is_hung(self, now: MonotonicTime) -> Bool {
   @progress is :under_way(since) and now - since >= read_limit
@@ -203,18 +208,28 @@ fn Slots.ask(edit self) {
     @by_name.get(name)?.latest == (old @by_name).get(name)?.latest
   }
 
+  // Files keep their order from round to round, even through a reload, so each is read at an even
+  // pace.
+  var idle = @by_name.keys().filter(name => @by_name[name].progress is :idle)
+  idle.sort_by(name => @by_name[name].last_ended)
+
   @awaited.clear()
-  for name, edit slot in @by_name {
+  for at, name in idle {
     invariant every other, each in @by_name {
       if each.progress is :queued { @turns(each.lane).queue.has(other) }
     }
 
-    if slot.progress is :idle {
-      slot.progress = :queued
-      edit turns = if slot.lane is :required { @required } else { @optional }
-      turns.queue.push_back(name)
-      @awaited.add(name)
+    invariant every other: Text {
+      @by_name.get(other) == (old @by_name).get(other).map(before => {
+        if idle[..at].has(other) { Slot { ..before, progress: :queued } } else { before }
+      })
     }
+
+    edit slot = @by_name[name]
+    slot.progress = :queued
+    edit turns = if slot.lane is :required { @required } else { @optional }
+    turns.queue.push_back(name)
+    @awaited.add(name)
   }
 
   asked.wake_all()
@@ -266,7 +281,8 @@ fn Slots.deliver(edit self, name: Name, take reading: Reading, now: MonotonicTim
   lane = ended.lane
 
   // What a hung read found may have been replaced long ago.
-  @by_name[name] = if ended.is_hung(now) { Slot { lane } } else { Slot { lane, latest: reading } }
+  latest: Reading = if ended.is_hung(now) { :unreadable("busy") } else { reading }
+  @by_name[name] = Slot { lane, latest, last_ended: now }
   if @turns(lane).newest == name { @turns(lane).newest = none }
   @awaited.swap_remove(name)
   delivered.wake_all()

@@ -56,3 +56,15 @@ test "a read's 2 s count from its start, even if its check is moved, or dropped 
   slots.deliver("x", :missing, start + taken)
   expect slots.findings(start + taken).readings["x"] == due
 }
+
+test "the file that was read longest ago is next, whatever the config's order, and a new one last" {
+  var slots = Slots(["a", "b", "c"], [])
+  slots.ask()
+  expect slots.start_all(:required) == "a b c"
+  slots.deliver("b", :missing, start + 1ms)
+  slots.deliver("c", :missing, start + 2ms)
+  slots.deliver("a", :missing, start + 3ms)
+  slots.assign(["new", "c", "a", "b"], [])
+  slots.ask()
+  expect slots.start_all(:required) == "b c a new"
+}
