@@ -1227,3 +1227,40 @@ test "a result counts within 50 ms of its read's end, whenever that is" (
     expect since.log_lines().any(line => line.ends_with("db failed"))
   })
 }
+
+test "a pause in the middle of a read doesn't make a good file busy, but still ages its result" {
+  max_age = each("1h", "2s")
+  with_server(app_alone(max_age), () => {
+    report("app", "pass")
+    since = checkpoint()
+    set_disk_fault(:stalled("results/app"))
+    wait(300ms)
+    main_host().pause(2.5s)
+    wait(2.51s)
+    set_disk_fault(:ok)
+    if max_age == "2s" {
+      expect full_reply().starts_with("down weight=0 omitted=0\ncritical app stale")
+    } else {
+      expect replies_during(1s) == [ready] and since.log_lines().is_empty()
+    }
+  })
+}
+
+test "a file that really hangs is busy, in spite of a pause" {
+  with_ready_host(config_of("app"), () => {
+    set_disk_fault(:stalled("results/app"))
+    wait(500ms)
+    main_host().pause(2.5s)
+    wait(2.5s + 3s)
+    expect full_reply() == app_busy
+  })
+}
+
+test "a pause uses up a grace" {
+  with_ready_host(graceful_app, () => {
+    expect reply_to("fail") == app_tolerated
+    main_host().pause(2.5s)
+    wait(2.5s)
+    expect full_reply() == app_failed
+  })
+}

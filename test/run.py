@@ -2,6 +2,7 @@
 # Tries the built program on what a simulation can't show: real files, real sockets, the largest
 # datagram and a flood. It starts in an empty folder, with the program's path in PROGRAM.
 import contextlib
+import ctypes
 import fcntl
 import json
 import multiprocessing
@@ -174,6 +175,25 @@ def more_leased_files_than_descriptors():
             wait_for(address, degraded, size=0)
 
 
+def pause_as_a_file_is_opened():
+    in_open = 0x20
+    os.mkdir("paused")
+    write("paused/app", "pass\n")
+    libc = ctypes.CDLL(None)
+    with responder("paused", ["app"]) as (server, address):
+        wait_for(address, READY)
+        with open(libc.inotify_init(), "rb", buffering=0) as events:
+            assert libc.inotify_add_watch(events.fileno(), b"paused/app", in_open) > 0
+            events.read(4096)
+            server.send_signal(signal.SIGSTOP)
+        time.sleep(2.5)
+        server.send_signal(signal.SIGCONT)
+        for _ in range(10):
+            assert probe(address) == [READY]
+            time.sleep(0.05)
+        assert server.log() == ["the host is ready"]
+
+
 def many_checks():
     names = [f"check{number:04}" for number in range(2000)]
     os.mkdir("many")
@@ -294,6 +314,7 @@ if __name__ == "__main__":
     odd_optional_files()
     leased_optional_file()
     more_leased_files_than_descriptors()
+    pause_as_a_file_is_opened()
     many_checks()
     half_a_second_of_room_among_many_checks()
     many_graces()
