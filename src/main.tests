@@ -1264,3 +1264,52 @@ test "a pause uses up a grace" {
     expect full_reply() == app_failed
   })
 }
+
+// Each thing that the responder waits 2 s for.
+type Wait = next_read | read_at_start | new_slow_file | new_empty_file
+
+test "no pause counts toward a wait for a file, and all the time between pauses does" (
+  what: Wait,
+  pauses: List<(u8, u8)>,
+  is_in_time: Bool,
+) {
+  with_ready_host(
+    config_of(if what is :next_read | :read_at_start { "app db" } else { "app" }),
+    () => {
+      if what is :read_at_start { kill() }
+      since = checkpoint()
+      if what is :new_empty_file {
+        write_file("results/db", "")
+      } else {
+        set_disk_fault(:stalled("results/db"))
+      }
+
+      match what {
+        :next_read => {}
+        :read_at_start => start([])
+        :new_slow_file | :new_empty_file => signal_with(config_of("app db", hold: "1h"))
+      }
+
+      var running = 1.5s
+      for (before, length) in pauses.first_items(5) {
+        wait(before * 1ms)
+        running -= before * 1ms
+        pause = 100ms + Int(length) * 200ms
+        main_host().pause(pause)
+        wait(pause)
+      }
+
+      wait(running)
+      if is_in_time {
+        set_disk_fault(:ok)
+        write_file("results/db", "pass")
+        expect replies_during(1s) == [ready]
+        expect not since.log_lines().any(line => line.starts_with("the host is down"))
+      } else {
+        wait(1.5s)
+        problem = if what is :new_empty_file { "empty" } else { "unreadable busy" }
+        expect full_reply() == "down weight=0 omitted=0\ncritical db {problem}\n"
+      }
+    },
+  )
+}
