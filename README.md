@@ -30,7 +30,9 @@ Never append to it. A file whose first line is a pass is `malformed` if any late
 
 The file's modification time is the result's time. The files are read four times a second, and their ages are judged again at each probe. Reading takes about 3% of a core for 50 checks, and over half a core for 2,000. A result counts within half a second of being written, with up to 2,000 checks on a local disk and an idle machine. Beyond that it may take longer.
 
-A file that takes 2 s to read is `unreadable busy`. That read gives no result, even when it ends, so the file stays busy until a later read ends in time. There are two limits on files that hang:
+A file that takes 2 s to read is `unreadable busy`. That read gives no result, even when it ends, so the file stays busy until a later read ends in time. A pause of the responder, as by SIGSTOP, doesn't count toward those 2 s, nor toward a reload's wait for a new file. It still ages results and uses up a grace.
+
+There are two limits on files that hang:
 - On a dead mount each hung read keeps a thread. If the system allows no more threads, or 28,000 reads hang, all files wait, and a healthy host can go down.
 - A file is read again only once its hung read ends, and a reload doesn't change that. So one that's replaced while its old mount stays dead is `unreadable busy` until a restart.
 
@@ -149,6 +151,7 @@ The proofs believe what the disk, the clocks and the socket report. Each is abou
 - What's read from a file is kept under that file's name, and a scan gives each check, required or optional, only what's reported under its own name. A file's time is taken before its contents, and the clocks are read last.
 - Each round of reads asks for a new read of every file that has none waiting or under way, whatever the file held before. A waiting file is never lost from the queue. When a read ends, the next round can ask again. What it found is kept if it took under 2 s and its check wasn't dropped. If it took longer, the file stays `unreadable busy`.
 - The task that answers probes never opens or reads a file.
+- On the clock that times reads and reloads, a pause of 0.1 s or more counts for 25 ms at most.
 - A file whose first 1,024 bytes hold more than one result is never a pass. It's a pass exactly when the first word of its first line is `pass`, read whole, and no later line in those bytes has `pass` or `fail` as its first word. It has failed exactly when that first word is `fail`, and is `empty` only if it has no bytes.
 - A check passes only if its result says so and is no older than its `max_age`, and a new result like that is enough, unless it's dated in the future. An empty file can only keep a pass that was already there.
 - Between scans a result ages by the steady clock. Reading it again never makes it younger, even if the clock was set back or the file was missing for a while. Each scan also ages it by at least as much as the wall clock has moved since the last one, which is how a suspend counts.
@@ -185,6 +188,7 @@ The proofs believe what the disk, the clocks and the socket report. Each is abou
 - Which datagrams are probes, and which id they have.
 - Telling `missing` from `unreadable`, that a good file is read at all, and that a failure's message is the one in its file, cleaned and cut.
 - That a scan is told what each file's last read found, or `unreadable busy` once a read has taken 2 s.
+- That the time between pauses does count, so that a file that hangs is still `unreadable busy`.
 - That the loop uses the host and the folder that the options name, and joins that folder to a check's name correctly.
 - That the readers take up each read that's asked for, so that a repaired file is noticed, and that a file that hangs holds up no other file and no probe.
 - That optional files that hang never delay a required one. That's tried with up to 1,200 of them, and with more under leases than the process has descriptors. A real dead mount isn't tried.

@@ -7,6 +7,7 @@ import cli
 import net
 import serving
 import tasks
+import ./awake { AwakeClock }
 import ./config
 import ./readers { Desk }
 import ./reload { Inbox }
@@ -43,7 +44,8 @@ fn main() {
   port = net.LocalPort.of_socket(socket) else Int(address.port)  // 0 means any free one.
   Console.line("listening on {address.line_with_port(port)}")
   with Desk = readers.Slots(machine.required_names(), machine.optional_names()),
-      Inbox = reload.Mailbox {} {
+      Inbox = reload.Mailbox {},
+      AwakeClock = awake.Stopwatch() {
     tasks.cancel_when(
       () => responder.serve(socket, edit machine),
       () => tasks.cancel_when(

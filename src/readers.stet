@@ -6,6 +6,7 @@
 // number of optional files can keep a required one waiting.
 import cores
 import tasks
+import ./awake { AwakeTime }
 import ./check { Name }
 import ./result_file { Reading }
 
@@ -40,10 +41,15 @@ pub fn read_all(patience: Duration) {
   claim Desk.ask called
 
   Desk.ask()
-  _ = completed.wait_until(patience, () => Desk.is_complete())
+  deadline = awake.now() + patience
+  while not tasks.is_canceled() {
+    left = deadline - awake.now()
+    if left <= 0s or completed.wait_until(min(left, awake.tick), () => Desk.is_complete()) { break }
+  }
 }
 
 pub data Findings {
+  at: AwakeTime,
   readings: Map<Text, Reading>,
   has_more: Bool,  // whether a read is waiting, or is under way and has time left
 }
@@ -51,12 +57,12 @@ pub data Findings {
 pub fn findings() -> Findings {
   claim last Desk.findings returned found and identical(found, result)
 
-  Desk.findings(Clock.monotonic())
+  Desk.findings(awake.now())
 }
 
 fn wait_for_turn(lane: Lane) -> tasks.Next<Name> {
   _ = delivered.wait_until(head_start, () => Desk.is_clear(lane))
-  asked.wait_for_item(() => Desk.start_next(lane, Clock.monotonic()))
+  asked.wait_for_item(() => Desk.start_next(lane, awake.now()))
 }
 
 fn read_one(folder: Path, name: Name) {
@@ -69,26 +75,26 @@ fn read_one(folder: Path, name: Name) {
   claim if succeeds { Desk.deliver called } else { fails cores.Interrupted }
 
   reading = cores.without_blocking(() => result_file.read(file_of(folder, name)))
-  Desk.deliver(name, reading, Clock.monotonic())
+  Desk.deliver(name, reading, awake.now())
 }
 
 fn file_of(folder: Path, name: Name) -> Path { "{folder}/{name}" }
 
 type Lane = required | optional
-type Progress = idle | queued | under_way(since: MonotonicTime)
+type Progress = idle | queued | under_way(since: AwakeTime)
 
 data Slot {
   lane: Lane,
   latest: Reading = :unreadable("busy"),
-  last_ended: MonotonicTime = MonotonicTime.distant_future(),  // A new file's turn comes last.
+  last_ended: AwakeTime = forever,  // A new file's turn comes last.
   progress: Progress = :idle,
 }
 
-fn Slot.is_hung(self, now: MonotonicTime) -> Bool {
+fn Slot.is_hung(self, now: AwakeTime) -> Bool {
   @progress is :under_way(since) and now - since >= read_limit
 }
 
-fn Slot.reading(self, now: MonotonicTime) -> Reading {
+fn Slot.reading(self, now: AwakeTime) -> Reading {
   if @is_hung(now) { :unreadable("busy") } else { @latest }
 }
 
@@ -105,7 +111,7 @@ pub type Slots {
   awaited: Set<Text> = Set(),  // the reads that this round asked for, and hasn't had yet
 
   // When each read began that's still under way, though its check was dropped meanwhile.
-  abandoned: Map<Name, MonotonicTime> = Map(),
+  abandoned: Map<Name, AwakeTime> = Map(),
 }
   // A file that's marked as waiting really is in its lane's queue.
   claim every name, slot in @by_name {
@@ -235,7 +241,7 @@ fn Slots.ask(edit self) {
   asked.wake_all()
 }
 
-fn Slots.start_next(edit self, lane: Lane, now: MonotonicTime) -> Name? {
+fn Slots.start_next(edit self, lane: Lane, now: AwakeTime) -> Name? {
   // The file that has waited longest in the lane is next, and no other is marked as under way.
   claim result == (old self).turns(lane).queue.first()
   claim every name: Text {
@@ -253,7 +259,7 @@ fn Slots.start_next(edit self, lane: Lane, now: MonotonicTime) -> Name? {
   name
 }
 
-fn Slots.deliver(edit self, name: Name, take reading: Reading, now: MonotonicTime) {
+fn Slots.deliver(edit self, name: Name, take reading: Reading, now: AwakeTime) {
   // A reading that's in time is kept under its own name, and no other. A dropped check's is thrown
   // away.
   claim if (old @by_name).get(name) is some(before) {
@@ -265,7 +271,7 @@ fn Slots.deliver(edit self, name: Name, take reading: Reading, now: MonotonicTim
   }
 
   // Nothing that a scan is told comes from a read that took 2 s.
-  claim every later: MonotonicTime {
+  claim every later: AwakeTime {
     if (old @by_name).get(name)?.progress is some(:under_way(since)) and now - since >= 2s {
       @by_name.get(name)?.reading(later) == :unreadable("busy")
     }
@@ -296,7 +302,7 @@ fn Slots.is_clear(self, lane: Lane) -> Bool {
 
 fn Slots.is_complete(self) -> Bool { @awaited.is_empty() }
 
-fn Slots.findings(self, now: MonotonicTime) -> Findings {
+fn Slots.findings(self, now: AwakeTime) -> Findings {
   claim every name: Text {
     result.readings.get(name) == @by_name.get(name)?.reading(now)
   }
@@ -304,5 +310,5 @@ fn Slots.findings(self, now: MonotonicTime) -> Findings {
   var readings = Map<Text, Reading>()
   for name, slot in @by_name { readings[name] = slot.reading(now) }
   has_more = @by_name.any((_, slot) => slot.progress is not :idle and not slot.is_hung(now))
-  Findings { readings, has_more }
+  Findings { at: now, readings, has_more }
 }

@@ -1,4 +1,4 @@
-const start = MonotonicTime.distant_past() + 1_000_000h
+const start = 1h
 
 // Starts every read that's waiting in the lane, and returns the names in order.
 fn Slots.start_all(edit self, lane: Lane) -> Text {

@@ -4,10 +4,11 @@
 import net { Reload }
 import settings
 import tasks
+import ./awake { AwakeTime }
 import ./check { Name, Now }
 import ./config
 import ./host { Host }
-import ./readers { Desk }
+import ./readers { Desk, Findings }
 import ./result_file { Reading }
 
 pub shared port Inbox = Mailbox { post, collect }
@@ -46,12 +47,12 @@ fn log_superseded() { Log.line("a reload was superseded by a later signal") }
 // A valid config that's waiting for its new checks' files to be read.
 pub type Pending {
   next: Host,
-  added: Map<Name, MonotonicTime>,  // when each of those files was first asked for
+  added: Map<Name, AwakeTime>,  // when each of those files was first asked for
 }
 
 // A file that `earlier` was waiting for gets no more time, or steady signals could delay it
 // forever.
-fn Pending.new(machine: Host, take next: Host, earlier: Pending?, now: MonotonicTime) -> Pending {
+fn Pending.new(machine: Host, take next: Host, earlier: Pending?, now: AwakeTime) -> Pending {
   claim identical(result.next, next)
   claim every name: Name {
     result.added.has(name) == (next.has_name(name) and not machine.has_name(name))
@@ -62,7 +63,7 @@ fn Pending.new(machine: Host, take next: Host, earlier: Pending?, now: Monotonic
   kept = Set.of(machine.required_names() + machine.optional_names())
   wanted = next.required_names() + next.optional_names()
 
-  var added = Map<Name, MonotonicTime>()
+  var added = Map<Name, AwakeTime>()
   for at, name in wanted {
     invariant every other: Name {
       added.has(other) == (wanted[..at].has(other) and not kept.has(other))
@@ -74,8 +75,10 @@ fn Pending.new(machine: Host, take next: Host, earlier: Pending?, now: Monotonic
   Pending { next, added }
 }
 
-fn Pending.is_ready(self, readings: Map<Text, Reading>, now: MonotonicTime) -> Bool {
-  @added.all((name, asked) => now - asked >= readers.read_limit or is_settled(readings[name]))
+fn Pending.is_ready(self, found: Findings) -> Bool {
+  @added.all(
+    (name, asked) => found.at - asked >= readers.read_limit or is_settled(found.readings[name])
+  )
 }
 
 // A file is busy until its first read ends. An empty one may be a pass that's being rewritten.
@@ -94,7 +97,7 @@ pub fn begin(edit machine: Host, edit pending: Pending?) {
   earlier = pending.take()
   if earlier is not none { log_superseded() }
   match take loaded {
-    :valid(next) => pending = Pending(machine, next, earlier, Clock.monotonic())
+    :valid(next) => pending = Pending(machine, next, earlier, awake.now())
     :invalid(why) => {
       machine.reject_reload()
       Log.line("a reload was rejected: {why}")
@@ -105,7 +108,7 @@ pub fn begin(edit machine: Host, edit pending: Pending?) {
 }
 
 // Gives a scan to the pending config, and puts that into effect if it's ready.
-pub fn advance(edit machine: Host, edit pending: Pending?, readings: Map<Text, Reading>, now: Now) {
+pub fn advance(edit machine: Host, edit pending: Pending?, found: Findings, now: Now) {
   // It takes effect in one step, or not at all.
   claim Host.reload.calls.size == if old pending is not none and pending is none { 1 } else { 0 }
   claim if Host.reload never called { identical(machine, old machine) }
@@ -113,14 +116,16 @@ pub fn advance(edit machine: Host, edit pending: Pending?, readings: Map<Text, R
   // It waits just until each new file has given an answer, or has had two seconds to.
   claim if old pending is some(before) {
     (pending is none) == every name, asked in before.added {
-      now.steady - asked >= 2s
-        or (readings.get(name) is some(found) and found != :empty and found != :unreadable("busy"))
+      found.at - asked >= 2s
+        or (found.readings.get(name) is some(answer)
+          and answer != :empty
+          and answer != :unreadable("busy"))
     }
   }
 
   edit waiting = pending else return
-  waiting.next.record(readings, now)
-  if not waiting.is_ready(readings, now.steady) { return }
+  waiting.next.record(found.readings, now)
+  if not waiting.is_ready(found) { return }
   machine.reload(waiting.next, now.steady)
   pending = none
   assign_readers(machine, pending)

@@ -4,6 +4,7 @@
 import net
 import system
 import tasks
+import ./awake
 import ./check { Now }
 import ./host { Host, Verdict }
 import ./probe
@@ -13,7 +14,6 @@ import ./reload { Pending }
 import ./reply
 
 const round_interval = 250ms
-const scan_interval = 25ms  // while a round's reads go on
 const max_scan_wait = 50ms  // A slow file delays a probe by no more than this.
 const max_datagram_size = 65_535
 
@@ -70,8 +70,10 @@ pub fn serve(socket: net.Socket, edit machine: Host) {
     if Clock.monotonic() >= next_scan {
       has_more = scan(edit machine, edit pending, edit logged)
       next_scan = next_round.steady
-      if has_more {
-        next_scan = min(next_scan, Clock.monotonic() + scan_interval)
+
+      // Close scans take in each read soon after it ends, and keep the awake clock going.
+      if has_more or pending is not none {
+        next_scan = min(next_scan, Clock.monotonic() + awake.tick)
       }
     }
 
@@ -110,7 +112,7 @@ fn scan(edit machine: Host, edit pending: Pending?, edit logged: Verdict?) -> Bo
   machine.record(found.readings, now)
   log_if_changed(machine, now.steady, edit logged)
   if pending is not none {
-    reload.advance(edit machine, edit pending, found.readings, now)
+    reload.advance(edit machine, edit pending, found, now)
     log_if_changed(machine, now.steady, edit logged)
   }
 
