@@ -1313,3 +1313,32 @@ test "no pause counts toward a wait for a file, and all the time between pauses 
     },
   )
 }
+
+// The rule is `all(app, any(…))`, of these names.
+fn app_and_any(names: [Text], max_age: Str = "1h", hold: Str = "30s") -> Text {
+  config_of("app {names.join(" ")}", max_age: max_age, hold: hold)
+    .replace(`"optional"`, "\"rule\": \"all(app, any({names.join(", ")}))\", \"optional\"")
+}
+
+test "a reload that adds many hung files waits to read the one behind them" {
+  set_time_limit(120s)
+  hung = numbered("r", each(1500, 2000))
+  with_ready_host(config_of("app"), () => {
+    (contents, due) = each(
+      ("pass", "ready weight=100 omitted={hung.size}\n"),
+      ("fail", "down weight=0 omitted={hung.size + 1}\n"),
+    )
+    write_file("results/db", contents)
+    pass_on_mount(hung)
+    set_disk_fault(:stalled("results/mount"))
+    since = checkpoint()
+    signal_with(app_and_any(hung + ["db"]))
+    var given = send("probe")
+    while given == ready {
+      expect checkpoint().since - since.since < 10_000
+      given = send("probe")
+    }
+
+    expect given == due
+  })
+}

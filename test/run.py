@@ -283,6 +283,32 @@ def reload_adds_many_checks():
         wait_for(address, READY)
 
 
+def reload_adds_many_hung_files():
+    hung = [f"r{number}" for number in range(2000)]
+    names = hung + ["db"]
+    os.mkdir("stuck")
+    write("stuck/app", "pass\n")
+    write("stuck/db", "pass\n")
+    signal.signal(signal.SIGIO, signal.SIG_IGN)
+    _, most = resource.getrlimit(resource.RLIMIT_NOFILE)
+    resource.setrlimit(resource.RLIMIT_NOFILE, (most, most))
+    with contextlib.ExitStack() as held:
+        for name in hung:
+            file = held.enter_context(open(f"stuck/{name}", "w"))
+            fcntl.fcntl(file, fcntl.F_SETLEASE, fcntl.F_WRLCK)
+        with responder("stuck", ["app"]) as (server, address):
+            wait_for(address, READY)
+            rule = f"all(app, any({', '.join(names)}))"
+            write_config("config.json", ["app"] + names, rule=rule, hold="30s")
+            server.send_signal(signal.SIGHUP)
+            deadline = time.monotonic() + 10
+            while (reply := probe(address, size=0)) == [READY]:
+                assert time.monotonic() < deadline
+                time.sleep(0.02)
+            assert reply == ["ready weight=100 omitted=2000\n"], reply
+            assert server.log() == ["the host is ready", "a reload was accepted"]
+
+
 def flood(address):
     end = time.monotonic() + 30
     with socket.socket(socket.AF_INET, socket.SOCK_DGRAM) as client:
@@ -320,4 +346,5 @@ if __name__ == "__main__":
     many_graces()
     reloads_of_real_files()
     reload_adds_many_checks()
+    reload_adds_many_hung_files()
     scans_and_stops_in_a_flood()
