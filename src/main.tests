@@ -1,6 +1,7 @@
 // These tests run the real main on a simulated network, disk and clock.
 import file_details
 import io
+import sim
 import tasks
 import server/scenarios {
   checkpoint, close, kill, main_host, start, move_clock, reload_config, remove_file, run_command,
@@ -1340,5 +1341,44 @@ test "a reload that adds many hung files waits to read the one behind them" {
     }
 
     expect given == due
+  })
+}
+
+type Onset = at_the_start | at_a_reload | in_service
+type Order = quick_first | quick_last | mixed
+
+// Here app and db have just the half second of room that README.md asks for.
+test "files that hang never make a quick one busy or stale, whenever they begin, in any order" {
+  set_time_limit(120s)
+  sim.set_max_delay(0ms)  // Otherwise each read takes 2 ms, as on no local disk.
+  (onset, order) = (each(Onset.all), each(Order.all))
+  hung = numbered("r", 1000)
+  others = numbered("q", 100)
+  var names: List<Text> = if order is :quick_first { others + hung } else { hung + others }
+  if order is :mixed { names.sort_by(name => name[1..]) }
+  names.insert(if order is :quick_first { 0 } else { names.size }, "db")
+  config_text = app_and_any(names, hold: "0s")
+    .replace(`"app", "max_age": "1h"`, `"app", "max_age": "1s"`)
+    .replace(`"db", "max_age": "1h"`, `"db", "max_age": "1s"`)
+  with_server(if onset is :at_a_reload { app_alone("1s") } else { config_text }, () => {
+    pass_on_mount(hung)
+    report("{others.join(" ")} app db", "pass")
+    if onset is :at_the_start { kill() }
+    since = checkpoint()
+    set_disk_fault(:stalled("results/mount"))
+    _ = tasks.all(
+      () => match onset {
+        :at_the_start => start([])
+        :at_a_reload => signal_with(config_text)
+        :in_service => {}
+      },
+      () => for _ in 0..8 {
+        for name in ["app", "db"] { write_file("results/{name}", "pass") }
+        wait(500ms)
+      },
+    )
+
+    expect not since.log_lines().any(line => line.starts_with("the host is down"))
+    expect send("probe") == "ready weight=100 omitted=1000\n"
   })
 }
