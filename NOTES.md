@@ -50,6 +50,7 @@
 - A config file that hangs isn't rejected. The old config applies, with no new reason, until the read ends or another signal starts a new one.
 - A reload takes effect at a scan, just after the old config has taken that scan in.
 - A reload waits up to 2 s for a new check's file that's empty, as for one that's slow, since it may be in the middle of a rewrite.
+- A reload waits 8 s at most for a new file that can't get a reader. Then it takes effect, with that file `unreadable busy`.
 - A host needn't outlast more hung reads than it can have threads.
 - A file is read again only once its hung read ends, even if its check is moved, or dropped and added again. Until then, that read counts among the required or the optional ones, as it did when it began.
 - Until a slow read has taken its 2 s, its check keeps its last result, which goes on aging.

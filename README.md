@@ -95,9 +95,9 @@ Edit the file, check it, and send SIGHUP. This starts a responder with a copy of
 
 `--check` prints `ok` and exits with 0, or gives a start's error and exits with 2. It opens no port and reads no result, and doesn't need `--listen` or `--results`.
 
-The responder then logs `a reload was accepted`. The new config takes effect whole, within three seconds of being read, and usually within half a second. Until then the old one applies, even if the config file hangs. After several signals close together the last one decides, and a reload that it overtakes is logged as superseded.
+The responder then logs `a reload was accepted`. The new config takes effect whole, within three seconds of being read, and usually within half a second. If files that hang keep a new one waiting for its turn, that can take up to ten seconds. Until then the old one applies, even if the config file hangs. After several signals close together the last one decides, and a reload that it overtakes is logged as superseded.
 
-- **Checks** are matched by name, even if they move between required and optional. One that stays keeps its result and that result's age, and is judged by its new `max_age`. A new one's file is read first, and gets 2 s for that. One that's dropped is forgotten.
+- **Checks** are matched by name, even if they move between required and optional. One that stays keeps its result and that result's age, and is judged by its new `max_age`. A new one's file is read first, and gets 2 s for that, from when its read begins. That holds with up to 2,000 hung files, in any order, within the [limits on them](#result-files). One that's dropped is forgotten.
 - **A grace** that has begun keeps its end, unless its check stops being required, or its result is too old for the new `max_age`. A new `grace` applies from the next time that the check stops passing.
 - **A recovery** goes on with the hold and ramp that it began with, if the host meets both its old rule and its new one, and a recovered host stays recovered. If it meets only the new rule, a recovery begins with the new times. If it doesn't meet the new rule, it's down.
 - **Penalties** apply at once.
@@ -140,7 +140,7 @@ The proofs believe what the disk, the clocks and the socket report. Each is abou
 
 **Reloads**
 - A config takes effect in one step, which gives the host all of its checks, ages, graces, penalties, rule and times. While it waits for that, the host keeps the old ones.
-- It waits just until each new check's file has been read and isn't empty, or has had 2 s. A file that's missing or can't be opened counts as read.
+- It waits just until each new check's file has been read and isn't empty, or has had 2 s. A file that's missing or can't be opened counts as read. One whose first read has neither ended nor itself taken 2 s is waited for longer, up to 8 s.
 - A check that stays has the same result as before, of the same age.
 - A check that stays required keeps the end of a grace that's under way. A reload gives no check a grace that it didn't have, and leaves none to a check that's optional or new.
 - A host that meets both rules keeps its recovery, with the same start, hold and ramp. One that meets only the new rule starts the new hold.
@@ -182,7 +182,7 @@ The proofs believe what the disk, the clocks and the socket report. Each is abou
 
 ### Only tested
 - Decoding the config's JSON and its durations, that a valid config is accepted, and that a written rule is parsed to the rule that it means.
-- That SIGHUP gets the file read, that what was read at the last signal is what takes effect, and does so within three seconds, and that the readers are given that config's files.
+- That SIGHUP gets the file read, that what was read at the last signal is what takes effect, and does so within three seconds, or ten if hung files delay it, and that the readers are given that config's files.
 - That a reload judges the graces and the two rules by the time at which it takes effect.
 - That a config file that hangs holds up no probe, and that a start, a reload and `--check` accept the same configs.
 - Which datagrams are probes, and which id they have.

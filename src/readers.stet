@@ -51,7 +51,8 @@ pub fn read_all(patience: Duration) {
 pub data Findings {
   at: AwakeTime,
   readings: Map<Text, Reading>,
-  has_more: Bool,  // whether a read is waiting, or is under way and has time left
+  unread: Set<Text>,  // the new files whose first read has neither ended nor had its time
+  has_more: Bool,     // whether a read is waiting, or is under way and has time left
 }
 
 pub fn findings() -> Findings {
@@ -86,7 +87,7 @@ type Progress = idle | queued | under_way(since: AwakeTime)
 data Slot {
   lane: Lane,
   latest: Reading = :unreadable("busy"),
-  last_ended: AwakeTime = forever,  // A new file's turn comes last.
+  last_ended: AwakeTime? = none,
   progress: Progress = :idle,
 }
 
@@ -215,9 +216,9 @@ fn Slots.ask(edit self) {
   }
 
   // Files keep their order from round to round, even through a reload, so each is read at an even
-  // pace.
+  // pace. New ones come last.
   var idle = @by_name.keys().filter(name => @by_name[name].progress is :idle)
-  idle.sort_by(name => @by_name[name].last_ended)
+  idle.sort_by(name => @by_name[name].last_ended else forever)
 
   @awaited.clear()
   for at, name in idle {
@@ -307,8 +308,20 @@ fn Slots.findings(self, now: AwakeTime) -> Findings {
     result.readings.get(name) == @by_name.get(name)?.reading(now)
   }
 
-  var readings = Map<Text, Reading>()
-  for name, slot in @by_name { readings[name] = slot.reading(now) }
+  // A new file is unread until a read of it has ended, or has itself taken 2 s. Waiting for its
+  // turn uses up none of that.
+  claim every name, slot in @by_name {
+    result.unread.has(name)
+      == (slot.last_ended is none
+        and not (slot.progress is :under_way(since) and now - since >= 2s))
+  }
+
+  var readings = Map<Text, Reading>(), unread = Set<Text>()
+  for name, slot in @by_name {
+    readings[name] = slot.reading(now)
+    if slot.last_ended is none and not slot.is_hung(now) { unread.add(name) }
+  }
+
   has_more = @by_name.any((_, slot) => slot.progress is not :idle and not slot.is_hung(now))
-  Findings { at: now, readings, has_more }
+  Findings { at: now, readings, unread, has_more }
 }

@@ -11,6 +11,10 @@ import ./host { Host }
 import ./readers { Desk, Findings }
 import ./result_file { Reading }
 
+// The longest wait for a file that others keep from a reader. It leaves room for the rest of a
+// reload within ten seconds.
+const max_wait = 8s
+
 pub shared port Inbox = Mailbox { post, collect }
 
 type Loaded = valid(Host) | invalid(settings.Invalid)
@@ -76,9 +80,10 @@ fn Pending.new(machine: Host, take next: Host, earlier: Pending?, now: AwakeTime
 }
 
 fn Pending.is_ready(self, found: Findings) -> Bool {
-  @added.all(
-    (name, asked) => found.at - asked >= readers.read_limit or is_settled(found.readings[name])
-  )
+  @added.all((name, asked) => {
+    limit = if found.unread.has(name) { max_wait } else { readers.read_limit }
+    found.at - asked >= limit or is_settled(found.readings[name])
+  })
 }
 
 // A file is busy until its first read ends. An empty one may be a pass that's being rewritten.
@@ -113,10 +118,11 @@ pub fn advance(edit machine: Host, edit pending: Pending?, found: Findings, now:
   claim Host.reload.calls.size == if old pending is not none and pending is none { 1 } else { 0 }
   claim if Host.reload never called { identical(machine, old machine) }
 
-  // It waits just until each new file has given an answer, or has had two seconds to.
+  // It waits just until each new file has given an answer, or has had two seconds to. One that's
+  // still unread gets eight.
   claim if old pending is some(before) {
     (pending is none) == every name, asked in before.added {
-      found.at - asked >= 2s
+      found.at - asked >= (if found.unread.has(name) { 8s } else { 2s })
         or (found.readings.get(name) is some(answer)
           and answer != :empty
           and answer != :unreadable("busy"))

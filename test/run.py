@@ -71,6 +71,16 @@ def write(path, text):
         file.write(text)
 
 
+def leased(folder, names):
+    """Makes empty files, which hang whoever opens them until the result is closed."""
+    signal.signal(signal.SIGIO, signal.SIG_IGN)
+    held = contextlib.ExitStack()
+    for name in names:
+        file = held.enter_context(open(f"{folder}/{name}", "w"))
+        fcntl.fcntl(file, fcntl.F_SETLEASE, fcntl.F_WRLCK)
+    return held
+
+
 def down(reason):
     return f"down weight=0 omitted=0\ncritical app {reason}\n"
 
@@ -161,11 +171,7 @@ def more_leased_files_than_descriptors():
     names = [f"o{number}" for number in range(300)]
     os.mkdir("crowded")
     write("crowded/app", "pass\n")
-    signal.signal(signal.SIGIO, signal.SIG_IGN)
-    with contextlib.ExitStack() as held:
-        for name in names:
-            file = held.enter_context(open(f"crowded/{name}", "w"))
-            fcntl.fcntl(file, fcntl.F_SETLEASE, fcntl.F_WRLCK)
+    with leased("crowded", names):
         with responder("crowded", ["app"], names, max_descriptors=256) as (_, address):
             degraded = "degraded weight=1 omitted=300\n"
             wait_for(address, degraded, size=0)
@@ -289,13 +295,9 @@ def reload_adds_many_hung_files():
     os.mkdir("stuck")
     write("stuck/app", "pass\n")
     write("stuck/db", "pass\n")
-    signal.signal(signal.SIGIO, signal.SIG_IGN)
     _, most = resource.getrlimit(resource.RLIMIT_NOFILE)
     resource.setrlimit(resource.RLIMIT_NOFILE, (most, most))
-    with contextlib.ExitStack() as held:
-        for name in hung:
-            file = held.enter_context(open(f"stuck/{name}", "w"))
-            fcntl.fcntl(file, fcntl.F_SETLEASE, fcntl.F_WRLCK)
+    with leased("stuck", hung):
         with responder("stuck", ["app"]) as (server, address):
             wait_for(address, READY)
             rule = f"all(app, any({', '.join(names)}))"
@@ -307,6 +309,28 @@ def reload_adds_many_hung_files():
                 time.sleep(0.02)
             assert reply == ["ready weight=100 omitted=2000\n"], reply
             assert server.log() == ["the host is ready", "a reload was accepted"]
+
+
+def reload_adds_a_file_while_every_reader_is_held():
+    """The new file is read if a reader comes free, and the reload doesn't wait long if none does."""
+    hung = [f"r{number}" for number in range(150)]
+    rule = f"all(app, any({', '.join(hung)}, db))"
+    os.mkdir("held")
+    write("held/app", "pass\n")
+    write("held/db", "pass\n")
+    for seconds, due in [(3, "ready weight=100 omitted=150\n"), (10, "down weight=0 omitted=151\n")]:
+        with leased("held", hung) as held:
+            with responder("held", ["app"], max_descriptors=256) as (server, address):
+                wait_for(address, READY)
+                write_config("config.json", ["app"] + hung + ["db"], rule=rule, hold="30s")
+                server.send_signal(signal.SIGHUP)
+                deadline = time.monotonic() + seconds
+                while time.monotonic() < deadline and probe(address, size=0) == [READY]:
+                    time.sleep(0.02)
+                if due.startswith("ready"):
+                    held.close()
+                    wait_for(address, due, size=0)
+                assert probe(address, size=0) == [due]
 
 
 def flood(address):
@@ -347,4 +371,5 @@ if __name__ == "__main__":
     reloads_of_real_files()
     reload_adds_many_checks()
     reload_adds_many_hung_files()
+    reload_adds_a_file_while_every_reader_is_held()
     scans_and_stops_in_a_flood()
