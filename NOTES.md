@@ -19,6 +19,7 @@
 12. A check that doesn't pass again stops counting by the end of its grace, whatever happens to its file or the config, and however slow its file is.
 13. A check that's in its grace always has a reason, shown or counted as omitted.
 14. A config with no `grace` gets the same replies as it did before there was such a field, once any grace from an earlier config has ended.
+15. Within README.md's limits, a file that's quick to read is never `unreadable busy`.
 
 ## Other rules that a user would notice
 - A start is a recovery: the host waits, with a weight of 0, and then ramps. So restart responders one host at a time, and change a config by a reload.

@@ -191,6 +191,7 @@ The proofs believe what the disk, the clocks and the socket report. Each is abou
 - That the time between pauses does count, so that a file that hangs is still `unreadable busy`.
 - That the loop uses the host and the folder that the options name, and joins that folder to a check's name correctly.
 - That the readers take up each read that's asked for, so that a repaired file is noticed, and that a file that hangs holds up no other file and no probe.
+- That a quick file is neither busy nor stale behind a thousand that hang, at a start, at a reload or in service, and that a reload waits for one behind 2,000.
 - That optional files that hang never delay a required one. That's tried with up to 1,200 of them, and with more under leases than the process has descriptors. A real dead mount isn't tried.
 - When files are read: in four rounds a second, and before an answer once the process was paused or the wall clock has jumped ahead. That a scan takes in each read within 50 ms of its end, and that half a second of room is enough among 2,000 checks.
 - That the program doesn't crash or hang, whatever a file or a datagram holds. The proofs don't rule that out.

@@ -17,6 +17,10 @@ pub const read_limit = 2s
 // How long a read has before the next one starts. Starting all at once could use up descriptors.
 const head_start = 1ms
 
+// If no read ends in two head starts, the files are probably hanging, and this many share the next.
+// Otherwise 2,000 of them would hold up the rest for seconds. One head start can be lost to a scan.
+const batch_size = 32
+
 const asked = tasks.Notify.new()
 const delivered = tasks.Notify.new()
 const completed = tasks.Notify.new()
@@ -103,6 +107,7 @@ fn Slot.reading(self, now: AwakeTime) -> Reading {
 data Turns {
   queue: Deque<Name> = Deque(),
   newest: Name? = none,  // the read that started last, if it's still under way
+  unanswered: Int = 0,   // how many have started since one last ended
 }
 
 pub type Slots {
@@ -257,6 +262,7 @@ fn Slots.start_next(edit self, lane: Lane, now: AwakeTime) -> Name? {
   name = try @turns(lane).queue.pop_front()
   @by_name[name].progress = :under_way(now)
   @turns(lane).newest = name
+  @turns(lane).unanswered += 1
   name
 }
 
@@ -291,6 +297,7 @@ fn Slots.deliver(edit self, name: Name, take reading: Reading, now: AwakeTime) {
   latest: Reading = if ended.is_hung(now) { :unreadable("busy") } else { reading }
   @by_name[name] = Slot { lane, latest, last_ended: now }
   if @turns(lane).newest == name { @turns(lane).newest = none }
+  @turns(lane).unanswered = 0
   @awaited.swap_remove(name)
   delivered.wake_all()
   if @awaited.is_empty() { completed.wake_all() }
@@ -298,7 +305,9 @@ fn Slots.deliver(edit self, name: Name, take reading: Reading, now: AwakeTime) {
 
 // The optional lane also gives way to the required one, since two reads at once cost more.
 fn Slots.is_clear(self, lane: Lane) -> Bool {
-  @turns(lane).newest is none and (lane is :required or @required.queue.is_empty())
+  turns = @turns(lane)
+  is_in_batch = turns.unanswered > 2 and turns.unanswered % batch_size != 0
+  (turns.newest is none or is_in_batch) and (lane is :required or @required.queue.is_empty())
 }
 
 fn Slots.is_complete(self) -> Bool { @awaited.is_empty() }

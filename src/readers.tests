@@ -68,3 +68,21 @@ test "the file that was read longest ago is next, whatever the config's order, a
   slots.ask()
   expect slots.start_all(:required) == "b c a new"
 }
+
+test "reads start one at a time while any ends, and in batches while none does" {
+  var slots = Slots(List.filled_by(100, at => Name("r{at}")), [])
+  slots.ask()
+  var batches = List<Int>()
+  for turn in 0..7 {
+    if turn == 4 { slots.deliver("r0", :missing, start) }
+    var started = 0
+    while (started == 0 or slots.is_clear(:required))
+        and slots.start_next(:required, start) is not none {
+      started += 1
+    }
+
+    batches.push(started)
+  }
+
+  expect batches == [1, 1, 30, 32, 1, 1, 30]
+}
