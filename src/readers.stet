@@ -110,6 +110,18 @@ data Turns {
   unanswered: Int = 0,   // how many have started since one last ended
 }
 
+fn Turns.is_hanging(self) -> Bool { @unanswered > 2 }
+
+// If the lane is working through files that hang, puts the first `count` behind the rest.
+fn Turns.defer_if_hanging(edit self, count: Size) {
+  claim every name in old @queue { @queue.has(name) }
+
+  if not @is_hanging() { return }
+  for _ in 0..count {
+    if @queue.pop_front() is some(name) { @queue.push_back(name) }
+  }
+}
+
 pub type Slots {
   by_name: Map<Name, Slot>,
   required: Turns = Turns {},
@@ -225,6 +237,7 @@ fn Slots.ask(edit self) {
   var idle = @by_name.keys().filter(name => @by_name[name].progress is :idle)
   idle.sort_by(name => @by_name[name].last_ended else forever)
 
+  (required_left, optional_left) = (@required.queue.size, @optional.queue.size)
   @awaited.clear()
   for at, name in idle {
     invariant every other, each in @by_name {
@@ -244,11 +257,14 @@ fn Slots.ask(edit self) {
     @awaited.add(name)
   }
 
+  // A file that has answered needn't wait for those that an earlier round left.
+  @required.defer_if_hanging(required_left)
+  @optional.defer_if_hanging(optional_left)
   asked.wake_all()
 }
 
 fn Slots.start_next(edit self, lane: Lane, now: AwakeTime) -> Name? {
-  // The file that has waited longest in the lane is next, and no other is marked as under way.
+  // The first file in the lane's queue is next, and no other is marked as under way.
   claim result == (old self).turns(lane).queue.first()
   claim every name: Text {
     if result != name { @by_name.get(name) == (old @by_name).get(name) }
@@ -306,7 +322,7 @@ fn Slots.deliver(edit self, name: Name, take reading: Reading, now: AwakeTime) {
 // The optional lane also gives way to the required one, since two reads at once cost more.
 fn Slots.is_clear(self, lane: Lane) -> Bool {
   turns = @turns(lane)
-  is_in_batch = turns.unanswered > 2 and turns.unanswered % batch_size != 0
+  is_in_batch = turns.is_hanging() and turns.unanswered % batch_size != 0
   (turns.newest is none or is_in_batch) and (lane is :required or @required.queue.is_empty())
 }
 

@@ -86,3 +86,14 @@ test "reads start one at a time while any ends, and in batches while none does" 
 
   expect batches == [1, 1, 30, 32, 1, 1, 30]
 }
+
+test "a file that has answered goes ahead of those left waiting, but only while reads are hanging" {
+  var slots = Slots(["app", "a", "b", "c", "d", "e"], [])
+  slots.ask()
+  expect slots.start_next(:required, start) == "app"
+  slots.deliver("app", :missing, start)
+  (started, due) = each((1, "b c d e app"), (3, "app d e"))
+  for _ in 0..started { _ = slots.start_next(:required, start) }
+  slots.ask()
+  expect slots.start_all(:required) == due
+}
