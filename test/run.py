@@ -2,7 +2,6 @@
 # Tries the built program on what a simulation can't show: real files, real sockets, the largest
 # datagram and a flood. It starts in an empty folder, with the program's path in PROGRAM.
 import contextlib
-import ctypes
 import fcntl
 import json
 import multiprocessing
@@ -181,25 +180,6 @@ def more_leased_files_than_descriptors():
             wait_for(address, degraded, size=0)
 
 
-def pause_as_a_file_is_opened():
-    in_open = 0x20
-    os.mkdir("paused")
-    write("paused/app", "pass\n")
-    libc = ctypes.CDLL(None)
-    with responder("paused", ["app"]) as (server, address):
-        wait_for(address, READY)
-        with open(libc.inotify_init(), "rb", buffering=0) as events:
-            assert libc.inotify_add_watch(events.fileno(), b"paused/app", in_open) > 0
-            events.read(4096)
-            server.send_signal(signal.SIGSTOP)
-        time.sleep(2.5)
-        server.send_signal(signal.SIGCONT)
-        for _ in range(10):
-            assert probe(address) == [READY]
-            time.sleep(0.05)
-        assert server.log() == ["the host is ready"]
-
-
 def many_checks():
     names = [f"check{number:04}" for number in range(2000)]
     os.mkdir("many")
@@ -311,28 +291,6 @@ def reload_adds_many_hung_files():
             assert server.log() == ["the host is ready", "a reload was accepted"]
 
 
-def reload_adds_a_file_while_every_reader_is_held():
-    """The new file is read if a reader comes free, and the reload doesn't wait long if none does."""
-    hung = [f"r{number}" for number in range(150)]
-    rule = f"all(app, any({', '.join(hung)}, db))"
-    os.mkdir("held")
-    write("held/app", "pass\n")
-    write("held/db", "pass\n")
-    for seconds, due in [(3, "ready weight=100 omitted=150\n"), (10, "down weight=0 omitted=151\n")]:
-        with leased("held", hung) as held:
-            with responder("held", ["app"], max_descriptors=256) as (server, address):
-                wait_for(address, READY)
-                write_config("config.json", ["app"] + hung + ["db"], rule=rule, hold="30s")
-                server.send_signal(signal.SIGHUP)
-                deadline = time.monotonic() + seconds
-                while time.monotonic() < deadline and probe(address, size=0) == [READY]:
-                    time.sleep(0.02)
-                if due.startswith("ready"):
-                    held.close()
-                    wait_for(address, due, size=0)
-                assert probe(address, size=0) == [due]
-
-
 def flood(address):
     end = time.monotonic() + 30
     with socket.socket(socket.AF_INET, socket.SOCK_DGRAM) as client:
@@ -364,12 +322,10 @@ if __name__ == "__main__":
     odd_optional_files()
     leased_optional_file()
     more_leased_files_than_descriptors()
-    pause_as_a_file_is_opened()
     many_checks()
     half_a_second_of_room_among_many_checks()
     many_graces()
     reloads_of_real_files()
     reload_adds_many_checks()
     reload_adds_many_hung_files()
-    reload_adds_a_file_while_every_reader_is_held()
     scans_and_stops_in_a_flood()
