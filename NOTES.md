@@ -1,8 +1,7 @@
 # Notes
 
 ## Open questions about the spec
-- **Should a grace cover a result that's too old?** Not here. The ticket on `grace` covers any problem, but rule 1 is in the brief, and the ticket doesn't lift it. So a pass that goes `stale` gets no grace, and a grace ends for good once the check's last result is older than `max_age`, even if its file has since gone missing or become unreadable. For a check that runs late, raise `max_age`. The alternative lets a dead check count for `max_age` and then its `grace`.
-- **Should a grace cover a file that holds more than one result?** Not here, by rule 7. Such a file gets no grace, and ends one that has begun, even if its first line is `fail`. Any other `malformed` file gets the grace. The alternative is to treat them all alike.
+None.
 
 ## Rules that must always hold
 1. A check whose result is too old never counts as passing.
@@ -42,6 +41,7 @@
 - A check's name is a letter and up to 63 more letters, digits, `_`, `-` or `.`, and is unique.
 - A config needs at least one required check, and can't have unknown fields, unless STET_UNKNOWN_KEYS=warn is set. A rule can't name an optional check, repeat a part in one group, ask for none or for more than a group has, or be over 32 levels deep.
 - A rule means just what it says. A part that's only written differently isn't a repeat, so one pass may meet `2 of (a, any(a), b)`.
+- No grace covers a result that's too old, or a file with more than one result, even if its first line is `fail`. Any other `malformed` file gets the grace.
 - A grace begins at the scan that finds the problem, and at exactly its end the check no longer counts. One that runs out before a scan has found the next pass is a lapse, however short.
 - A pass that was read while its check was still waiting for a reload to add it earns no grace.
 - A check that's already failing gains no grace from a reload, even one that makes it required again. A grace that has ended stays ended, even if a reload raises `max_age`.

@@ -197,7 +197,7 @@ The proofs believe what the disk, the clocks and the socket report. Each is abou
 - That the program doesn't crash or hang, whatever a file or a datagram holds. The proofs don't rule that out.
 - That any one reason fits in 512 bytes, the log, and the exit codes.
 
-The tests compare the host with a plain model, and run the server on a simulated clock, disk and network. They also run the built program with odd files, 300 that hang, 2,000 checks with and without a grace, a reload that adds as many, the largest datagram and a flood. [REVIEWS.md](REVIEWS.md) has the bugs that a review found.
+The tests compare the host with a plain model, and run the server on a simulated clock, disk and network. They also run the built program with odd files, 300 that hang, 2,000 checks with and without a grace, reloads that add as many good or hung files, a pause, the `report` function above, the largest datagram and a flood. [REVIEWS.md](REVIEWS.md) has the bugs that a review found.
 
 ### Checked at run time
 That a reason is exactly one line. If one weren't, the responder would stop rather than send it.

@@ -1,4 +1,5 @@
 # Reviews
+The four bugs below have since been fixed, and README.md no longer advises `>`. The owner has kept the rules on grace that were open questions, and the other gaps.
 
 ## 2027-01-06, after the ticket on `grace` (at cafab6a)
 
