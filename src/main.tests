@@ -1382,3 +1382,16 @@ test "files that hang never make a quick one busy or stale, whenever they begin,
     expect send("probe") == "ready weight=100 omitted=1000\n"
   })
 }
+
+test "a pause that outlasts the library's 30 s limit on a read costs nothing, whenever it comes" {
+  with_ready_host(config_of("app"), () => {
+    since = checkpoint()
+    wait(each(0..130) * 2ms)
+    for _ in 0..2 {
+      main_host().pause(31s)
+      wait(31s + 1ms)
+    }
+
+    expect replies_during(500ms) == [ready] and since.log_lines().is_empty()
+  })
+}
