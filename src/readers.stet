@@ -76,11 +76,21 @@ fn read_one(folder: Path, name: Name) {
     given == name and last result_file.read(path) returned reading and path == file_of(folder, name)
   }
 
-  // Every read is delivered, whatever it found, unless it's interrupted.
+  // A reading is delivered, whatever it found, unless the read is interrupted.
   claim if succeeds { Desk.deliver called } else { fails cores.Interrupted }
 
-  reading = cores.without_blocking(() => result_file.read(file_of(folder, name)))
-  Desk.deliver(name, reading, awake.now())
+  began = awake.now()
+  loop {
+    tried_at = Clock.monotonic()
+    reading = cores.without_blocking(() => result_file.read(file_of(folder, name)))
+    ended = awake.now()
+
+    // `io` has a time limit of its own, which a pause does use up. Then the read is made again.
+    was_cut_by_pause = reading is :unreadable("busy")
+      and Clock.monotonic() - tried_at >= read_limit
+      and ended - began < read_limit
+    if not was_cut_by_pause { return Desk.deliver(name, reading, ended) }
+  }
 }
 
 fn file_of(folder: Path, name: Name) -> Path { "{folder}/{name}" }
