@@ -149,7 +149,7 @@ The proofs believe what the disk, the clocks and the socket report. Each is abou
 
 **Results**
 - What's read from a file is kept under that file's name, and a scan gives each check, required or optional, only what's reported under its own name. A file's time is taken before its contents, and the clocks are read last.
-- Each round of reads asks for a new read of every file that has none waiting or under way, whatever the file held before. A waiting file is never lost from the queue. When a read ends, the next round can ask again. What it found is kept if it took under 2 s and its check wasn't dropped. If it took longer, the file stays `unreadable busy`.
+- Each round of reads, which one or more scans then take in, asks for a new read of every file that has none waiting or under way, whatever the file held before. A waiting file is never lost from the queue. When a read ends, the next round can ask again. What it found is kept if it took under 2 s and its check wasn't dropped. If it took longer, the file stays `unreadable busy`.
 - The task that answers probes never opens or reads a file.
 - On the clock that times reads and reloads, a pause of 0.1 s or more counts for 25 ms at most.
 - A file whose first 1,024 bytes hold more than one result is never a pass. It's a pass exactly when the first word of its first line is `pass`, read whole, and no later line in those bytes has `pass` or `fail` as its first word. It has failed exactly when that first word is `fail`, and is `empty` only if it has no bytes.
@@ -188,7 +188,7 @@ The proofs believe what the disk, the clocks and the socket report. Each is abou
 - Which datagrams are probes, and which id they have.
 - Telling `missing` from `unreadable`, that a good file is read at all, and that a failure's message is the one in its file, cleaned and cut.
 - That a scan is told what each file's last read found, or `unreadable busy` once a read has taken 2 s.
-- That the time between pauses does count, so that a file that hangs is still `unreadable busy`.
+- That reads and reloads are timed by the clock that leaves out pauses, so that a pause makes no quick file `unreadable busy`, and that a file that hangs still is.
 - That the loop uses the host and the folder that the options name, and joins that folder to a check's name correctly.
 - That the readers take up each read that's asked for, so that a repaired file is noticed, and that a file that hangs holds up no other file and no probe.
 - That a quick file is neither busy nor stale behind a thousand that hang, at a start, at a reload or in service, and that a reload waits for one behind 2,000.

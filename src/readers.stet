@@ -173,9 +173,9 @@ fn Slots.assign(edit self, required: [Name], optional: [Name]) {
   // no reading.
   claim every name, slot in @by_name {
     if (old @by_name).get(name) is some(before) {
-      slot.latest == before.latest and slot.progress == before.progress
+      slot == Slot { ..before, lane: slot.lane }
     } else {
-      slot.latest == :unreadable("busy")
+      slot.latest == :unreadable("busy") and slot.last_ended is none
     }
   }
 
@@ -280,6 +280,12 @@ fn Slots.start_next(edit self, lane: Lane, now: AwakeTime) -> Name? {
     if result != name { @by_name.get(name) == (old @by_name).get(name) }
   }
 
+  // Its time starts now.
+  claim if result is some(name) {
+    (old @by_name).get(name) is some(before)
+      and @by_name.get(name) == Slot { ..before, progress: :under_way(now) }
+  }
+
   // Starting a read changes no reading.
   claim every name: Text {
     @by_name.get(name)?.latest == (old @by_name).get(name)?.latest
@@ -298,6 +304,7 @@ fn Slots.deliver(edit self, name: Name, take reading: Reading, now: AwakeTime) {
   claim if (old @by_name).get(name) is some(before) {
     @by_name.get(name) is some(slot)
       and slot.progress is :idle
+      and slot.last_ended == now
       and (slot.latest == reading or (before.progress is :under_way(since) and now - since >= 2s))
   } else {
     not @by_name.has(name)
