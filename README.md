@@ -44,14 +44,15 @@ Let the check finish, write its result to another file, and rename that into pla
     results=tmp/results
     report() {
       next="$results/.$1.$$"
-      (printf '%s\n' "$2" > "$next") && mv -f "$next" "$results/$1" || rm -f "$next" "$results/$1"
+      (trap '' XFSZ; printf '%s\n' "$2" > "$next" && mv -f "$next" "$results/$1") ||
+        rm -f "$next" "$results/$1"
     }
 
 Give it the check's name and what the check printed:
 
     report app "$(sleep 1; echo pass)"
 
-The check needs the right to make and remove files in the folder. If even removing is refused, as on a read-only disk, the old result stays until `max_age`.
+The `trap` keeps a limit on file size from killing the shell. The check needs the right to make and remove files in the folder. If even removing is refused, as on a read-only disk, the old result stays until `max_age`.
 
 **Don't write with `check > FILE`.** That empties the file first, and an empty file can't say why it's empty, so it keeps the last result until `max_age`. This has three effects:
 - A check that runs back to back isn't heard, since each run empties the file as soon as the last one has filled it. The host stays `ready`, with no reason, through its failures, and goes `stale` in spite of its passes.

@@ -85,7 +85,8 @@ def only_a_run_that_passes_leaves_a_pass():
         for (shell, options), (check, limit) in itertools.product(shells, runs):
             report("app", "pass")
             wait_for(address, READY)
-            subprocess.run(command("app", check, shell, f"{options}; {limit}"), capture_output=True)
+            with open("check.log", "w") as log:  # The shell's own complaints are refused too.
+                subprocess.run(command("app", check, shell, f"{options}; {limit}"), stderr=log)
             goes_down(address, "")
     assert set(os.listdir(FOLDER)) <= {"app", "db"}
 
