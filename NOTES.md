@@ -25,7 +25,7 @@ None.
 - A reply stops at the first reason that doesn't fit in the probe's own size, even if a shorter and less serious one would.
 - A pause or a suspend is a relapse only if a scan finds the rule unmet. So a check that fails and recovers meanwhile goes unnoticed.
 - While it waits for a file, the responder takes any 0.1 s or more in which it didn't run for a pause, and counts 25 ms of it toward the wait. A shorter one counts in full.
-- A result counts from when a scan takes it in, which can be about 350 ms after it's written. That's why `max_age` needs its half second of room.
+- A result counts from when a scan takes it in, which can be about 350 ms after it's written. Among thousands of checks it can be longer, unless the last result is about to expire. That's why `max_age` needs its half second of room.
 - A result that's replaced before a scan takes it in is never seen, even if it's a `fail`.
 - A result that's exactly `max_age` old still counts. An older one is reported as stale, even if it's a `fail` or malformed.
 - A result that expires before a scan has found the next one is a relapse, however short. So is one that expires while the responder is paused.

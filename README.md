@@ -28,7 +28,7 @@ A check writes the file with its name in the results folder, replacing what was 
 
 Never append to it. A file whose first line is a pass is `malformed` if any later line has `pass` or `fail` as its first word. Other later lines are ignored, as is all that follows a first line of `fail`, except that a file with more than one result gets no [grace](#grace). Only the first 1,024 bytes are read, so a result beyond them isn't seen, and a later word that they cut off is judged by the part that was read.
 
-The file's modification time is the result's time. The files are read four times a second, and their ages are judged again at each probe. Reading takes about 3% of a core for 50 checks, and over half a core for 2,000. A result counts within half a second of being written, with up to 2,000 checks on a local disk and an idle machine. Beyond that it may take longer.
+The file's modification time is the result's time. The files are read four times a second, and their ages are judged again at each probe. Reading takes about 3% of a core for 50 checks, and over half a core for 2,000. Results that are about to get too old are read first. So half a second of room in `max_age` is enough with up to 2,000 checks, on a local disk and an idle machine. Beyond that, leave more.
 
 A file that takes 2 s to read is `unreadable busy`. That read gives no result, even when it ends, so the file stays busy until a later read ends in time. A pause of the responder, as by SIGSTOP, doesn't count toward those 2 s, nor toward a reload's wait for a new file. It still ages results and uses up a grace.
 

@@ -122,6 +122,11 @@ pub fn Check.problem(self, now: MonotonicTime) -> Problem? {
   }
 }
 
+// Its result isn't too old yet, but will be within `time`.
+pub fn Check.expires_within(self, time: Duration, now: MonotonicTime) -> Bool {
+  @stamp?.age(now) is some(age) and age <= @max_age < age + time
+}
+
 pub spec fn Check.is_too_old(self, now: MonotonicTime) -> Bool {
   @stamp is some(stamp) and stamp.age(now) is some(age) and age > @max_age
 }

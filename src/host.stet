@@ -50,6 +50,19 @@ pub fn Host.optional_names(self) -> List<Name> {
   @optional.map(each => copy each.check.name)
 }
 
+pub fn Host.names_expiring_within(self, time: Duration, now: MonotonicTime) -> Set<Name> {
+  var names = Set<Name>()
+  for each in @required {
+    if each.expires_within(time, now) { names.add(each.name) }
+  }
+
+  for each in @optional {
+    if each.check.expires_within(time, now) { names.add(each.check.name) }
+  }
+
+  names
+}
+
 spec fn Host.is_healthy(self, now: MonotonicTime) -> Bool { @rule.is_met(@required, now) }
 
 spec fn Host.lost_percent(self, now: MonotonicTime) -> Int {

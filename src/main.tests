@@ -1395,3 +1395,23 @@ test "a pause that outlasts the library's 30 s limit on a read costs nothing, wh
     expect replies_during(500ms) == [ready] and since.log_lines().is_empty()
   })
 }
+
+// Here each read takes 2 ms, so a round outlasts the room that app and cache have.
+test "a result that's about to expire is renewed in time, however long a round takes" {
+  set_time_limit(120s)
+  others = numbered("q", 800).join(" ")
+  config_text = config_of("{others} app", "{others.replace("q", "o")} cache")
+    .replace(`"app", "max_age": "1h"`, `"app", "max_age": "1500ms"`)
+    .replace(`"cache", "max_age": "1h"`, `"cache", "max_age": "1500ms"`)
+  with_server(config_text, () => {
+    report("{others} {others.replace("q", "o")}", "pass")
+    var since = checkpoint()
+    for turn in 0..16 {
+      if turn == 6 { since = checkpoint() }
+      for name in ["app", "cache"] { write_file("results/{name}", "pass") }
+      wait(980ms)
+    }
+
+    expect since.log_lines().is_empty() and status() == "ready weight=100"
+  })
+}

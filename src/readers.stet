@@ -25,7 +25,16 @@ const asked = tasks.Notify.new()
 const delivered = tasks.Notify.new()
 const completed = tasks.Notify.new()
 
-pub shared port Desk = Slots { assign, ask, start_next, deliver, is_clear, is_complete, findings }
+pub shared port Desk = Slots {
+  assign,
+  ask,
+  hurry,
+  start_next,
+  deliver,
+  is_clear,
+  is_complete,
+  findings,
+}
 
 // Runs until it's canceled.
 pub fn run(folder: Path) {
@@ -40,11 +49,13 @@ fn run_lane(folder: Path, lane: Lane) {
   )
 }
 
-// Has every file read again, and waits for that for no longer than `patience`.
-pub fn read_all(patience: Duration) {
+// Has every file read again, the urgent ones first, and waits for that for no longer than
+// `patience`.
+pub fn read_all(patience: Duration, urgent: Set<Name> = Set()) {
   claim Desk.ask called
 
   Desk.ask()
+  Desk.hurry(urgent)
   deadline = awake.now() + patience
   while not tasks.is_canceled() {
     left = deadline - awake.now()
@@ -101,7 +112,7 @@ type Progress = idle | queued | under_way(since: AwakeTime)
 data Slot {
   lane: Lane,
   latest: Reading = :unreadable("busy"),
-  last_ended: AwakeTime? = none,
+  is_new: Bool = true,  // until its first read ends
   progress: Progress = :idle,
 }
 
@@ -120,16 +131,13 @@ data Turns {
   unanswered: Int = 0,   // how many have started since one last ended
 }
 
-fn Turns.is_hanging(self) -> Bool { @unanswered > 2 }
-
-// If the lane is working through files that hang, puts the first `count` behind the rest.
-fn Turns.defer_if_hanging(edit self, count: Size) {
+fn Turns.hurry(edit self, urgent: Set<Name>) {
   claim every name in old @queue { @queue.has(name) }
 
-  if not @is_hanging() { return }
-  for _ in 0..count {
-    if @queue.pop_front() is some(name) { @queue.push_back(name) }
-  }
+  var waiting = @queue.map(name => copy name)
+  waiting.sort_by(name => not urgent.has(name))
+  @queue = Deque()
+  for name in waiting { @queue.push_back(name) }
 }
 
 pub type Slots {
@@ -175,7 +183,7 @@ fn Slots.assign(edit self, required: [Name], optional: [Name]) {
     if (old @by_name).get(name) is some(before) {
       slot == Slot { ..before, lane: slot.lane }
     } else {
-      slot.latest == :unreadable("busy") and slot.last_ended is none
+      slot.latest == :unreadable("busy") and slot.is_new
     }
   }
 
@@ -242,35 +250,29 @@ fn Slots.ask(edit self) {
     @by_name.get(name)?.latest == (old @by_name).get(name)?.latest
   }
 
-  // Files keep their order from round to round, even through a reload, so each is read at an even
-  // pace. New ones come last.
-  var idle = @by_name.keys().filter(name => @by_name[name].progress is :idle)
-  idle.sort_by(name => @by_name[name].last_ended else forever)
-
-  (required_left, optional_left) = (@required.queue.size, @optional.queue.size)
   @awaited.clear()
-  for at, name in idle {
+  for name, edit slot in @by_name {
     invariant every other, each in @by_name {
       if each.progress is :queued { @turns(each.lane).queue.has(other) }
     }
 
-    invariant every other: Text {
-      @by_name.get(other) == (old @by_name).get(other).map(before => {
-        if idle[..at].has(other) { Slot { ..before, progress: :queued } } else { before }
-      })
+    if slot.progress is :idle {
+      slot.progress = :queued
+      edit turns = if slot.lane is :required { @required } else { @optional }
+      turns.queue.push_back(name)
+      @awaited.add(name)
     }
-
-    edit slot = @by_name[name]
-    slot.progress = :queued
-    edit turns = if slot.lane is :required { @required } else { @optional }
-    turns.queue.push_back(name)
-    @awaited.add(name)
   }
 
-  // A file that has answered needn't wait for those that an earlier round left.
-  @required.defer_if_hanging(required_left)
-  @optional.defer_if_hanging(optional_left)
   asked.wake_all()
+}
+
+// Puts these files at the front of their lanes, if they're waiting.
+fn Slots.hurry(edit self, urgent: Set<Name>) {
+  claim identical(@by_name, old @by_name)
+
+  @required.hurry(urgent)
+  @optional.hurry(urgent)
 }
 
 fn Slots.start_next(edit self, lane: Lane, now: AwakeTime) -> Name? {
@@ -304,7 +306,7 @@ fn Slots.deliver(edit self, name: Name, take reading: Reading, now: AwakeTime) {
   claim if (old @by_name).get(name) is some(before) {
     @by_name.get(name) is some(slot)
       and slot.progress is :idle
-      and slot.last_ended == now
+      and not slot.is_new
       and (slot.latest == reading or (before.progress is :under_way(since) and now - since >= 2s))
   } else {
     not @by_name.has(name)
@@ -328,7 +330,7 @@ fn Slots.deliver(edit self, name: Name, take reading: Reading, now: AwakeTime) {
 
   // What a hung read found may have been replaced long ago.
   latest: Reading = if ended.is_hung(now) { :unreadable("busy") } else { reading }
-  @by_name[name] = Slot { lane, latest, last_ended: now }
+  @by_name[name] = Slot { lane, latest, is_new: false }
   if @turns(lane).newest == name { @turns(lane).newest = none }
   @turns(lane).unanswered = 0
   @awaited.swap_remove(name)
@@ -339,7 +341,7 @@ fn Slots.deliver(edit self, name: Name, take reading: Reading, now: AwakeTime) {
 // The optional lane also gives way to the required one, since two reads at once cost more.
 fn Slots.is_clear(self, lane: Lane) -> Bool {
   turns = @turns(lane)
-  is_in_batch = turns.is_hanging() and turns.unanswered % batch_size != 0
+  is_in_batch = turns.unanswered > 2 and turns.unanswered % batch_size != 0
   (turns.newest is none or is_in_batch) and (lane is :required or @required.queue.is_empty())
 }
 
@@ -354,14 +356,13 @@ fn Slots.findings(self, now: AwakeTime) -> Findings {
   // turn uses up none of that.
   claim every name, slot in @by_name {
     result.unread.has(name)
-      == (slot.last_ended is none
-        and not (slot.progress is :under_way(since) and now - since >= 2s))
+      == (slot.is_new and not (slot.progress is :under_way(since) and now - since >= 2s))
   }
 
   var readings = Map<Text, Reading>(), unread = Set<Text>()
   for name, slot in @by_name {
     readings[name] = slot.reading(now)
-    if slot.last_ended is none and not slot.is_hung(now) { unread.add(name) }
+    if slot.is_new and not slot.is_hung(now) { unread.add(name) }
   }
 
   has_more = @by_name.any((_, slot) => slot.progress is not :idle and not slot.is_hung(now))

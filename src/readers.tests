@@ -57,18 +57,6 @@ test "a read's 2 s count from its start, even if its check is moved, or dropped 
   expect slots.findings(start + taken).readings["x"] == due
 }
 
-test "the file that was read longest ago is next, whatever the config's order, and a new one last" {
-  var slots = Slots(["a", "b", "c"], [])
-  slots.ask()
-  expect slots.start_all(:required) == "a b c"
-  slots.deliver("b", :missing, start + 1ms)
-  slots.deliver("c", :missing, start + 2ms)
-  slots.deliver("a", :missing, start + 3ms)
-  slots.assign(["new", "c", "a", "b"], [])
-  slots.ask()
-  expect slots.start_all(:required) == "b c a new"
-}
-
 test "reads start one at a time while any ends, and in batches while none does" {
   var slots = Slots(List.filled_by(100, at => Name("r{at}")), [])
   slots.ask()
@@ -87,13 +75,13 @@ test "reads start one at a time while any ends, and in batches while none does" 
   expect batches == [1, 1, 30, 32, 1, 1, 30]
 }
 
-test "a file that has answered goes ahead of those left waiting, but only while reads are hanging" {
-  var slots = Slots(["app", "a", "b", "c", "d", "e"], [])
+test "urgent files go ahead of the others in their lane, even those from an earlier round" {
+  var slots = Slots(["a", "b", "c", "d"], ["x", "y"])
   slots.ask()
-  expect slots.start_next(:required, start) == "app"
-  slots.deliver("app", :missing, start)
-  (started, due) = each((1, "b c d e app"), (3, "app d e"))
-  for _ in 0..started { _ = slots.start_next(:required, start) }
+  expect slots.start_next(:required, start) == "a"
+  slots.deliver("a", :missing, start)
   slots.ask()
-  expect slots.start_all(:required) == due
+  slots.hurry(Set.of<Name>(["a", "d", "y", "gone"]))
+  expect slots.start_all(:required) == "d a b c"
+  expect slots.start_all(:optional) == "y x"
 }

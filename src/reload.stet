@@ -50,7 +50,7 @@ fn log_superseded() { Log.line("a reload was superseded by a later signal") }
 
 // A valid config that's waiting for its new checks' files to be read.
 pub type Pending {
-  next: Host,
+  pub readonly next: Host,
   added: Map<Name, AwakeTime>,  // when each of those files was first asked for
 }
 

@@ -5,7 +5,7 @@ import net
 import system
 import tasks
 import ./awake
-import ./check { Now }
+import ./check { Name, Now }
 import ./host { Host, Verdict }
 import ./probe
 import ./readers
@@ -15,6 +15,7 @@ import ./reply
 
 const round_interval = 250ms
 const max_scan_wait = 50ms  // A slow file delays a probe by no more than this.
+const max_age_room = 500ms  // A check is due to write by this long before its result expires.
 const max_datagram_size = 65_535
 
 pub data SocketFailed {}
@@ -61,7 +62,7 @@ pub fn serve(socket: net.Socket, edit machine: Host) {
     // machine was suspended, only the wall clock shows that.
     if Clock.monotonic() >= next_round.steady or Clock.now() >= next_round.wall {
       reload.begin(edit machine, edit pending)
-      readers.read_all(max_scan_wait)
+      readers.read_all(max_scan_wait, urgent_names(machine, pending, Clock.monotonic()))
       now = read_clocks()
       next_round = Now { steady: now.steady + round_interval, wall: now.wall + round_interval }
       next_scan = now.steady
@@ -83,6 +84,16 @@ pub fn serve(socket: net.Socket, edit machine: Host) {
       :closed | :malformed => fail SocketFailed {}
     }
   }
+}
+
+// The files whose next results mustn't wait for the rest of a round, which may be slow or hang.
+fn urgent_names(machine: Host, pending: Pending?, now: MonotonicTime) -> Set<Name> {
+  var names = machine.names_expiring_within(max_age_room, now)
+  if pending is some(waiting) {
+    names.add_all(waiting.next.names_expiring_within(max_age_room, now))
+  }
+
+  names
 }
 
 // Returns whether there may be more to take in before the next round.
