@@ -36,7 +36,7 @@ There are two limits on files that hang:
 - On a dead mount each hung read keeps a thread. If the system allows no more threads, or 28,000 reads hang, all files wait, and a healthy host can go down.
 - A file is read again only once its hung read ends, and a reload doesn't change that. So one that's replaced while its old mount stays dead is `unreadable busy` until a restart.
 
-A hung read also keeps its reader, even if a reload moves or drops its check. Required files have one reader for every two descriptors, and optional files have as many again.
+A hung read also keeps its reader, even if a reload moves or drops its check. Required files have one reader for every two descriptors, and optional files have as many again. While there's a reader to spare, and up to 2,000 files hang, one that's quick to read is never `unreadable busy`.
 
 ### Writing a result
 Let the check finish, write its result to another file, and rename that into place. If that fails, remove the old result, so that the check is `missing`. In sh or bash:
