@@ -7,18 +7,13 @@ import server/scenarios {
   checkpoint, close, kill, main_host, start, move_clock, reload_config, remove_file, run_command,
   send_sigterm, set_disk_fault, udp_connect_to, wait, write_bytes, write_file,
 }
+import ./scenes/configs { any_of, checks, config_of, numbered, sample_config }
 
 with scenarios
 
 const arguments = ["--listen", "127.0.0.1:8090", "--config", "config.json", "--results", "results"]
 
-const app_and_disk = `
-  {
-    "required": [{"name": "app", "max_age": "10s"}, {"name": "disk", "max_age": "1h"}],
-    "hold": "0s",
-    "ramp": "0s"
-  }
-  `
+const app_and_disk = config_of(checks("app", max_age: "10s") + checks("disk"))
 
 fn with_server(config_text: Str = app_and_disk, scenario: fn()) {
   scenarios.run(main, settings: arguments, files: [("config.json", config_text)], scenario)
@@ -128,19 +123,10 @@ test "a bad config stops it from starting" {
   })
 }
 
-const two_of_three = `
-  {
-    "required": [
-      {"name": "app", "max_age": "1h"},
-      {"name": "dns1", "max_age": "1h"},
-      {"name": "dns2", "max_age": "1h"},
-      {"name": "dns3", "max_age": "10s"}
-    ],
-    "rule": "all(app, 2 of (dns1, dns2, dns3))",
-    "hold": "0s",
-    "ramp": "0s"
-  }
-  `
+const two_of_three = config_of(
+  checks("app dns1 dns2") + checks("dns3", max_age: "10s"),
+  rule: "all(app, 2 of (dns1, dns2, dns3))",
+)
 
 test "two of three are enough, but a stale pass isn't one of the two" {
   with_server(two_of_three, () => {
@@ -153,13 +139,9 @@ test "two of three are enough, but a stale pass isn't one of the two" {
   })
 }
 
-// It has the default hold of 30s and ramp of 60s.
-fn one_check(max_age: Str) -> Text {
-  `{"required": [{"name": "app", "max_age": "` + max_age + `"}]}`
-}
-
+// The default hold is 30s, and the default ramp 60s.
 test "a recovered host waits, and then its share climbs" {
-  with_server(one_check("1h"), () => {
+  with_server(config_of(checks("app"), hold: none, ramp: none), () => {
     report("app", "pass")
     expect status() == "waiting weight=0"
     wait(29s)
@@ -174,7 +156,7 @@ test "a recovered host waits, and then its share climbs" {
 }
 
 test "a relapse starts the wait again, even if no probe saw it" {
-  with_server(one_check("1h"), () => {
+  with_server(config_of(checks("app"), hold: none, ramp: none), () => {
     report("app", "pass")
     wait(each(20s, 60s, 100s))
     report("app", "fail")
@@ -185,7 +167,7 @@ test "a relapse starts the wait again, even if no probe saw it" {
 }
 
 test "time that the responder didn't watch isn't counted as healthy" {
-  with_server(one_check("10s"), () => {
+  with_server(config_of(checks("app", max_age: "10s"), hold: none, ramp: none), () => {
     report("app", "pass")
     main_host().pause(120s)
     wait(119s)
@@ -196,7 +178,7 @@ test "time that the responder didn't watch isn't counted as healthy" {
 }
 
 test "a restart is a recovery, and setting the clock forward doesn't shorten it" {
-  with_server(one_check("1h"), () => {
+  with_server(config_of(checks("app"), hold: none, ramp: none), () => {
     report("app", "pass")
     wait(100s)
     kill()
@@ -207,17 +189,11 @@ test "a restart is a recovery, and setting the clock forward doesn't shorten it"
   })
 }
 
-const with_optional = `
-  {
-    "required": [{"name": "app", "max_age": "1h"}],
-    "optional": [
-      {"name": "cache", "max_age": "1h", "penalty": 30},
-      {"name": "gpu", "max_age": "10s", "penalty": 80}
-    ],
-    "hold": "0s",
-    "ramp": "20s"
-  }
-  `
+const with_optional = config_of(
+  checks("app"),
+  checks("cache", penalty: 30) + checks("gpu", max_age: "10s", penalty: 80),
+  ramp: "20s",
+)
 
 test "optional checks reduce the weight, but never to 0, and don't restart the ramp" {
   with_server(with_optional, () => {
@@ -253,7 +229,7 @@ test "an optional check whose file hangs costs its penalty, and no more" {
 }
 
 test "a required file that's slow for a moment isn't a relapse, but one that hangs is" {
-  with_server(one_check("1h"), () => {
+  with_server(config_of(checks("app"), hold: none, ramp: none), () => {
     report("app", "pass")
     wait(100s)
     set_disk_fault(:stalled("results/app"))
@@ -284,7 +260,7 @@ test "a longer probe gets more reasons, and is told how many are left" {
 }
 
 test "a recovering host says how long it has left" {
-  with_server(one_check("1h"), () => {
+  with_server(config_of(checks("app"), hold: none, ramp: none), () => {
     report("app", "pass")
     wait(10s)
     expect send("probe".pad_end(99))
@@ -296,7 +272,7 @@ test "a recovering host says how long it has left" {
 }
 
 test "each change of verdict is logged once, with its most serious reason" {
-  with_server(one_check("100s"), () => {
+  with_server(config_of(checks("app", max_age: "100s"), hold: none, ramp: none), () => {
     wait(1s)
     since = checkpoint()
     report("app", "pass")
@@ -311,7 +287,7 @@ test "each change of verdict is logged once, with its most serious reason" {
 }
 
 test "a lapse that's over by the next scan is logged, with the check that caused it" {
-  with_server(one_check("10s"), () => {
+  with_server(config_of(checks("app", max_age: "10s"), hold: none, ramp: none), () => {
     wait(each(1000ms, 1080ms, 1160ms))
     since = checkpoint()
     write_file("results/app", "pass")
@@ -326,14 +302,12 @@ test "a lapse that's over by the next scan is logged, with the check that caused
 }
 
 // Each verdict can come and go between two scans.
-const hasty = `
-  {
-    "required": [{"name": "app", "max_age": "700ms"}],
-    "optional": [{"name": "cache", "max_age": "550ms", "penalty": 30}],
-    "hold": "50ms",
-    "ramp": "120ms"
-  }
-  `
+const hasty = config_of(
+  checks("app", max_age: "700ms"),
+  checks("cache", max_age: "550ms", penalty: 30),
+  hold: "50ms",
+  ramp: "120ms",
+)
 
 type Rewrite = nothing | app | both
 
@@ -391,8 +365,6 @@ test "a pass that can no longer be read stops counting, until it can" {
   })
 }
 
-const sample_config: [u8] = embed "../example.json"
-
 test "the sample config gives the reply that README.md shows" {
   with_server(sample_config.utf8_lossy(), () => {
     report("dns3", "fail timed out\n")
@@ -410,22 +382,15 @@ test "the sample config gives the reply that README.md shows" {
 test "the longest reason fits in 512 bytes, beside the longest id" {
   name = "n".repeat(64)
   id = "i".repeat(64)
-  with_server(one_check("1h").replace("app", name), () => {
+  with_server(config_of(checks(name)), () => {
     report(name, "fail {"x".repeat(5000)}")
     expect send("probe {id}".pad_end(512))
       == "down weight=0 omitted=0 id={id}\ncritical {name} failed {"x".repeat(200)}\n"
   })
 }
 
-const either_dns = `
-  {
-    "required": [{"name": "dns1", "max_age": "1h"}, {"name": "dns2", "max_age": "1h"}],
-    "rule": "any(dns1, dns2)",
-    "optional": [{"name": "cache", "max_age": "1h", "penalty": 30}],
-    "hold": "0s",
-    "ramp": "0s"
-  }
-  `
+const either_dns =
+  config_of(checks("dns1 dns2"), checks("cache", penalty: 30), rule: "any(dns1, dns2)")
 
 type Which = dns1 | dns2 | cache
 type DiskStep = hangs(Which) | answers_again | reports(Which, is_pass: Bool)
@@ -471,10 +436,6 @@ test "a file that hangs counts against its own check, and holds up nothing else"
   })
 }
 
-fn app_alone(max_age: Str) -> Text {
-  `{"required": [{"name": "app", "max_age": "` + max_age + `"}], "hold": "0s", "ramp": "0s"}`
-}
-
 const ready = "ready weight=100 omitted=0\n"
 const app_malformed = "down weight=0 omitted=0\ncritical app malformed\n"
 
@@ -488,7 +449,7 @@ fn reply_to(contents: Str) -> Text {
 }
 
 test "a check that appends its failures doesn't renew its pass" {
-  with_server(app_alone("1s"), () => {
+  with_server(config_of(checks("app", max_age: "1s")), () => {
     report("app", "pass\n")
     expect full_reply() == ready
     for count in 1..=10 { report("app", "pass\n" + "fail db refused\n".repeat(count)) }
@@ -499,7 +460,7 @@ test "a check that appends its failures doesn't renew its pass" {
 }
 
 test "a pass that's followed by another result is malformed" {
-  with_server(app_alone("1m"), () => {
+  with_server(config_of(checks("app", max_age: "1m")), () => {
     expect reply_to("pass\n") == ready
     expect reply_to("pass\nfail db refused\n") == app_malformed
     expect reply_to("pass\npass\n") == app_malformed
@@ -508,7 +469,7 @@ test "a pass that's followed by another result is malformed" {
 }
 
 test "other later lines are ignored, and so is all that follows a fail" {
-  with_server(app_alone("1m"), () => {
+  with_server(config_of(checks("app", max_age: "1m")), () => {
     expect reply_to("pass\nfailures: 0\npassed 12 of 12\nnone will fail\n") == ready
     expect reply_to("fail db refused\nfail cache refused\npass\n")
       == "down weight=0 omitted=0\ncritical app failed db refused\n"
@@ -516,33 +477,18 @@ test "other later lines are ignored, and so is all that follows a fail" {
 }
 
 test "a second result is seen only in the first 1,024 bytes" {
-  with_server(app_alone("1m"), () => {
+  with_server(config_of(checks("app", max_age: "1m")), () => {
     expect reply_to("pass\n{"x".repeat(1019)}\nfail\n") == ready
     expect reply_to("pass\n{"x".repeat(1000)}\nfail\n") == app_malformed
   })
 }
 
-fn numbered(prefix: Str, count: Size) -> List<Text> {
-  List.filled_by(count, at => "{prefix}{at + 1}")
-}
-
-// Each optional check has a penalty of 5.
-fn app_and_optional(max_age: Str, names: [Text]) -> Text {
-  optional = names.map(name => `{"name": "` + name + `", "max_age": "1h", "penalty": 5}`)
-  `{"required": [{"name": "app", "max_age": "`
-    + max_age
-    + `"}], `
-    + `"hold": "0s", "ramp": "0s", "optional": [`
-    + optional.join(", ")
-    + "]}"
-}
-
 // Leaves passes behind links to results/mount, so that one fault can hang them all.
-fn pass_on_mount(names: [Text]) {
-  for name in names { write_file("results/mount/{name}", "pass\n") }
+fn pass_on_mount(names: Str) {
+  for name in names.words() { write_file("results/mount/{name}", "pass\n") }
   main_host().run_function(() => {
     results = io.Folder.open_to_edit("results")
-    for name in names {
+    for name in names.words() {
       file_details.make_symlink_below(results, name, "mount/{name}")
     }
   })
@@ -562,21 +508,21 @@ fn statuses_while_app_passes(seconds: Int) -> List<Text> {
 
 test "eight optional files that hang cost their penalties, and never take the host out" {
   names = numbered("o", 8)
-  with_server(app_and_optional("2s", names), () => {
+  with_server(config_of(checks("app", max_age: "2s"), checks(names, penalty: 5)), () => {
     pass_on_mount(names)
     expect statuses_while_app_passes(1).last() == "ready weight=100"
     set_disk_fault(:stalled("results/mount"))
     expect not statuses_while_app_passes(4).any(given => given.ends_with("weight=0"))
     expect full_reply()
       == "degraded weight=60 omitted=0\n"
-        + names.map(name => "optional {name} unreadable busy\n").join("")
+        + names.words().map(name => "optional {name} unreadable busy\n").join("")
   })
 }
 
 test "a thousand optional files that hang at once never take the host out" {
   set_time_limit(120s)
   names = numbered("o", 1000)
-  with_server(app_and_optional("1s", names), () => {
+  with_server(config_of(checks("app", max_age: "1s"), checks(names, penalty: 5)), () => {
     pass_on_mount(names)
     wait(2s)  // This gets them read, so that each is a reason only once its own read has hung.
     set_disk_fault(:stalled("results/mount"))
@@ -590,7 +536,7 @@ test "a thousand optional files that hang at once never take the host out" {
 test "a required result counts within half a second, however many optional files hang" {
   set_time_limit(120s)
   names = numbered("o", each(5, 70, 1200))
-  with_server(app_and_optional("1h", names), () => {
+  with_server(config_of(checks("app"), checks(names, penalty: 5)), () => {
     pass_on_mount(names)
     set_disk_fault(:stalled("results/mount"))
     for is_pass in [true, false, true, false, true, false, true] {
@@ -603,13 +549,7 @@ test "a required result counts within half a second, however many optional files
 
 test "required files that hang hold up no other, so one pass still meets `any`" {
   names = numbered("r", each(5, 70))
-  required = (names + ["app"]).map(name => `{"name": "` + name + `", "max_age": "2s"}`)
-  rule = "any({names.join(", ")}, app)"
-  config_text = `{"required": [`
-    + required.join(", ")
-    + `], "rule": "`
-    + rule
-    + `", "hold": "0s", "ramp": "0s"}`
+  config_text = config_of(checks("{names} app", max_age: "2s"), rule: any_of("{names} app"))
   with_server(config_text, () => {
     pass_on_mount(names)
     report("app", "pass\n")
@@ -619,7 +559,7 @@ test "required files that hang hold up no other, so one pass still meets `any`" 
 }
 
 test "a malformed file that's repaired is noticed" {
-  with_server(app_alone("1m"), () => {
+  with_server(config_of(checks("app", max_age: "1m")), () => {
     expect reply_to("oops\n") == app_malformed
     expect reply_to("pass\n") == ready
   })
@@ -664,7 +604,7 @@ fn write_pass_dated(path: Str, offset: Duration) {
 test "a file that's repaired is noticed, whatever was wrong with it, and for however long" {
   name = each("app", "cache")
   damage = each(Damage.all)
-  with_server(app_and_optional("1h", ["cache"]), () => {
+  with_server(config_of(checks("app"), checks("cache", penalty: 5)), () => {
     report("app cache", "pass\n")
     for broken_for in [3s, 1m] {
       damage_file("results/{name}", damage)
@@ -711,24 +651,6 @@ test "a start still needs --listen and --results" {
   })
 }
 
-// `required` is a list of names, and `optional` one of NAME:PENALTY.
-fn config_of(
-  required: Str,
-  optional: Str = "",
-  max_age: Str = "1h",
-  hold: Str = "0s",
-  ramp: Str = "0s",
-) -> Text {
-  needed = required.words().map(name => "\{\"name\": \"{name}\", \"max_age\": \"{max_age}\"}")
-  extra = optional.words().map(word => {
-    (name, penalty) = word.cut(':')
-    "\{\"name\": \"{name}\", \"max_age\": \"1h\", \"penalty\": {penalty else "5"}}"
-  })
-
-  "\{\"required\": [{needed.join(", ")}], \"optional\": [{extra.join(", ")}], "
-    + "\"hold\": \"{hold}\", \"ramp\": \"{ramp}\"}"
-}
-
 fn signal_with(config_text: Str) { reload_config([("config.json", config_text)]) }
 
 // Returns once the reload has been accepted or rejected. With no text, the file is removed.
@@ -767,19 +689,19 @@ fn replies_during(length: Duration, client: Str = "balancer") -> List<Text> {
 const ready_but_rejected = "ready weight=100 omitted=0\nconfig host rejected\n"
 
 test "a penalty changes, checks come and go, and a bad config is rejected, all without a restart" {
-  with_server(config_of("app", "cache:30"), () => {
+  with_server(config_of(checks("app"), checks("cache", penalty: 30)), () => {
     report("app db", "pass")
     report("cache", "fail cold")
     cold = "omitted=0\noptional cache failed cold\n"
     expect full_reply() == "degraded weight=70 {cold}"
-    write_file("config.json", config_of("app", "cache:10", hold: "1h"))
+    write_file("config.json", config_of(checks("app"), checks("cache", penalty: 10), hold: "1h"))
     wait(5s)
     expect full_reply() == "degraded weight=70 {cold}"
     reload_config([])
     wait(300ms)
     expect full_reply() == "degraded weight=90 {cold}"
 
-    signal_with(config_of("app db"))
+    signal_with(config_of(checks("app db")))
     expect replies_during(1s) == ["degraded weight=90 {cold}", ready]
 
     reload_with(`{`)
@@ -788,12 +710,12 @@ test "a penalty changes, checks come and go, and a bad config is rejected, all w
     expect full_reply() == ready_but_rejected
     expect send("probe".pad_end(48)) == ready_but_rejected
     expect send("probe".pad_end(47)) == "ready weight=100 omitted=1\n"
-    reload_with(config_of("app db"))
+    reload_with(config_of(checks("app db")))
     expect full_reply() == ready
 
-    reload_with(config_of("app db disk"))
+    reload_with(config_of(checks("app db disk")))
     expect full_reply() == "down weight=0 omitted=0\ncritical disk missing\n"
-    reload_with(config_of("app db", "disk:20", hold: "4s"))
+    reload_with(config_of(checks("app db"), checks("disk", penalty: 20), hold: "4s"))
     wait(500ms)
     expect full_reply()
       == "waiting weight=0 omitted=0\nrecovery host waiting 4s left\noptional disk missing\n"
@@ -803,11 +725,11 @@ test "a penalty changes, checks come and go, and a bad config is rejected, all w
 }
 
 test "a ramp that has begun keeps its length, and the next recovery has the new one" {
-  with_server(config_of("app", ramp: "100s"), () => {
+  with_server(config_of(checks("app"), ramp: "100s"), () => {
     report("app", "pass")
     began = checkpoint()
     wait(10s)
-    reload_with(config_of("app"))
+    reload_with(config_of(checks("app")))
     wait_until(began, 20.5s)
     expect full_reply() == "ramping weight=21 omitted=0\nrecovery host ramping 80s left\n"
     _ = reply_to("fail")
@@ -816,7 +738,7 @@ test "a ramp that has begun keeps its length, and the next recovery has the new 
 }
 
 test "a kept check has its result and its age, and is judged by its new max_age" {
-  config_text = config_of("app", max_age: "1m", hold: "2s")
+  config_text = config_of(checks("app", max_age: "1m"), hold: "2s")
   with_server(config_text, () => {
     written = checkpoint()
     report("app", "pass")
@@ -825,7 +747,7 @@ test "a kept check has its result and its age, and is judged by its new max_age"
     reload_with(config_text)
     expect full_reply() == ready
     wait_until(written, 30s)
-    reload_with(config_of("app", max_age: "10s", hold: "2s"))
+    reload_with(config_of(checks("app", max_age: "10s"), hold: "2s"))
     wait_until(written, 35.5s)
     expect full_reply() == "down weight=0 omitted=0\ncritical app stale 36s old\n"
     reload_with(config_text)
@@ -843,21 +765,21 @@ test "a kept check has its result and its age, and is judged by its new max_age"
 const slow_is_busy = "degraded weight=95 omitted=0\noptional slow unreadable busy\n"
 
 test "a new check whose file hangs is busy within three seconds, and the old config applies until then" {
-  with_server(config_of("app"), () => {
+  with_server(config_of(checks("app")), () => {
     report("app slow", "pass")
     set_disk_fault(:stalled("results/slow"))
-    signal_with(config_of("app", "slow:5"))
+    signal_with(config_of(checks("app"), checks("slow", penalty: 5)))
     expect replies_during(3s) == [ready, slow_is_busy]
   })
 }
 
 test "each reload is logged, and a rejected one as a start would put it" {
-  with_server(config_of("app"), () => {
+  with_server(config_of(checks("app")), () => {
     report("app", "pass")
     since = checkpoint()
     reload_with(each<Str?>(`{"required": []}`, `{`, "", none))
     complaint = run_command(arguments.join(" ")).stderr.trim().trim_prefix("error: ")
-    reload_with(config_of("app db"))
+    reload_with(config_of(checks("app db")))
     expect since.log_lines().filter(line => not line.starts_with("error: ")) == [
       "a reload was rejected: {complaint}",
       "a reload was accepted",
@@ -867,11 +789,11 @@ test "each reload is logged, and a rejected one as a start would put it" {
 }
 
 test "adding a passing check costs nothing, even if its file is slow or is being rewritten" {
-  with_server(config_of("app"), () => {
+  with_server(config_of(checks("app")), () => {
     is_slow = each(true, false)
     report("app db", "pass")
     if is_slow { set_disk_fault(:stalled("results/db")) } else { report("db", "") }
-    signal_with(config_of("app db", "cache:5", hold: "1h"))
+    signal_with(config_of(checks("app db"), checks("cache", penalty: 5), hold: "1h"))
     expect replies_during(1.8s) == [ready]
     set_disk_fault(:ok)
     write_file("results/db", "pass")
@@ -881,23 +803,23 @@ test "adding a passing check costs nothing, even if its file is slow or is being
 }
 
 test "a check that moves is still `future`, and one that's dropped is forgotten" {
-  with_server(config_of("app", "db:5"), () => {
+  with_server(config_of(checks("app"), checks("db", penalty: 5)), () => {
     write_pass_dated("results/db", 5s)
     report("app", "pass")
     wait(10s)
-    reload_with(config_of("app db"))
+    reload_with(config_of(checks("app db")))
     wait(1s)
     expect full_reply() == "down weight=0 omitted=0\ncritical db future\n"
-    reload_with(config_of("app"))
-    reload_with(config_of("app db"))
+    reload_with(config_of(checks("app")))
+    reload_with(config_of(checks("app db")))
     expect full_reply() == ready
   })
 }
 
 test "a config file that hangs holds up no probe, no scan and no SIGTERM" {
-  with_server(config_of("app"), () => {
+  with_server(config_of(checks("app")), () => {
     report("app", "pass")
-    write_file("config.json", config_of("db"))
+    write_file("config.json", config_of(checks("db")))
     set_disk_fault(:stalled("config.json"))
     reload_config([])
     expect replies_during(5s) == [ready]
@@ -917,16 +839,17 @@ test "a config file that hangs holds up no probe, no scan and no SIGTERM" {
 }
 
 test "after several signals, the file as it was at the last one decides" {
-  with_server(config_of("app"), () => {
+  with_server(config_of(checks("app")), () => {
     report("app slow", "pass")
     set_disk_fault(:stalled("results/slow"), optional: true)
     since = checkpoint()
-    signal_with(each<Text>(config_of("app slow"), `{`))
+    signal_with(each<Text>(config_of(checks("app slow")), `{`))
     wait(each(10ms, 1s))
-    (last, due): (Text, Str) = each((config_of("app"), ready), (Text(`{`), ready_but_rejected))
+    (last, due): (Text, Str) =
+      each((config_of(checks("app")), ready), (Text(`{`), ready_but_rejected))
     signal_with(last)
     wait(10ms)
-    write_file("config.json", config_of("unsignaled"))
+    write_file("config.json", config_of(checks("unsignaled")))
     given = replies_during(4s)
     expect given.all(reply => reply.starts_with(ready)) and given.last() == due
     expect since.log_lines().size == 2
@@ -934,11 +857,11 @@ test "after several signals, the file as it was at the last one decides" {
 }
 
 test "signals that keep coming don't put off a config whose new file hangs" {
-  with_server(config_of("app"), () => {
+  with_server(config_of(checks("app")), () => {
     report("app slow", "pass")
     set_disk_fault(:stalled("results/slow"))
     for _ in 0..15 {
-      signal_with(config_of("app", "slow:5"))
+      signal_with(config_of(checks("app"), checks("slow", penalty: 5)))
       wait(200ms)
     }
 
@@ -949,36 +872,48 @@ test "signals that keep coming don't put off a config whose new file hangs" {
 test "a thousand new optional files that hang delay neither the reload nor a required result" {
   set_time_limit(120s)
   names = numbered("o", 1000)
-  with_server(app_alone("1s"), () => {
+  with_server(config_of(checks("app", max_age: "1s")), () => {
     pass_on_mount(names)
     set_disk_fault(:stalled("results/mount"))
     report("app", "pass\n")
-    signal_with(app_and_optional("1s", names))
+    signal_with(config_of(checks("app", max_age: "1s"), checks(names, penalty: 5)))
     expect not statuses_while_app_passes(3).any(given => given.ends_with("weight=0"))
     expect send("probe") == "degraded weight=1 omitted=1000\n"
   })
 }
 
 // Only app and db have passes, so the host meets each rule, and each config has its own reply.
-table Edit | required: Str | optional: Str | reply: Str {
-  plain    | "app"         | ""            | "ready weight=100 omitted=0\n"
-  swapped  | "db"          | "app:50 x:10" | "degraded weight=90 omitted=0\noptional x missing\n"
-  both     | "db app"      | "x:20"        | "degraded weight=80 omitted=0\noptional x missing\n"
-  hung     | "db"          | "slow:5"      | "degraded weight=95 omitted=0\noptional slow unreadable busy\n"
-  bad      | "app app"     | "y:40"        | "no reply"
+table Edit | reply: Str {
+  plain    | "ready weight=100 omitted=0\n"
+  swapped  | "degraded weight=90 omitted=0\noptional x missing\n"
+  both     | "degraded weight=80 omitted=0\noptional x missing\n"
+  hung     | "degraded weight=95 omitted=0\noptional slow unreadable busy\n"
+  bad      | "no reply"
+}
+
+fn Edit.config_text(self) -> Text {
+  (required, optional): (Str, List<configs.CheckEntry>) = match self {
+    :plain => ("app", [])
+    :swapped => ("db", checks("app", penalty: 50) + checks("x", penalty: 10))
+    :both => ("db app", checks("x", penalty: 20))
+    :hung => ("db", checks("slow", penalty: 5))
+    :bad => ("app app", checks("y", penalty: 40))
+  }
+
+  config_of(checks(required), optional, hold: "1h")
 }
 
 test "balancers that probe during reloads only see whole configs, and a host in service" (
   edits: List<(Edit, u8)>,
 ) {
   set_time_limit(120s)
-  with_server(config_of("app"), () => {
+  with_server(config_of(checks("app")), () => {
     report("app db slow", "pass")
     set_disk_fault(:stalled("results/slow"), optional: true)
     made = edits.first_items(4)
     (_, first, second) = tasks.all(
       () => for (change, pause) in made {
-        signal_with(config_of(change.required, change.optional, hold: "1h"))
+        signal_with(change.config_text())
         wait(Int(pause) * 2ms)
       },
       () => replies_during(2s, "first"),
@@ -998,11 +933,6 @@ test "balancers that probe during reloads only see whole configs, and a host in 
   })
 }
 
-// Gives app a grace.
-fn with_grace(config_text: Str, grace: Str = "3s") -> Text {
-  config_text.replace(`"name": "app",`, `"name": "app", "grace": "` + grace + `",`)
-}
-
 // Starts with a host that's ready, and whose checks app and db have passes.
 fn with_ready_host(config_text: Str, scenario: fn()) {
   with_server(config_text, () => {
@@ -1013,7 +943,7 @@ fn with_ready_host(config_text: Str, scenario: fn()) {
   })
 }
 
-const graceful_app = with_grace(config_of("app", hold: "2s"))
+const graceful_app = config_of(checks("app", grace: "3s"), hold: "2s")
 const app_tolerated = "ready weight=100 omitted=0\ntolerated app failed\n"
 const app_failed = "down weight=0 omitted=0\ncritical app failed\n"
 
@@ -1059,7 +989,7 @@ test "a check that's failing at the start gets no grace" {
 }
 
 test "a check in its grace is tolerated even if the host is down" {
-  with_ready_host(with_grace(config_of("app db", hold: "2s")), () => {
+  with_ready_host(config_of(checks("app", grace: "3s") + checks("db"), hold: "2s"), () => {
     report("app db", "fail")
     wait(700ms)
     expect full_reply() == "down weight=0 omitted=0\ncritical db failed\ntolerated app failed\n"
@@ -1069,7 +999,7 @@ test "a check in its grace is tolerated even if the host is down" {
 }
 
 test "a ramp goes on through a grace" {
-  with_server(with_grace(config_of("app", hold: "2s", ramp: "100s")), () => {
+  with_server(config_of(checks("app", grace: "3s"), hold: "2s", ramp: "100s"), () => {
     report("app", "pass")
     wait(2s)
     began = checkpoint()
@@ -1087,7 +1017,7 @@ test "a grace keeps its end through a reload, and the new one is for the next pr
     (grace, due) = each(("1m", app_tolerated), ("0s", app_failed))
     began = checkpoint()
     _ = reply_to("fail")
-    reload_with(with_grace(config_of("app", hold: "2s"), grace))
+    reload_with(config_of(checks("app", grace: grace), hold: "2s"))
     wait_until(began, 2.5s)
     expect full_reply() == app_tolerated
     wait_until(began, 4s)
@@ -1102,10 +1032,10 @@ test "a grace keeps its end through a reload, and the new one is for the next pr
 }
 
 test "a check that stops being required loses its grace, and doesn't get it back" {
-  both = with_grace(config_of("app db", hold: "2s"))
+  both = config_of(checks("app", grace: "3s") + checks("db"), hold: "2s")
   with_ready_host(both, () => {
     _ = reply_to("fail")
-    reload_with(config_of("db", "app:20", hold: "2s"))
+    reload_with(config_of(checks("db"), checks("app", penalty: 20), hold: "2s"))
     expect full_reply() == "degraded weight=80 omitted=0\noptional app failed\n"
     reload_with(both)
     expect full_reply() == app_failed
@@ -1113,9 +1043,9 @@ test "a check that stops being required loses its grace, and doesn't get it back
 }
 
 test "a pass that was read before a reload added its check earns no grace" {
-  with_ready_host(config_of("db"), () => {
+  with_ready_host(config_of(checks("db")), () => {
     report("slow", "")
-    signal_with(with_grace(config_of("app db", "slow:0"), "1m"))
+    signal_with(config_of(checks("app", grace: "1m") + checks("db"), checks("slow", penalty: 0)))
     wait(1s)
     expect reply_to("fail") == ready
     wait(1s)
@@ -1125,7 +1055,7 @@ test "a pass that was read before a reload added its check earns no grace" {
 
 test "a grace covers every problem but a result that's too old or isn't alone" {
   damage = each(Damage.all)
-  with_ready_host(with_grace(config_of("app"), "5s"), () => {
+  with_ready_host(config_of(checks("app", grace: "5s")), () => {
     damage_file("results/app", damage)
     wait(3s)
     down = "down weight=0 omitted=0\ncritical app {damage.problem}"
@@ -1141,7 +1071,7 @@ test "a grace covers every problem but a result that's too old or isn't alone" {
 }
 
 test "a dead check stops counting at its max_age, whatever its grace" {
-  with_ready_host(with_grace(config_of("app", max_age: "10s"), "1m"), () => {
+  with_ready_host(config_of(checks("app", max_age: "10s", grace: "1m")), () => {
     wait(7s)
     expect replies_during(1.5s) == [ready, "down weight=0 omitted=0\ncritical app stale 11s old\n"]
     expect reply_to("fail") == app_failed
@@ -1158,13 +1088,14 @@ test "a grace that ran out in a suspend doesn't count, even for the first probe 
 
 test "--check accepts a grace only if it's a length of time, on a required check" {
   scenarios.run(main, autostart: false, () => {
-    write_file("config.json", with_grace(config_of("app"), "0s"))
+    write_file("config.json", config_of(checks("app", grace: "0s")))
     expect run_command("--check --config config.json") == scenarios.CommandResult { stdout: "ok\n" }
+    misplaced = "the name at column 85 isn't allowed here"  // That name is "grace".
     for (bad, complaint) in [
-      (with_grace(config_of("app"), "-1s"), "grace must be a length of time"),
-      (with_grace(config_of("app"), "soon"), "grace must be a length of time"),
-      (with_grace(config_of("db", "app:5"), "0s"), "the name at column 78 isn't allowed here"),
-      (with_grace(config_of("db", "app:5"), "3s"), "the name at column 78 isn't allowed here"),
+      (config_of(checks("app", grace: "-1s")), "grace must be a length of time"),
+      (config_of(checks("app", grace: "soon")), "grace must be a length of time"),
+      (config_of(checks("db"), checks("app", grace: "0s", penalty: 5)), misplaced),
+      (config_of(checks("db"), checks("app", grace: "3s", penalty: 5)), misplaced),
     ] {
       write_file("config.json", bad)
       checked = run_command("--check --config config.json")
@@ -1216,7 +1147,12 @@ test "a result counts within 50 ms of its read's end, whenever that is" (
   is_required: Bool,
   has_reload: Bool,
 ) {
-  config_text = if is_required { config_of("app db") } else { config_of("app", "db:5") }
+  config_text = if is_required {
+    config_of(checks("app db"))
+  } else {
+    config_of(checks("app"), checks("db", penalty: 5))
+  }
+
   with_ready_host(config_text, () => {
     set_disk_fault(:stalled("results/db"))
     write_file("results/db", "fail")
@@ -1231,7 +1167,7 @@ test "a result counts within 50 ms of its read's end, whenever that is" (
 
 test "a pause in the middle of a read doesn't make a good file busy, but still ages its result" {
   max_age = each("1h", "2s")
-  with_server(app_alone(max_age), () => {
+  with_server(config_of(checks("app", max_age: max_age)), () => {
     report("app", "pass")
     since = checkpoint()
     set_disk_fault(:stalled("results/app"))
@@ -1248,7 +1184,7 @@ test "a pause in the middle of a read doesn't make a good file busy, but still a
 }
 
 test "a file that really hangs is busy, in spite of a pause" {
-  with_ready_host(config_of("app"), () => {
+  with_ready_host(config_of(checks("app")), () => {
     set_disk_fault(:stalled("results/app"))
     wait(500ms)
     main_host().pause(2.5s)
@@ -1275,7 +1211,7 @@ test "no pause counts toward a wait for a file, and all the time between pauses 
   is_in_time: Bool,
 ) {
   with_ready_host(
-    config_of(if what is :next_read | :read_at_start { "app db" } else { "app" }),
+    config_of(checks(if what is :next_read | :read_at_start { "app db" } else { "app" })),
     () => {
       if what is :read_at_start { kill() }
       since = checkpoint()
@@ -1288,7 +1224,7 @@ test "no pause counts toward a wait for a file, and all the time between pauses 
       match what {
         :next_read => {}
         :read_at_start => start([])
-        :new_slow_file | :new_empty_file => signal_with(config_of("app db", hold: "1h"))
+        :new_slow_file | :new_empty_file => signal_with(config_of(checks("app db"), hold: "1h"))
       }
 
       var running = 1.5s
@@ -1315,25 +1251,21 @@ test "no pause counts toward a wait for a file, and all the time between pauses 
   )
 }
 
-// The rule is `all(app, any(…))`, of these names.
-fn app_and_any(names: [Text], max_age: Str = "1h", hold: Str = "30s") -> Text {
-  config_of("app {names.join(" ")}", max_age: max_age, hold: hold)
-    .replace(`"optional"`, "\"rule\": \"all(app, any({names.join(", ")}))\", \"optional\"")
-}
-
 test "a reload that adds many hung files waits to read the one behind them" {
   set_time_limit(120s)
-  hung = numbered("r", each(1500, 2000))
-  with_ready_host(config_of("app"), () => {
+  count = each(1500, 2000)
+  hung = numbered("r", count)
+  with_ready_host(config_of(checks("app")), () => {
     (contents, due) = each(
-      ("pass", "ready weight=100 omitted={hung.size}\n"),
-      ("fail", "down weight=0 omitted={hung.size + 1}\n"),
+      ("pass", "ready weight=100 omitted={count}\n"),
+      ("fail", "down weight=0 omitted={count + 1}\n"),
     )
     write_file("results/db", contents)
     pass_on_mount(hung)
     set_disk_fault(:stalled("results/mount"))
     since = checkpoint()
-    signal_with(app_and_any(hung + ["db"]))
+    rule = "all(app, {any_of("{hung} db")})"
+    signal_with(config_of(checks("app {hung} db"), rule: rule, hold: "30s"))
     var given = send("probe")
     while given == ready {
       expect checkpoint().since - since.since < 10_000
@@ -1354,37 +1286,44 @@ test "files that hang never make a quick one busy or stale, whenever they begin,
   (onset, order) = (each(Onset.all), each(Order.all))
   hung = numbered("r", 1000)
   others = numbered("q", 100)
-  var names: List<Text> = if order is :quick_first { others + hung } else { hung + others }
-  if order is :mixed { names.sort_by(name => name[1..]) }
-  names.insert(if order is :quick_first { 0 } else { names.size }, "db")
-  config_text = app_and_any(names, hold: "0s")
-    .replace(`"app", "max_age": "1h"`, `"app", "max_age": "1s"`)
-    .replace(`"db", "max_age": "1h"`, `"db", "max_age": "1s"`)
-  with_server(if onset is :at_a_reload { app_alone("1s") } else { config_text }, () => {
-    pass_on_mount(hung)
-    report("{others.join(" ")} app db", "pass")
-    if onset is :at_the_start { kill() }
-    since = checkpoint()
-    set_disk_fault(:stalled("results/mount"))
-    _ = tasks.all(
-      () => match onset {
-        :at_the_start => start([])
-        :at_a_reload => signal_with(config_text)
-        :in_service => {}
-      },
-      () => for _ in 0..8 {
-        for name in ["app", "db"] { write_file("results/{name}", "pass") }
-        wait(500ms)
-      },
-    )
+  names = match order {
+    :quick_first => "db {others} {hung}"
+    :quick_last => "{hung} {others} db"
+    :mixed => "{hung} {others}".words().list().sorted_by(name => name[1..]).join(" ") + " db"
+  }
 
-    expect not since.log_lines().any(line => line.starts_with("the host is down"))
-    expect send("probe") == "ready weight=100 omitted=1000\n"
-  })
+  required = "app {names}".words()
+    .list()
+    .flat_map(name => checks(name, max_age: if name is "app" | "db" { "1s" } else { "1h" }))
+  config_text = config_of(required, rule: "all(app, {any_of(names)})")
+  with_server(
+    if onset is :at_a_reload { config_of(checks("app", max_age: "1s")) } else { config_text },
+    () => {
+      pass_on_mount(hung)
+      report("{others} app db", "pass")
+      if onset is :at_the_start { kill() }
+      since = checkpoint()
+      set_disk_fault(:stalled("results/mount"))
+      _ = tasks.all(
+        () => match onset {
+          :at_the_start => start([])
+          :at_a_reload => signal_with(config_text)
+          :in_service => {}
+        },
+        () => for _ in 0..8 {
+          for name in ["app", "db"] { write_file("results/{name}", "pass") }
+          wait(500ms)
+        },
+      )
+
+      expect not since.log_lines().any(line => line.starts_with("the host is down"))
+      expect send("probe") == "ready weight=100 omitted=1000\n"
+    },
+  )
 }
 
 test "a pause that outlasts the library's 30 s limit on a read costs nothing, whenever it comes" {
-  with_ready_host(config_of("app"), () => {
+  with_ready_host(config_of(checks("app")), () => {
     since = checkpoint()
     wait(each(0..130) * 2ms)
     for _ in 0..2 {
@@ -1399,12 +1338,13 @@ test "a pause that outlasts the library's 30 s limit on a read costs nothing, wh
 // Here each read takes 2 ms, so a round outlasts the room that app and cache have.
 test "a result that's about to expire is renewed in time, however long a round takes" {
   set_time_limit(120s)
-  others = numbered("q", 800).join(" ")
-  config_text = config_of("{others} app", "{others.replace("q", "o")} cache")
-    .replace(`"app", "max_age": "1h"`, `"app", "max_age": "1500ms"`)
-    .replace(`"cache", "max_age": "1h"`, `"cache", "max_age": "1500ms"`)
+  (required, optional) = (numbered("q", 800), numbered("o", 800))
+  config_text = config_of(
+    checks(required) + checks("app", max_age: "1500ms"),
+    checks(optional, penalty: 5) + checks("cache", max_age: "1500ms", penalty: 5),
+  )
   with_server(config_text, () => {
-    report("{others} {others.replace("q", "o")}", "pass")
+    report("{required} {optional}", "pass")
     var since = checkpoint()
     for turn in 0..16 {
       if turn == 6 { since = checkpoint() }
