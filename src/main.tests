@@ -8,31 +8,13 @@ import server/scenarios {
   send_sigterm, set_disk_fault, udp_connect_to, wait, write_bytes, write_file,
 }
 import ./scenes/configs { any_of, checks, config_of, numbered, sample_config }
+import ./scenes/steps {
+  Damage, app_busy, app_failed, app_malformed, arguments, damage_file, elapsed, full_reply,
+  leave_results, ready, reload_with, replies_during, reply_to, send, signal_with, status,
+  wait_until, with_ready_host, with_server, write_pass_dated,
+}
 
 with scenarios
-
-const arguments = ["--listen", "127.0.0.1:8090", "--config", "config.json", "--results", "results"]
-
-const app_and_disk = config_of(checks("app", max_age: "10s") + checks("disk"))
-
-fn with_server(config_text: Str = app_and_disk, scenario: fn()) {
-  scenarios.run(main, settings: arguments, files: [("config.json", config_text)], scenario)
-}
-
-// Leaves the same result for each of the checks, and waits for the next scan.
-fn report(names: Str, contents: Str) {
-  for name in names.words() { write_file("results/{name}", contents) }
-  wait(300ms)
-}
-
-// Sends a datagram, and returns the reply, which is empty if there was none.
-fn send(datagram: Str, client: Str = "balancer") -> Text {
-  udp_connect_to(client, 8090)
-  write_bytes(client, datagram, 100ms).bytes().utf8_lossy()
-}
-
-// Returns the verdict and the weight.
-fn status() -> Text { send("probe").cut_text(" omitted=").0 }
 
 test "a probe gets a verdict, and anything else gets no reply" {
   with_server(() => {
@@ -60,13 +42,13 @@ test "SIGTERM stops it promptly" {
 
 test "the host is ready only while every check has a fresh pass" {
   with_server(() => {
-    report("app", "pass\n")
+    leave_results("app", "pass\n")
     expect status() == "down weight=0"
-    report("disk", "pass\n")
+    leave_results("disk", "pass\n")
     expect status() == "ready weight=100"
-    report("disk", "fail full\n")
+    leave_results("disk", "fail full\n")
     expect status() == "down weight=0"
-    report("app disk", "pass\n")
+    leave_results("app disk", "pass\n")
     wait(9s)
     expect status() == "ready weight=100"
     wait(1s)
@@ -76,8 +58,8 @@ test "the host is ready only while every check has a fresh pass" {
 
 test "removing a result takes the host out, but rewriting one doesn't" {
   with_server(() => {
-    report("app disk", "pass\n")
-    report("app", "")
+    leave_results("app disk", "pass\n")
+    leave_results("app", "")
     expect status() == "ready weight=100"
     remove_file("results/app")
     wait(300ms)
@@ -87,7 +69,7 @@ test "removing a result takes the host out, but rewriting one doesn't" {
 
 test "setting the clock back doesn't keep a dead check passing" {
   with_server(() => {
-    report("app disk", "pass\n")
+    leave_results("app disk", "pass\n")
     wait(8s)
     move_clock(-8s)
     expect status() == "ready weight=100"
@@ -99,7 +81,7 @@ test "setting the clock back doesn't keep a dead check passing" {
 // To the responder, a suspend looks like the wall clock jumping while the steady one stands still.
 test "a pass that expired during a suspend doesn't count, even for the first probe after it" {
   with_server(() => {
-    report("app disk", "pass\n")
+    leave_results("app disk", "pass\n")
     wait(each(0ms, 80ms, 160ms))
     move_clock(1m)
     expect status() == "down weight=0"
@@ -108,7 +90,7 @@ test "a pass that expired during a suspend doesn't count, even for the first pro
 
 test "a pass expires during a suspend, even if the clock was set back before it" {
   with_server(() => {
-    report("app disk", "pass\n")
+    leave_results("app disk", "pass\n")
     move_clock(-1h)
     wait(1s)
     move_clock(30m)
@@ -130,9 +112,9 @@ const two_of_three = config_of(
 
 test "two of three are enough, but a stale pass isn't one of the two" {
   with_server(two_of_three, () => {
-    report("app dns1", "pass")
+    leave_results("app dns1", "pass")
     expect status() == "down weight=0"
-    report("dns3", "pass")
+    leave_results("dns3", "pass")
     expect status() == "ready weight=100"
     wait(10s)
     expect status() == "down weight=0"
@@ -142,7 +124,7 @@ test "two of three are enough, but a stale pass isn't one of the two" {
 // The default hold is 30s, and the default ramp 60s.
 test "a recovered host waits, and then its share climbs" {
   with_server(config_of(checks("app"), hold: none, ramp: none), () => {
-    report("app", "pass")
+    leave_results("app", "pass")
     expect status() == "waiting weight=0"
     wait(29s)
     expect status() == "waiting weight=0"
@@ -157,10 +139,10 @@ test "a recovered host waits, and then its share climbs" {
 
 test "a relapse starts the wait again, even if no probe saw it" {
   with_server(config_of(checks("app"), hold: none, ramp: none), () => {
-    report("app", "pass")
+    leave_results("app", "pass")
     wait(each(20s, 60s, 100s))
-    report("app", "fail")
-    report("app", "pass")
+    leave_results("app", "fail")
+    leave_results("app", "pass")
     wait(29s)
     expect status() == "waiting weight=0"
   })
@@ -168,10 +150,10 @@ test "a relapse starts the wait again, even if no probe saw it" {
 
 test "time that the responder didn't watch isn't counted as healthy" {
   with_server(config_of(checks("app", max_age: "10s"), hold: none, ramp: none), () => {
-    report("app", "pass")
+    leave_results("app", "pass")
     main_host().pause(120s)
     wait(119s)
-    report("app", "pass")
+    leave_results("app", "pass")
     wait(2s)
     expect status() == "waiting weight=0"
   })
@@ -179,7 +161,7 @@ test "time that the responder didn't watch isn't counted as healthy" {
 
 test "a restart is a recovery, and setting the clock forward doesn't shorten it" {
   with_server(config_of(checks("app"), hold: none, ramp: none), () => {
-    report("app", "pass")
+    leave_results("app", "pass")
     wait(100s)
     kill()
     start([])
@@ -197,31 +179,30 @@ const with_optional = config_of(
 
 test "optional checks reduce the weight, but never to 0, and don't restart the ramp" {
   with_server(with_optional, () => {
-    report("app gpu", "pass")
+    leave_results("app gpu", "pass")
     expect status() == "ramping weight=1"
     wait(10s)
-    report("gpu", "pass")
+    leave_results("gpu", "pass")
     expect status() == "ramping weight=36"  // 70% of 52
     wait(11s)
     expect status() == "degraded weight=1"
-    report("cache", "pass")
+    leave_results("cache", "pass")
     expect status() == "degraded weight=20"
-    report("gpu", "pass")
+    leave_results("gpu", "pass")
     expect status() == "ready weight=100"
-    report("app", "fail")
+    leave_results("app", "fail")
     expect status() == "down weight=0"
   })
 }
 
 test "an optional check whose file hangs costs its penalty, and no more" {
   with_server(with_optional, () => {
-    report("app cache", "pass")
+    leave_results("app cache", "pass")
     wait(20s)
-    report("gpu", "pass")
+    leave_results("gpu", "pass")
     set_disk_fault(:stalled("results/cache"))
     wait(3s)
-    expect send("probe".pad_end(99))
-      == "degraded weight=70 omitted=0\noptional cache unreadable busy\n"
+    expect full_reply() == "degraded weight=70 omitted=0\noptional cache unreadable busy\n"
     set_disk_fault(:ok)
     wait(600ms)
     expect status() == "ready weight=100"
@@ -230,7 +211,7 @@ test "an optional check whose file hangs costs its penalty, and no more" {
 
 test "a required file that's slow for a moment isn't a relapse, but one that hangs is" {
   with_server(config_of(checks("app"), hold: none, ramp: none), () => {
-    report("app", "pass")
+    leave_results("app", "pass")
     wait(100s)
     set_disk_fault(:stalled("results/app"))
     wait(1500ms)
@@ -240,15 +221,15 @@ test "a required file that's slow for a moment isn't a relapse, but one that han
     expect status() == "ready weight=100"
     set_disk_fault(:stalled("results"))
     wait(2600ms)
-    expect send("probe".pad_end(99)) == "down weight=0 omitted=0\ncritical app unreadable busy\n"
+    expect full_reply() == "down weight=0 omitted=0\ncritical app unreadable busy\n"
   })
 }
 
 test "a longer probe gets more reasons, and is told how many are left" {
   with_server(with_optional, () => {
-    report("gpu", "pass")
+    leave_results("gpu", "pass")
     wait(11s)
-    report("app", "fail port 80 refused\nthe second line\n")
+    leave_results("app", "fail port 80 refused\nthe second line\n")
     app = "critical app failed port 80 refused\n"
     gpu = "optional gpu stale 12s old\n"
     cache = "optional cache missing\n"
@@ -261,13 +242,11 @@ test "a longer probe gets more reasons, and is told how many are left" {
 
 test "a recovering host says how long it has left" {
   with_server(config_of(checks("app"), hold: none, ramp: none), () => {
-    report("app", "pass")
+    leave_results("app", "pass")
     wait(10s)
-    expect send("probe".pad_end(99))
-      == "waiting weight=0 omitted=0\nrecovery host waiting 20s left\n"
+    expect full_reply() == "waiting weight=0 omitted=0\nrecovery host waiting 20s left\n"
     wait(50s)
-    expect send("probe".pad_end(99))
-      == "ramping weight=50 omitted=0\nrecovery host ramping 30s left\n"
+    expect full_reply() == "ramping weight=50 omitted=0\nrecovery host ramping 30s left\n"
   })
 }
 
@@ -275,7 +254,7 @@ test "each change of verdict is logged once, with its most serious reason" {
   with_server(config_of(checks("app", max_age: "100s"), hold: none, ramp: none), () => {
     wait(1s)
     since = checkpoint()
-    report("app", "pass")
+    leave_results("app", "pass")
     wait(110s)
     expect since.log_lines() == [
       "the host is waiting: recovery host waiting 30s left",
@@ -292,7 +271,7 @@ test "a lapse that's over by the next scan is logged, with the check that caused
     since = checkpoint()
     write_file("results/app", "pass")
     wait(10s + 10ms)
-    report("app", "pass")
+    leave_results("app", "pass")
     expect since.log_lines() == [
       "the host is waiting: recovery host waiting 30s left",
       "the host is down: critical app stale 11s old",
@@ -314,7 +293,7 @@ type Rewrite = nothing | app | both
 test "every verdict that a prober is given is in the log, in order" (steps: List<(Rewrite, u8)>) {
   with_server(hasty, () => {
     since = checkpoint()
-    report("app cache", "pass")
+    leave_results("app cache", "pass")
     var given = List<Text>()
     for (rewrite, pause) in steps.first_items(12) {
       given.push(status().cut(' ').0)
@@ -338,15 +317,15 @@ test "every verdict that a prober is given is in the log, in order" (steps: List
 
 test "no fault makes a host that's down look healthy, and it's answering again afterward" {
   with_server(two_of_three, () => {
-    report("app dns1", "pass")
-    report("dns2 dns3", "fail")
+    leave_results("app dns1", "pass")
+    leave_results("dns2 dns3", "fail")
     simulate(() => {
       wait(300ms)
       reply = send("probe")
       expect reply.is_empty() or reply.starts_with("down weight=0 ")  // A datagram may be lost.
     })
 
-    report("dns2", "pass")
+    leave_results("dns2", "pass")
     wait(15s)
     close("balancer")
     expect status() == "ready weight=100"
@@ -355,10 +334,10 @@ test "no fault makes a host that's down look healthy, and it's answering again a
 
 test "a pass that can no longer be read stops counting, until it can" {
   with_server(() => {
-    report("app disk", "pass")
+    leave_results("app disk", "pass")
     main_host().edit_disk(disk => disk.denied.push("results/app"))
     wait(300ms)
-    expect send("probe".pad_end(99)) == "down weight=0 omitted=0\ncritical app unreadable denied\n"
+    expect full_reply() == "down weight=0 omitted=0\ncritical app unreadable denied\n"
     main_host().edit_disk(disk => disk.denied.clear())
     wait(300ms)
     expect status() == "ready weight=100"
@@ -367,8 +346,8 @@ test "a pass that can no longer be read stops counting, until it can" {
 
 test "the sample config gives the reply that README.md shows" {
   with_server(sample_config.utf8_lossy(), () => {
-    report("dns3", "fail timed out\n")
-    report("app dns1 dns2", "pass\n")
+    leave_results("dns3", "fail timed out\n")
+    leave_results("app dns1 dns2", "pass\n")
     expect send("probe 1".pad_end(512)) == """
       waiting weight=0 omitted=0 id=1
       recovery host waiting 5s left
@@ -383,7 +362,7 @@ test "the longest reason fits in 512 bytes, beside the longest id" {
   name = "n".repeat(64)
   id = "i".repeat(64)
   with_server(config_of(checks(name)), () => {
-    report(name, "fail {"x".repeat(5000)}")
+    leave_results(name, "fail {"x".repeat(5000)}")
     expect send("probe {id}".pad_end(512))
       == "down weight=0 omitted=0 id={id}\ncritical {name} failed {"x".repeat(200)}\n"
   })
@@ -399,7 +378,7 @@ test "a file that hangs counts against its own check, and holds up nothing else"
   steps: List<DiskStep>,
 ) {
   with_server(either_dns, () => {
-    report("dns1 dns2 cache", "pass")
+    leave_results("dns1 dns2 cache", "pass")
     var failed = Set<Which>()
     var hung: Which? = none
     for step in steps.first_items(6) {
@@ -413,7 +392,7 @@ test "a file that hangs counts against its own check, and holds up nothing else"
           set_disk_fault(:ok)
         }
         :reports(which, is_pass) => {
-          report(which.name, if is_pass { "pass" } else { "fail" })
+          leave_results(which.name, if is_pass { "pass" } else { "fail" })
           _ = if is_pass { failed.swap_remove(which) } else { failed.add(which) }
         }
       }
@@ -436,23 +415,14 @@ test "a file that hangs counts against its own check, and holds up nothing else"
   })
 }
 
-const ready = "ready weight=100 omitted=0\n"
-const app_malformed = "down weight=0 omitted=0\ncritical app malformed\n"
-
-fn full_reply() -> Text { send("probe".pad_end(512)) }
-
-// Replaces app's file, and returns the reply a second later.
-fn reply_to(contents: Str) -> Text {
-  write_file("results/app", contents)
-  wait(1s)
-  full_reply()
-}
-
 test "a check that appends its failures doesn't renew its pass" {
   with_server(config_of(checks("app", max_age: "1s")), () => {
-    report("app", "pass\n")
+    leave_results("app", "pass\n")
     expect full_reply() == ready
-    for count in 1..=10 { report("app", "pass\n" + "fail db refused\n".repeat(count)) }
+    for count in 1..=10 {
+      leave_results("app", "pass\n" + "fail db refused\n".repeat(count))
+    }
+
     expect full_reply() == app_malformed
     wait(1s)
     expect full_reply() == "down weight=0 omitted=0\ncritical app stale 2s old\n"
@@ -526,7 +496,7 @@ test "a thousand optional files that hang at once never take the host out" {
     pass_on_mount(names)
     wait(2s)  // This gets them read, so that each is a reason only once its own read has hung.
     set_disk_fault(:stalled("results/mount"))
-    report("app", "pass\n")
+    leave_results("app", "pass\n")
     given = statuses_while_app_passes(4)
     expect not given.any(each => each.ends_with("weight=0"))
     expect send("probe") == "degraded weight=1 omitted=1000\n"
@@ -552,7 +522,7 @@ test "required files that hang hold up no other, so one pass still meets `any`" 
   config_text = config_of(checks("{names} app", max_age: "2s"), rule: any_of("{names} app"))
   with_server(config_text, () => {
     pass_on_mount(names)
-    report("app", "pass\n")
+    leave_results("app", "pass\n")
     set_disk_fault(:stalled("results/mount"))
     expect statuses_while_app_passes(4).all(given => given == "ready weight=100")
   })
@@ -565,54 +535,18 @@ test "a malformed file that's repaired is noticed" {
   })
 }
 
-table Damage | problem: Str {
-  failed     | "failed"
-  garbled    | "malformed"
-  appended   | "malformed"
-  emptied    | "empty"
-  removed    | "missing"
-  denied     | "unreadable denied"
-  hung       | "unreadable busy"
-  backdated  | "stale"
-  postdated  | "future"
-}
-
-fn damage_file(path: Str, damage: Damage) {
-  match damage {
-    :failed => write_file(path, "fail\n")
-    :garbled => write_file(path, "oops\n")
-    :appended => write_file(path, "pass\nfail\n")
-    :removed => remove_file(path)
-    :denied => main_host().edit_disk(disk => disk.denied.push(path))
-    :hung => set_disk_fault(:stalled(path))
-    :backdated => write_pass_dated(path, -2h)
-    :postdated => write_pass_dated(path, 2h)
-    :emptied => {
-      remove_file(path)  // Otherwise it would keep its pass.
-      wait(300ms)
-      write_file(path, "")
-    }
-  }
-}
-
-fn write_pass_dated(path: Str, offset: Duration) {
-  move_clock(offset)
-  write_file(path, "pass\n")
-  move_clock(-offset)
-}
-
 test "a file that's repaired is noticed, whatever was wrong with it, and for however long" {
   name = each("app", "cache")
   damage = each(Damage.all)
   with_server(config_of(checks("app"), checks("cache", penalty: 5)), () => {
-    report("app cache", "pass\n")
+    leave_results("app cache", "pass\n")
     for broken_for in [3s, 1m] {
       damage_file("results/{name}", damage)
       wait(broken_for)
       expect full_reply().contains("{name} {damage.problem}")
       set_disk_fault(:ok)
       main_host().edit_disk(disk => disk.denied.clear())
-      report("app cache", "pass\n")
+      leave_results("app cache", "pass\n")
       expect full_reply() == ready
     }
   })
@@ -620,7 +554,7 @@ test "a file that's repaired is noticed, whatever was wrong with it, and for how
 
 test "--check accepts a good config, and uses neither the port nor the results" {
   with_server(sample_config.utf8_lossy(), () => {
-    report("app", "pass")
+    leave_results("app", "pass")
     set_disk_fault(:stalled("results"), optional: true)
     others = each("", "--listen 127.0.0.1:8090", "--results results")
     expect run_command("--check --config config.json {others}")
@@ -651,47 +585,12 @@ test "a start still needs --listen and --results" {
   })
 }
 
-fn signal_with(config_text: Str) { reload_config([("config.json", config_text)]) }
-
-// Returns once the reload has been accepted or rejected. With no text, the file is removed.
-fn reload_with(config_text: Str?) {
-  since = checkpoint()
-  if config_text is some(text) {
-    write_file("config.json", text)
-  } else {
-    remove_file("config.json")
-  }
-
-  reload_config([])
-  while not since.log_lines().any(line => line.starts_with("a reload was")) {
-    expect checkpoint().since - since.since < 3000
-    wait(10ms)
-  }
-}
-
-fn wait_until(since: scenarios.Checkpoint, elapsed: Duration) {
-  wait(elapsed - (checkpoint().since - since.since) * 1ms)
-}
-
-// Probes every 10 ms, and returns each reply that differs from the one before.
-fn replies_during(length: Duration, client: Str = "balancer") -> List<Text> {
-  since = checkpoint()
-  var given = List<Text>()
-  while checkpoint().since - since.since < length.ms() {
-    given.push(send("probe".pad_end(512), client))
-    wait(10ms)
-  }
-
-  given.dedup()
-  given
-}
-
 const ready_but_rejected = "ready weight=100 omitted=0\nconfig host rejected\n"
 
 test "a penalty changes, checks come and go, and a bad config is rejected, all without a restart" {
   with_server(config_of(checks("app"), checks("cache", penalty: 30)), () => {
-    report("app db", "pass")
-    report("cache", "fail cold")
+    leave_results("app db", "pass")
+    leave_results("cache", "fail cold")
     cold = "omitted=0\noptional cache failed cold\n"
     expect full_reply() == "degraded weight=70 {cold}"
     write_file("config.json", config_of(checks("app"), checks("cache", penalty: 10), hold: "1h"))
@@ -726,7 +625,7 @@ test "a penalty changes, checks come and go, and a bad config is rejected, all w
 
 test "a ramp that has begun keeps its length, and the next recovery has the new one" {
   with_server(config_of(checks("app"), ramp: "100s"), () => {
-    report("app", "pass")
+    leave_results("app", "pass")
     began = checkpoint()
     wait(10s)
     reload_with(config_of(checks("app")))
@@ -741,9 +640,9 @@ test "a kept check has its result and its age, and is judged by its new max_age"
   config_text = config_of(checks("app", max_age: "1m"), hold: "2s")
   with_server(config_text, () => {
     written = checkpoint()
-    report("app", "pass")
+    leave_results("app", "pass")
     wait(3s)
-    report("app", "")
+    leave_results("app", "")
     reload_with(config_text)
     expect full_reply() == ready
     wait_until(written, 30s)
@@ -766,7 +665,7 @@ const slow_is_busy = "degraded weight=95 omitted=0\noptional slow unreadable bus
 
 test "a new check whose file hangs is busy within three seconds, and the old config applies until then" {
   with_server(config_of(checks("app")), () => {
-    report("app slow", "pass")
+    leave_results("app slow", "pass")
     set_disk_fault(:stalled("results/slow"))
     signal_with(config_of(checks("app"), checks("slow", penalty: 5)))
     expect replies_during(3s) == [ready, slow_is_busy]
@@ -775,7 +674,7 @@ test "a new check whose file hangs is busy within three seconds, and the old con
 
 test "each reload is logged, and a rejected one as a start would put it" {
   with_server(config_of(checks("app")), () => {
-    report("app", "pass")
+    leave_results("app", "pass")
     since = checkpoint()
     reload_with(each<Str?>(`{"required": []}`, `{`, "", none))
     complaint = run_command(arguments.join(" ")).stderr.trim().trim_prefix("error: ")
@@ -791,8 +690,8 @@ test "each reload is logged, and a rejected one as a start would put it" {
 test "adding a passing check costs nothing, even if its file is slow or is being rewritten" {
   with_server(config_of(checks("app")), () => {
     is_slow = each(true, false)
-    report("app db", "pass")
-    if is_slow { set_disk_fault(:stalled("results/db")) } else { report("db", "") }
+    leave_results("app db", "pass")
+    if is_slow { set_disk_fault(:stalled("results/db")) } else { leave_results("db", "") }
     signal_with(config_of(checks("app db"), checks("cache", penalty: 5), hold: "1h"))
     expect replies_during(1.8s) == [ready]
     set_disk_fault(:ok)
@@ -805,7 +704,7 @@ test "adding a passing check costs nothing, even if its file is slow or is being
 test "a check that moves is still `future`, and one that's dropped is forgotten" {
   with_server(config_of(checks("app"), checks("db", penalty: 5)), () => {
     write_pass_dated("results/db", 5s)
-    report("app", "pass")
+    leave_results("app", "pass")
     wait(10s)
     reload_with(config_of(checks("app db")))
     wait(1s)
@@ -818,7 +717,7 @@ test "a check that moves is still `future`, and one that's dropped is forgotten"
 
 test "a config file that hangs holds up no probe, no scan and no SIGTERM" {
   with_server(config_of(checks("app")), () => {
-    report("app", "pass")
+    leave_results("app", "pass")
     write_file("config.json", config_of(checks("db")))
     set_disk_fault(:stalled("config.json"))
     reload_config([])
@@ -840,7 +739,7 @@ test "a config file that hangs holds up no probe, no scan and no SIGTERM" {
 
 test "after several signals, the file as it was at the last one decides" {
   with_server(config_of(checks("app")), () => {
-    report("app slow", "pass")
+    leave_results("app slow", "pass")
     set_disk_fault(:stalled("results/slow"), optional: true)
     since = checkpoint()
     signal_with(each<Text>(config_of(checks("app slow")), `{`))
@@ -858,7 +757,7 @@ test "after several signals, the file as it was at the last one decides" {
 
 test "signals that keep coming don't put off a config whose new file hangs" {
   with_server(config_of(checks("app")), () => {
-    report("app slow", "pass")
+    leave_results("app slow", "pass")
     set_disk_fault(:stalled("results/slow"))
     for _ in 0..15 {
       signal_with(config_of(checks("app"), checks("slow", penalty: 5)))
@@ -875,7 +774,7 @@ test "a thousand new optional files that hang delay neither the reload nor a req
   with_server(config_of(checks("app", max_age: "1s")), () => {
     pass_on_mount(names)
     set_disk_fault(:stalled("results/mount"))
-    report("app", "pass\n")
+    leave_results("app", "pass\n")
     signal_with(config_of(checks("app", max_age: "1s"), checks(names, penalty: 5)))
     expect not statuses_while_app_passes(3).any(given => given.ends_with("weight=0"))
     expect send("probe") == "degraded weight=1 omitted=1000\n"
@@ -908,7 +807,7 @@ test "balancers that probe during reloads only see whole configs, and a host in 
 ) {
   set_time_limit(120s)
   with_server(config_of(checks("app")), () => {
-    report("app db slow", "pass")
+    leave_results("app db slow", "pass")
     set_disk_fault(:stalled("results/slow"), optional: true)
     made = edits.first_items(4)
     (_, first, second) = tasks.all(
@@ -933,19 +832,8 @@ test "balancers that probe during reloads only see whole configs, and a host in 
   })
 }
 
-// Starts with a host that's ready, and whose checks app and db have passes.
-fn with_ready_host(config_text: Str, scenario: fn()) {
-  with_server(config_text, () => {
-    report("app db", "pass")
-    wait(2s)
-    expect full_reply() == ready
-    scenario()
-  })
-}
-
 const graceful_app = config_of(checks("app", grace: "3s"), hold: "2s")
 const app_tolerated = "ready weight=100 omitted=0\ntolerated app failed\n"
-const app_failed = "down weight=0 omitted=0\ncritical app failed\n"
 
 test "failures that are shorter than the grace cost no traffic" {
   with_ready_host(graceful_app, () => {
@@ -968,7 +856,7 @@ test "failures that are shorter than the grace cost no traffic" {
 test "another problem doesn't extend a grace, and its end is a relapse" {
   with_ready_host(graceful_app, () => {
     began = checkpoint()
-    report("app", "fail")
+    leave_results("app", "fail")
     wait_until(began, 2s)
     remove_file("results/app")
     wait_until(began, 2.5s)
@@ -990,7 +878,7 @@ test "a check that's failing at the start gets no grace" {
 
 test "a check in its grace is tolerated even if the host is down" {
   with_ready_host(config_of(checks("app", grace: "3s") + checks("db"), hold: "2s"), () => {
-    report("app db", "fail")
+    leave_results("app db", "fail")
     wait(700ms)
     expect full_reply() == "down weight=0 omitted=0\ncritical db failed\ntolerated app failed\n"
     wait(3s)
@@ -1000,13 +888,13 @@ test "a check in its grace is tolerated even if the host is down" {
 
 test "a ramp goes on through a grace" {
   with_server(config_of(checks("app", grace: "3s"), hold: "2s", ramp: "100s"), () => {
-    report("app", "pass")
+    leave_results("app", "pass")
     wait(2s)
     began = checkpoint()
     wait(10s)
     write_file("results/app", "fail")
     wait(2s)
-    report("app", "pass")
+    leave_results("app", "pass")
     wait_until(began, 20.5s)
     expect full_reply() == "ramping weight=21 omitted=0\nrecovery host ramping 80s left\n"
   })
@@ -1022,7 +910,7 @@ test "a grace keeps its end through a reload, and the new one is for the next pr
     expect full_reply() == app_tolerated
     wait_until(began, 4s)
     expect full_reply() == app_failed
-    report("app", "pass")
+    leave_results("app", "pass")
     wait(2s)
     expect full_reply() == ready
     write_file("results/app", "fail")
@@ -1044,7 +932,7 @@ test "a check that stops being required loses its grace, and doesn't get it back
 
 test "a pass that was read before a reload added its check earns no grace" {
   with_ready_host(config_of(checks("db")), () => {
-    report("slow", "")
+    leave_results("slow", "")
     signal_with(config_of(checks("app", grace: "1m") + checks("db"), checks("slow", penalty: 0)))
     wait(1s)
     expect reply_to("fail") == ready
@@ -1103,8 +991,6 @@ test "--check accepts a grace only if it's a length of time, on a required check
     }
   })
 }
-
-const app_busy = "down weight=0 omitted=0\ncritical app unreadable busy\n"
 
 // Makes the check's file a link to one of the same name in this folder of results/.
 fn link_to(folder: Str, name: Str) {
@@ -1168,7 +1054,7 @@ test "a result counts within 50 ms of its read's end, whenever that is" (
 test "a pause in the middle of a read doesn't make a good file busy, but still ages its result" {
   max_age = each("1h", "2s")
   with_server(config_of(checks("app", max_age: max_age)), () => {
-    report("app", "pass")
+    leave_results("app", "pass")
     since = checkpoint()
     set_disk_fault(:stalled("results/app"))
     wait(300ms)
@@ -1268,7 +1154,7 @@ test "a reload that adds many hung files waits to read the one behind them" {
     signal_with(config_of(checks("app {hung} db"), rule: rule, hold: "30s"))
     var given = send("probe")
     while given == ready {
-      expect checkpoint().since - since.since < 10_000
+      expect elapsed(since) < 10s
       given = send("probe")
     }
 
@@ -1300,7 +1186,7 @@ test "files that hang never make a quick one busy or stale, whenever they begin,
     if onset is :at_a_reload { config_of(checks("app", max_age: "1s")) } else { config_text },
     () => {
       pass_on_mount(hung)
-      report("{others} app db", "pass")
+      leave_results("{others} app db", "pass")
       if onset is :at_the_start { kill() }
       since = checkpoint()
       set_disk_fault(:stalled("results/mount"))
@@ -1344,7 +1230,7 @@ test "a result that's about to expire is renewed in time, however long a round t
     checks(optional, penalty: 5) + checks("cache", max_age: "1500ms", penalty: 5),
   )
   with_server(config_text, () => {
-    report("{required} {optional}", "pass")
+    leave_results("{required} {optional}", "pass")
     var since = checkpoint()
     for turn in 0..16 {
       if turn == 6 { since = checkpoint() }
