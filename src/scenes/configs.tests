@@ -41,3 +41,11 @@ pub fn numbered(prefix: Str, count: Size) -> Text {
 pub fn any_of(names: Str) -> Text { "any({names.words().list().join(", ")})" }
 
 pub const sample_config: [u8] = embed "../../example.json"
+
+pub const with_optional = config_of(
+  checks("app"),
+  checks("cache", penalty: 30) + checks("gpu", max_age: "10s", penalty: 80),
+  ramp: "20s",
+)
+
+pub const graceful_app = config_of(checks("app", grace: "3s"), hold: "2s")
