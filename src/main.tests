@@ -1,7 +1,7 @@
 // The command line, tried on the real main. The other scenes are in scenes/, by subject.
 import server/scenarios { checkpoint, run_command, send_sigterm, set_disk_fault, write_file }
 import ./scenes/configs { checks, config_of, sample_config }
-import ./scenes/steps { arguments, leave_results, with_server }
+import ./scenes/steps { arguments, full_reply, leave_results, ready, with_ready_host, with_server }
 
 with scenarios
 
@@ -20,6 +20,14 @@ test "a bad config stops it from starting" {
   scenarios.run(main, autostart: false, files: [("config.json", `{"required": []}`)], () => {
     ended = run_command(arguments.join(" "))
     expect ended.exit_code == 2 and ended.stderr.contains("at least one check")
+  })
+}
+
+test "a second responder on the same port fails, and the first goes on" {
+  with_ready_host(config_of(checks("app")), () => {
+    second = run_command(arguments.join(" "))
+    expect second.exit_code == 1 and second.stdout == ""
+    expect full_reply() == ready
   })
 }
 
@@ -72,5 +80,27 @@ test "--check accepts a grace only if it's a length of time, on a required check
       checked = run_command("--check --config config.json")
       expect checked.exit_code == 2 and checked.stdout == "" and checked.stderr.contains(complaint)
     }
+  })
+}
+
+test "--check accepts 31 nested groups, and no more" {
+  depth = each(31, 32)
+  config_text = config_of(checks("app"), rule: "{"any(".repeat(depth)}app{")".repeat(depth)}")
+  scenarios.run(main, autostart: false, files: [("config.json", config_text)], () => {
+    checked = run_command("--check --config config.json")
+    if depth == 31 {
+      expect checked == scenarios.CommandResult { stdout: "ok\n" }
+    } else {
+      expect checked.exit_code == 2 and checked.stderr.contains("nested too deeply")
+    }
+  })
+}
+
+test "--check refuses an unknown field, unless STET_UNKNOWN_KEYS=warn is set" {
+  config_text = config_of(checks("app"), owner: "ops")
+  scenarios.run(main, autostart: false, files: [("config.json", config_text)], () => {
+    expect run_command("--check --config config.json").exit_code == 2
+    warned = run_command("STET_UNKNOWN_KEYS=warn --check --config config.json")
+    expect warned.exit_code == 0 and warned.stdout == "ok\n"
   })
 }

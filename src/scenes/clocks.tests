@@ -5,7 +5,7 @@ import server/scenarios {
 import ./configs { checks, config_of }
 import ./steps {
   app_busy, full_reply, leave_results, ready, replies_during, signal_with, status, with_ready_host,
-  with_server,
+  with_server, write_pass_dated,
 }
 
 with scenarios
@@ -23,6 +23,16 @@ test "setting the clock back doesn't keep a dead check passing" {
     expect status() == "ready weight=100"
     wait(2s)
     expect status() == "down weight=0"
+  })
+}
+
+test "a pass may be dated a little ahead, but not by seconds" {
+  with_ready_host(config_of(checks("app")), () => {
+    write_pass_dated("results/app", 500ms)
+    expect replies_during(1s) == [ready]
+    write_pass_dated("results/app", 3s)
+    wait(500ms)
+    expect full_reply() == "down weight=0 omitted=0\ncritical app future\n"
   })
 }
 

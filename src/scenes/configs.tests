@@ -9,6 +9,7 @@ data ConfigFile is Json {
   rule: Text?,
   hold: Text?,
   ramp: Text?,
+  owner: Text?,  // a field that the program doesn't know
 }
 
 // One check for each word of `names`, all with the same limits. Join unlike checks with `+`.
@@ -28,8 +29,9 @@ pub fn config_of(
   rule: Text? = none,
   hold: Text? = "0s",
   ramp: Text? = "0s",
+  owner: Text? = none,
 ) -> Text {
-  json.encode(ConfigFile { required, optional, rule, hold, ramp })
+  json.encode(ConfigFile { required, optional, rule, hold, ramp, owner })
 }
 
 // Names for many checks, such as "r1 r2 r3".

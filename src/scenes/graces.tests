@@ -144,6 +144,18 @@ test "a grace keeps its end through a reload, and the new one is for the next pr
   })
 }
 
+test "a grace that ended as its result got too old stays ended, though a reload raises max_age" {
+  with_server(config_of(checks("app", max_age: "2s", grace: "1m")), () => {
+    leave_results("app", "pass")
+    failed = checkpoint()
+    expect reply_to("fail") == app_tolerated
+    wait_until(failed, 2.5s)
+    expect full_reply() == "down weight=0 omitted=0\ncritical app stale 3s old\n"
+    reload_with(config_of(checks("app", grace: "1m")))
+    expect full_reply() == app_failed
+  })
+}
+
 test "a check that stops being required loses its grace, and doesn't get it back" {
   both = config_of(checks("app", grace: "3s") + checks("db"), hold: "2s")
   with_ready_host(both, () => {

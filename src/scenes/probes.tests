@@ -2,7 +2,7 @@
 import tasks
 import server/scenarios { wait }
 import ./configs { checks, config_of, sample_config, with_optional }
-import ./steps { full_reply, leave_results, send, with_server }
+import ./steps { full_reply, leave_results, ready, send, with_ready_host, with_server }
 
 with scenarios
 
@@ -12,6 +12,14 @@ test "a probe gets a verdict, and anything else gets no reply" {
     expect send("GET / HTTP/1.1\r\n\r\n") == ""
     expect send("down weight=0\n") == ""
     expect send("probe 7") == "down weight=0 omitted=2 id=7\n"
+  })
+}
+
+test "a tab is padding, but only a space comes before an id" {
+  with_ready_host(config_of(checks("app")), () => {
+    expect send("probe\t\t") == ready
+    expect send("probe   7\t\0") == "ready weight=100 omitted=0 id=7\n"
+    expect send("probe\t7") == ""
   })
 }
 

@@ -1,8 +1,9 @@
 // Changing the config by SIGHUP. slow_files.tests has the reloads that wait for a result file.
 import tasks
 import server/scenarios {
-  checkpoint, reload_config, run_command, send_sigterm, set_disk_fault, wait, write_file,
+  checkpoint, reload_config, run_command, send_sigterm, set_disk_fault, start, wait, write_file,
 }
+import ../main
 import ./configs { checks, config_of }
 import ./steps {
   app_malformed, arguments, full_reply, leave_results, ready, reload_with, replies_during, reply_to,
@@ -174,6 +175,21 @@ test "after several signals, the file as it was at the last one decides" {
     given = replies_during(4s)
     expect given.all(reply => reply.starts_with(ready)) and given.last() == due
     expect since.log_lines().size == 2
+  })
+}
+
+test "a reload that's waiting for an empty file is superseded by the next" {
+  first = config_of(checks("app"))
+  files: [(Str, [u8])] = [("config.json", first), ("results/app", "pass"), ("results/db", "")]
+  scenarios.run(main.main, autostart: false, settings: arguments, files: files, () => {
+    since = checkpoint()
+    start([])
+    signal_with(config_of(checks("app db")))
+    expect replies_during(1s) == [ready]
+    signal_with(first)
+    expect replies_during(3s) == [ready]
+    expect since.log_lines()
+      == ["the host is ready", "a reload was superseded by a later signal", "a reload was accepted"]
   })
 }
 

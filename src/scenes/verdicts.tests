@@ -1,7 +1,7 @@
 // How results become a verdict and a weight, and how those are logged.
 import server/scenarios { checkpoint, close, kill, move_clock, start, wait, write_file }
 import ./configs { checks, config_of, with_optional }
-import ./steps { leave_results, send, status, with_server }
+import ./steps { full_reply, leave_results, send, status, with_server }
 
 with scenarios
 
@@ -122,6 +122,13 @@ test "optional checks reduce the weight, but never to 0, and don't restart the r
     expect status() == "ready weight=100"
     leave_results("app", "fail")
     expect status() == "down weight=0"
+  })
+}
+
+test "an optional check with a penalty of 0 only adds a reason" {
+  with_server(config_of(checks("app"), checks("cache", penalty: 0)), () => {
+    leave_results("app", "pass")
+    expect full_reply() == "ready weight=100 omitted=0\noptional cache missing\n"
   })
 }
 
