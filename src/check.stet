@@ -232,6 +232,7 @@ pub fn Check.record(edit self, take reading: Reading, now: Now) {
     :empty => if old @latest is :found(_) and old @stamp is not none { old @latest } else { :empty }
     :missing => :missing
     :unreadable(cause) => :unreadable(cause)
+    :given_up | :hung | :unread => :unreadable("busy")
   }
 
   // Reading the same file again never makes it younger, whatever the wall clock says.
@@ -284,6 +285,7 @@ pub fn Check.record(edit self, take reading: Reading, now: Now) {
     :empty => if @latest is not :found(_) or @stamp is none { @latest = :empty }
     :missing => @latest = :missing
     :unreadable(cause) => @latest = :unreadable(cause)
+    :given_up | :hung | :unread => @latest = :unreadable("busy")
   }
 
   if @latest is :found(:several(_)) or @problem(now.steady) is none { return }

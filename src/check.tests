@@ -31,6 +31,9 @@ test "a newer reading replaces a pass at once" {
     (:written(:passed, noon - 1h), :stale(1h + 2s)),
     (:missing, :missing),
     (:unreadable("denied"), :unreadable("denied")),
+    (:given_up, :unreadable("busy")),
+    (:hung, :unreadable("busy")),
+    (:unread, :unreadable("busy")),
   )
   var disk = passed_at_noon()
   disk.record(reading, at(2s))
@@ -120,7 +123,7 @@ fn any_problem() -> Reading {
     :written(:malformed, noon + 2s),
     :written(:passed, noon + 1h),
     :missing,
-    :unreadable("busy"),
+    :hung,
   )
 }
 
@@ -160,7 +163,7 @@ test "a pass that has expired gets no grace, whatever replaces it" {
 
 test "a grace ends for good when the last result gets too old, even if its file has gone" {
   var disk = passed_at_noon(grace: 1m)
-  disk.record(each<Reading>(failed_at(0s), :missing, :unreadable("busy")), at(2s))
+  disk.record(each<Reading>(failed_at(0s), :missing, :hung), at(2s))
   expect disk.is_in_grace(steady(10s)) and not disk.is_in_grace(steady(10s + 1us))
   disk.record(failed_at(11s), at(11s))
   expect not disk.is_in_grace(steady(11s))

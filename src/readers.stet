@@ -10,7 +10,7 @@ import ./awake { AwakeTime }
 import ./check { Name }
 import ./result_file { Reading }
 
-// A file that takes this long to read is unreadable, until a later read ends in time. While a read
+// A file that takes this long to read is hung, until a later read ends in time. While a read
 // has time left, the last reading stands.
 pub const read_limit = 2s
 
@@ -66,8 +66,7 @@ pub fn read_all(patience: Duration, urgent: Set<Name> = Set()) {
 pub data Findings {
   at: AwakeTime,
   readings: Map<Text, Reading>,
-  unread: Set<Text>,  // the new files whose first read has neither ended nor had its time
-  has_more: Bool,     // whether a read is waiting, or is under way and has time left
+  has_more: Bool,  // whether a read is waiting, or is under way and has time left
 }
 
 pub fn findings() -> Findings {
@@ -97,7 +96,7 @@ fn read_one(folder: Path, name: Name) {
     ended = awake.now()
 
     // `io` has a time limit of its own, which a pause does use up. Then the read is made again.
-    was_cut_by_pause = reading is :unreadable("busy")
+    was_cut_by_pause = reading is :given_up
       and Clock.monotonic() - tried_at >= read_limit
       and ended - began < read_limit
     if not was_cut_by_pause { return Desk.deliver(name, reading, ended) }
@@ -109,19 +108,14 @@ fn file_of(folder: Path, name: Name) -> Path { "{folder}/{name}" }
 type Lane = required | optional
 type Progress = idle | queued | under_way(since: AwakeTime)
 
-data Slot {
-  lane: Lane,
-  latest: Reading = :unreadable("busy"),
-  is_new: Bool = true,  // until its first read ends
-  progress: Progress = :idle,
-}
+data Slot { lane: Lane, latest: Reading = :unread, progress: Progress = :idle }
 
 fn Slot.is_hung(self, now: AwakeTime) -> Bool {
   @progress is :under_way(since) and now - since >= read_limit
 }
 
 fn Slot.reading(self, now: AwakeTime) -> Reading {
-  if @is_hung(now) { :unreadable("busy") } else { @latest }
+  if @is_hung(now) { :hung } else { @latest }
 }
 
 // One lane's reads.
@@ -177,13 +171,13 @@ fn Slots.assign(edit self, required: [Name], optional: [Name]) {
 
   claim every name, slot in @by_name { (slot.lane is :required) == required.has(name) }
 
-  // A file that stays keeps its reading, and any read that's waiting or under way. A new one has
-  // no reading.
+  // A file that stays keeps its reading, and any read that's waiting or under way. A new one is
+  // unread.
   claim every name, slot in @by_name {
     if (old @by_name).get(name) is some(before) {
       slot == Slot { ..before, lane: slot.lane }
     } else {
-      slot.latest == :unreadable("busy") and slot.is_new
+      slot.latest is :unread
     }
   }
 
@@ -306,7 +300,6 @@ fn Slots.deliver(edit self, name: Name, take reading: Reading, now: AwakeTime) {
   claim if (old @by_name).get(name) is some(before) {
     @by_name.get(name) is some(slot)
       and slot.progress is :idle
-      and not slot.is_new
       and (slot.latest == reading or (before.progress is :under_way(since) and now - since >= 2s))
   } else {
     not @by_name.has(name)
@@ -315,7 +308,7 @@ fn Slots.deliver(edit self, name: Name, take reading: Reading, now: AwakeTime) {
   // Nothing that a scan is told comes from a read that took 2 s.
   claim every later: AwakeTime {
     if (old @by_name).get(name)?.progress is some(:under_way(since)) and now - since >= 2s {
-      @by_name.get(name)?.reading(later) == :unreadable("busy")
+      @by_name.get(name)?.reading(later) == :hung
     }
   }
 
@@ -329,8 +322,8 @@ fn Slots.deliver(edit self, name: Name, take reading: Reading, now: AwakeTime) {
   lane = ended.lane
 
   // What a hung read found may have been replaced long ago.
-  latest: Reading = if ended.is_hung(now) { :unreadable("busy") } else { reading }
-  @by_name[name] = Slot { lane, latest, is_new: false }
+  latest: Reading = if ended.is_hung(now) { :hung } else { reading }
+  @by_name[name] = Slot { lane, latest }
   if @turns(lane).newest == name { @turns(lane).newest = none }
   @turns(lane).unanswered = 0
   @awaited.swap_remove(name)
@@ -355,16 +348,12 @@ fn Slots.findings(self, now: AwakeTime) -> Findings {
   // A new file is unread until a read of it has ended, or has itself taken 2 s. Waiting for its
   // turn uses up none of that.
   claim every name, slot in @by_name {
-    result.unread.has(name)
-      == (slot.is_new and not (slot.progress is :under_way(since) and now - since >= 2s))
+    (result.readings.get(name) == :unread)
+      == (slot.latest is :unread and not (slot.progress is :under_way(since) and now - since >= 2s))
   }
 
-  var readings = Map<Text, Reading>(), unread = Set<Text>()
-  for name, slot in @by_name {
-    readings[name] = slot.reading(now)
-    if slot.is_new and not slot.is_hung(now) { unread.add(name) }
-  }
-
+  var readings = Map<Text, Reading>()
+  for name, slot in @by_name { readings[name] = slot.reading(now) }
   has_more = @by_name.any((_, slot) => slot.progress is not :idle and not slot.is_hung(now))
-  Findings { at: now, readings, unread, has_more }
+  Findings { at: now, readings, has_more }
 }

@@ -25,7 +25,7 @@ test "a file that moves keeps its reading, and one that's dropped and added agai
   expect slots.findings(start).readings.keys() == ["a"]
 
   slots.assign(["b"], ["a"])
-  expect slots.findings(start).readings.values() == [:missing, :unreadable("busy")]
+  expect slots.findings(start).readings.values() == [:missing, :unread]
   slots.ask()
   expect slots.start_all(:required) == "b"
 }
@@ -52,7 +52,7 @@ test "a read's 2 s count from its start, even if its check is moved, or dropped 
   expect slots.start_all(:optional) == "x"
   if each(true, false) { slots.assign([], []) }
   slots.assign(["x"], [])
-  (taken, due): (Duration, Reading) = each((1999ms, :missing), (2s, :unreadable("busy")))
+  (taken, due): (Duration, Reading) = each((1999ms, :missing), (2s, :hung))
   slots.deliver("x", :missing, start + taken)
   expect slots.findings(start + taken).readings["x"] == due
 }

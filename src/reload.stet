@@ -80,14 +80,19 @@ fn Pending.new(machine: Host, take next: Host, earlier: Pending?, now: AwakeTime
 }
 
 fn Pending.is_ready(self, found: Findings) -> Bool {
-  @added.all((name, asked) => {
-    limit = if found.unread.has(name) { max_wait } else { readers.read_limit }
-    found.at - asked >= limit or is_settled(found.readings[name])
-  })
+  not @added.any((name, asked) => is_worth_waiting_for(found.readings[name], found.at - asked))
 }
 
-// A file is busy until its first read ends. An empty one may be a pass that's being rewritten.
-fn is_settled(reading: Reading) -> Bool { reading is not :unreadable("busy") | :empty }
+// All that a reload waits for. `waited` is the time since it asked for this new file.
+fn is_worth_waiting_for(reading: Reading, waited: Duration) -> Bool {
+  match reading {
+    :unread => waited < max_wait
+
+    // The next read may do better. An empty file may be a pass that's being rewritten.
+    :empty | :hung | :given_up => waited < readers.read_limit
+    :written(_, _) | :missing | :unreadable(_) => false
+  }
+}
 
 // Takes up the config that was read since the last scan, if there is one.
 pub fn begin(edit machine: Host, edit pending: Pending?) {
@@ -122,10 +127,9 @@ pub fn advance(edit machine: Host, edit pending: Pending?, found: Findings, now:
   // still unread gets eight.
   claim if old pending is some(before) {
     (pending is none) == every name, asked in before.added {
-      found.at - asked >= (if found.unread.has(name) { 8s } else { 2s })
-        or (found.readings.get(name) is some(answer)
-          and answer != :empty
-          and answer != :unreadable("busy"))
+      found.readings.get(name) is some(answer)
+        and (found.at - asked >= (if answer is :unread { 8s } else { 2s })
+          or answer is not :unread | :empty | :hung | :given_up)
     }
   }
 

@@ -11,11 +11,15 @@ pub type Outcome =
   | malformed
   | several(failure: Text?)  // more than one result, with the message if the first line is a fail
 
+// What's known of a file. A reply calls each of the last three `unreadable busy`.
 pub type Reading =
   | written(outcome: Outcome, modified: Moment)
   | empty  // as it is for a moment during `echo pass > FILE`
   | missing
   | unreadable(cause: Text)
+  | given_up  // `io` reached its own time limit, or found the file in use.
+  | hung      // The readers saw its read take too long.
+  | unread    // Its first read has neither ended nor hung.
 
 pub fn read(path: Path) -> Reading {
   claim before io.open(opened) { opened == path }
@@ -29,6 +33,9 @@ pub fn read(path: Path) -> Reading {
   // An empty file keeps the last result, so a file that says `fail` must never be taken for one.
   claim (result is :empty) == (io.File.read_at returned 0)
 
+  // A read that ends always has something to report.
+  claim result is not :hung | :unread
+
   // The result is what the start of the file says.
   claim if result is :written(outcome, _) {
     any io.File.read_at(_, at, bytes) returned size {
@@ -40,7 +47,11 @@ pub fn read(path: Path) -> Reading {
   }
 
   read_file(path) catch e {
-    if e.reason is :missing { :missing } else { :unreadable(e.reason.name) }
+    match e.reason {
+      :missing => :missing
+      :busy => :given_up
+      else => :unreadable(e.reason.name)
+    }
   }
 }
 
