@@ -8,18 +8,12 @@ import cores
 import tasks
 import ./awake { AwakeTime }
 import ./check { Name }
+import ./pacing { Pacer }
 import ./result_file { Reading }
 
 // A file that takes this long to read is hung, until a later read ends in time. While a read
 // has time left, the last reading stands.
 pub const read_limit = 2s
-
-// How long a read has before the next one starts. Starting all at once could use up descriptors.
-const head_start = 1ms
-
-// If no read ends in two head starts, the files are probably hanging, and this many share the next.
-// Otherwise 2,000 of them would hold up the rest for seconds. One head start can be lost to a scan.
-const batch_size = 32
 
 const asked = tasks.Notify.new()
 const delivered = tasks.Notify.new()
@@ -76,7 +70,7 @@ pub fn findings() -> Findings {
 }
 
 fn wait_for_turn(lane: Lane) -> tasks.Next<Name> {
-  _ = delivered.wait_until(head_start, () => Desk.is_clear(lane))
+  _ = delivered.wait_until(pacing.head_start, () => Desk.is_clear(lane))
   asked.wait_for_item(() => Desk.start_next(lane, awake.now()))
 }
 
@@ -119,11 +113,7 @@ fn Slot.reading(self, now: AwakeTime) -> Reading {
 }
 
 // One lane's reads.
-data Turns {
-  queue: Deque<Name> = Deque(),
-  newest: Name? = none,  // the read that started last, if it's still under way
-  unanswered: Int = 0,   // how many have started since one last ended
-}
+data Turns { queue: Deque<Name> = Deque(), pacer: Pacer = Pacer() }
 
 fn Turns.hurry(edit self, urgent: Set<Name>) {
   claim every name in old @queue { @queue.has(name) }
@@ -282,15 +272,9 @@ fn Slots.start_next(edit self, lane: Lane, now: AwakeTime) -> Name? {
       and @by_name.get(name) == Slot { ..before, progress: :under_way(now) }
   }
 
-  // Starting a read changes no reading.
-  claim every name: Text {
-    @by_name.get(name)?.latest == (old @by_name).get(name)?.latest
-  }
-
   name = try @turns(lane).queue.pop_front()
   @by_name[name].progress = :under_way(now)
-  @turns(lane).newest = name
-  @turns(lane).unanswered += 1
+  @turns(lane).pacer.note_start(name)
   name
 }
 
@@ -324,8 +308,7 @@ fn Slots.deliver(edit self, name: Name, take reading: Reading, now: AwakeTime) {
   // What a hung read found may have been replaced long ago.
   latest: Reading = if ended.is_hung(now) { :hung } else { reading }
   @by_name[name] = Slot { lane, latest }
-  if @turns(lane).newest == name { @turns(lane).newest = none }
-  @turns(lane).unanswered = 0
+  @turns(lane).pacer.note_end(name)
   @awaited.swap_remove(name)
   delivered.wake_all()
   if @awaited.is_empty() { completed.wake_all() }
@@ -333,9 +316,7 @@ fn Slots.deliver(edit self, name: Name, take reading: Reading, now: AwakeTime) {
 
 // The optional lane also gives way to the required one, since two reads at once cost more.
 fn Slots.is_clear(self, lane: Lane) -> Bool {
-  turns = @turns(lane)
-  is_in_batch = turns.unanswered > 2 and turns.unanswered % batch_size != 0
-  (turns.newest is none or is_in_batch) and (lane is :required or @required.queue.is_empty())
+  @turns(lane).pacer.is_clear() and (lane is :required or @required.queue.is_empty())
 }
 
 fn Slots.is_complete(self) -> Bool { @awaited.is_empty() }
