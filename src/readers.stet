@@ -1,14 +1,12 @@
 // Reads the result files, apart from the task that answers probes. They're read in turn, but a slow
 // read is left to finish by itself, so a file that hangs holds up no other. A file isn't read again
 // until its last read has ended, so one that hangs for good ties up just one thread.
-//
-// Required and optional files have a lane each, with its own queue and its own readers, so that no
-// number of optional files can keep a required one waiting.
 import cores
 import tasks
 import ./awake { AwakeTime }
 import ./check { Name }
-import ./pacing { Pacer }
+import ./lanes { Lane, Lanes }
+import ./pacing
 import ./result_file { Reading }
 
 // A file that takes this long to read is hung, until a later read ends in time. While a read
@@ -99,7 +97,6 @@ fn read_one(folder: Path, name: Name) {
 
 fn file_of(folder: Path, name: Name) -> Path { "{folder}/{name}" }
 
-type Lane = required | optional
 type Progress = idle | queued | under_way(since: AwakeTime)
 
 data Slot { lane: Lane, latest: Reading = :unread, progress: Progress = :idle }
@@ -112,22 +109,9 @@ fn Slot.reading(self, now: AwakeTime) -> Reading {
   if @is_hung(now) { :hung } else { @latest }
 }
 
-// One lane's reads.
-data Turns { queue: Deque<Name> = Deque(), pacer: Pacer = Pacer() }
-
-fn Turns.hurry(edit self, urgent: Set<Name>) {
-  claim every name in old @queue { @queue.has(name) }
-
-  var waiting = @queue.map(name => copy name)
-  waiting.sort_by(name => not urgent.has(name))
-  @queue = Deque()
-  for name in waiting { @queue.push_back(name) }
-}
-
 pub type Slots {
   by_name: Map<Name, Slot>,
-  required: Turns = Turns {},
-  optional: Turns = Turns {},
+  lanes: Lanes = Lanes(),
   awaited: Set<Text> = Set(),  // the reads that this round asked for, and hasn't had yet
 
   // When each read began that's still under way, though its check was dropped meanwhile.
@@ -135,7 +119,7 @@ pub type Slots {
 }
   // A file that's marked as waiting really is in its lane's queue.
   claim every name, slot in @by_name {
-    if slot.progress is :queued { @turns(slot.lane).queue.has(name) }
+    if slot.progress is :queued { @lanes.has(slot.lane, name) }
   }
 
 pub fn Slots.new(required: [Name], optional: [Name]) -> Slots {
@@ -179,47 +163,18 @@ fn Slots.assign(edit self, required: [Name], optional: [Name]) {
   }
 
   prove every name, slot in by_name { slot == @carry_over(name, slot.lane) }
-  prove every name, slot in by_name {
-    if slot.progress is :queued { @required.queue.has(name) or @optional.queue.has(name) }
+  var regrouped = Lanes()
+  for name in @lanes.waiting() {
+    if by_name.get(name) is some(slot) { regrouped.push(slot.lane, name) }
   }
 
-  self = Slots {
-    required: @requeued(by_name, :required),
-    optional: @requeued(by_name, :optional),
-    by_name,
-    abandoned,
-  }
+  self = Slots { by_name, lanes: regrouped, abandoned }
 }
 
 fn Slots.carry_over(self, name: Name, lane: Lane) -> Slot {
   if @by_name.get(name) is some(kept) { return Slot { ..kept, lane } }
   since = @abandoned.get(name) else return Slot { lane }
   Slot { lane, progress: :under_way(since) }
-}
-
-// The waiting files that `by_name` puts in this lane, in the order that they had.
-fn Slots.requeued(self, by_name: Map<Name, Slot>, lane: Lane) -> Turns {
-  claim every name: Name {
-    result.queue.has(name)
-      == (by_name.get(name)?.lane == lane
-        and (@required.queue.has(name) or @optional.queue.has(name)))
-  }
-
-  waiting = @required.queue.map(name => copy name) + @optional.queue.map(name => copy name)
-  var queue = Deque<Name>()
-  for at, name in waiting {
-    invariant every other: Name {
-      queue.has(other) == (by_name.get(other)?.lane == lane and waiting[..at].has(other))
-    }
-
-    if by_name.get(name)?.lane == lane { queue.push_back(name) }
-  }
-
-  Turns { queue }
-}
-
-fn Slots.turns(self, lane: Lane) -> edit Turns {
-  if lane is :required { @required } else { @optional }
 }
 
 fn Slots.ask(edit self) {
@@ -237,13 +192,12 @@ fn Slots.ask(edit self) {
   @awaited.clear()
   for name, edit slot in @by_name {
     invariant every other, each in @by_name {
-      if each.progress is :queued { @turns(each.lane).queue.has(other) }
+      if each.progress is :queued { @lanes.has(each.lane, other) }
     }
 
     if slot.progress is :idle {
       slot.progress = :queued
-      edit turns = if slot.lane is :required { @required } else { @optional }
-      turns.queue.push_back(name)
+      @lanes.push(slot.lane, name)
       @awaited.add(name)
     }
   }
@@ -251,17 +205,15 @@ fn Slots.ask(edit self) {
   asked.wake_all()
 }
 
-// Puts these files at the front of their lanes, if they're waiting.
 fn Slots.hurry(edit self, urgent: Set<Name>) {
   claim identical(@by_name, old @by_name)
 
-  @required.hurry(urgent)
-  @optional.hurry(urgent)
+  @lanes.hurry(urgent)
 }
 
 fn Slots.start_next(edit self, lane: Lane, now: AwakeTime) -> Name? {
   // The first file in the lane's queue is next, and no other is marked as under way.
-  claim result == (old self).turns(lane).queue.first()
+  claim result == (old @lanes).first(lane)
   claim every name: Text {
     if result != name { @by_name.get(name) == (old @by_name).get(name) }
   }
@@ -272,9 +224,8 @@ fn Slots.start_next(edit self, lane: Lane, now: AwakeTime) -> Name? {
       and @by_name.get(name) == Slot { ..before, progress: :under_way(now) }
   }
 
-  name = try @turns(lane).queue.pop_front()
+  name = try @lanes.start_next(lane)
   @by_name[name].progress = :under_way(now)
-  @turns(lane).pacer.note_start(name)
   name
 }
 
@@ -308,16 +259,13 @@ fn Slots.deliver(edit self, name: Name, take reading: Reading, now: AwakeTime) {
   // What a hung read found may have been replaced long ago.
   latest: Reading = if ended.is_hung(now) { :hung } else { reading }
   @by_name[name] = Slot { lane, latest }
-  @turns(lane).pacer.note_end(name)
+  @lanes.note_end(lane, name)
   @awaited.swap_remove(name)
   delivered.wake_all()
   if @awaited.is_empty() { completed.wake_all() }
 }
 
-// The optional lane also gives way to the required one, since two reads at once cost more.
-fn Slots.is_clear(self, lane: Lane) -> Bool {
-  @turns(lane).pacer.is_clear() and (lane is :required or @required.queue.is_empty())
-}
+fn Slots.is_clear(self, lane: Lane) -> Bool { @lanes.is_clear(lane) }
 
 fn Slots.is_complete(self) -> Bool { @awaited.is_empty() }
 
