@@ -43,7 +43,7 @@ fn main() {
   socket = net.listen_udp(address.host, address.port)
   port = net.LocalPort.of_socket(socket) else Int(address.port)  // 0 means any free one.
   Console.line("listening on {address.line_with_port(port)}")
-  with Desk = readers.Slots(machine.required_names(), machine.optional_names()),
+  with Desk = readers.Dispatcher(machine.required_names(), machine.optional_names()),
       Inbox = reload.Mailbox {},
       AwakeClock = awake.Stopwatch() {
     tasks.cancel_when(

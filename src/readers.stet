@@ -8,16 +8,13 @@ import ./check { Name }
 import ./lanes { Lane, Lanes }
 import ./pacing
 import ./result_file { Reading }
-
-// A file that takes this long to read is hung, until a later read ends in time. While a read
-// has time left, the last reading stands.
-pub const read_limit = 2s
+import ./slots { Findings, Slot, Slots, read_limit }
 
 const asked = tasks.Notify.new()
 const delivered = tasks.Notify.new()
 const completed = tasks.Notify.new()
 
-pub shared port Desk = Slots {
+pub shared port Desk = Dispatcher {
   assign,
   ask,
   hurry,
@@ -53,12 +50,6 @@ pub fn read_all(patience: Duration, urgent: Set<Name> = Set()) {
     left = deadline - awake.now()
     if left <= 0s or completed.wait_until(min(left, awake.tick), () => Desk.is_complete()) { break }
   }
-}
-
-pub data Findings {
-  at: AwakeTime,
-  readings: Map<Text, Reading>,
-  has_more: Bool,  // whether a read is waiting, or is under way and has time left
 }
 
 pub fn findings() -> Findings {
@@ -97,192 +88,118 @@ fn read_one(folder: Path, name: Name) {
 
 fn file_of(folder: Path, name: Name) -> Path { "{folder}/{name}" }
 
-type Progress = idle | queued | under_way(since: AwakeTime)
-
-data Slot { lane: Lane, latest: Reading = :unread, progress: Progress = :idle }
-
-fn Slot.is_hung(self, now: AwakeTime) -> Bool {
-  @progress is :under_way(since) and now - since >= read_limit
-}
-
-fn Slot.reading(self, now: AwakeTime) -> Reading {
-  if @is_hung(now) { :hung } else { @latest }
-}
-
-pub type Slots {
-  by_name: Map<Name, Slot>,
+// Hands out the reads. It's all that the readers share with the task that answers probes.
+pub type Dispatcher {
+  slots: Slots,
   lanes: Lanes = Lanes(),
-  awaited: Set<Text> = Set(),  // the reads that this round asked for, and hasn't had yet
-
-  // When each read began that's still under way, though its check was dropped meanwhile.
-  abandoned: Map<Name, AwakeTime> = Map(),
+  awaited: Set<Name> = Set(),  // the reads that this round asked for, and hasn't had yet
 }
   // A file that's marked as waiting really is in its lane's queue.
-  claim every name, slot in @by_name {
+  claim every name, slot in @slots.by_name {
     if slot.progress is :queued { @lanes.has(slot.lane, name) }
   }
 
-pub fn Slots.new(required: [Name], optional: [Name]) -> Slots {
-  // Every check has a slot, and a required one is never in the optional lane.
-  claim every name in required { result.by_name.get(name) == Slot { lane: :required } }
-  claim every name in optional { result.by_name.get(name)?.progress == :idle }
-  claim every name, slot in result.by_name {
-    required.has(name) or (optional.has(name) and slot == Slot { lane: :optional })
-  }
+pub fn Dispatcher.new(required: [Name], optional: [Name]) -> Dispatcher {
+  claim result.slots == Slots(required, optional)
 
-  var by_name = Map<Name, Slot>()
-  for name in optional { by_name[name] = Slot { lane: :optional } }
-  for name in required { by_name[name] = Slot { lane: :required } }
-  Slots { by_name }
+  Dispatcher { slots: Slots(required, optional) }
 }
 
 // Changes which files are read. The next `ask` wakes the readers.
-fn Slots.assign(edit self, required: [Name], optional: [Name]) {
-  // Just these files have slots, and a required one is never in the optional lane.
-  claim every name: Name {
-    @by_name.has(name) == (required.has(name) or optional.has(name))
-  }
+fn Dispatcher.assign(edit self, required: [Name], optional: [Name]) {
+  claim @slots == (old @slots).reassigned(required, optional)
 
-  claim every name, slot in @by_name { (slot.lane is :required) == required.has(name) }
-
-  // A file that stays keeps its reading, and any read that's waiting or under way. A new one is
-  // unread.
-  claim every name, slot in @by_name {
-    if (old @by_name).get(name) is some(before) {
-      slot == Slot { ..before, lane: slot.lane }
-    } else {
-      slot.latest is :unread
-    }
-  }
-
-  fresh = Slots(required, optional).by_name
-  var by_name = Map<Name, Slot>(), abandoned = @abandoned
-  for name, slot in fresh { by_name[name] = @carry_over(name, slot.lane) }
-  for name, slot in @by_name {
-    if slot.progress is :under_way(since) and not fresh.has(name) { abandoned[name] = since }
-  }
-
-  prove every name, slot in by_name { slot == @carry_over(name, slot.lane) }
+  next = @slots.reassigned(required, optional)
   var regrouped = Lanes()
   for name in @lanes.waiting() {
-    if by_name.get(name) is some(slot) { regrouped.push(slot.lane, name) }
+    if next.by_name.get(name) is some(slot) { regrouped.push(slot.lane, name) }
   }
 
-  self = Slots { by_name, lanes: regrouped, abandoned }
+  self = Dispatcher { slots: next, lanes: regrouped }
 }
 
-fn Slots.carry_over(self, name: Name, lane: Lane) -> Slot {
-  if @by_name.get(name) is some(kept) { return Slot { ..kept, lane } }
-  since = @abandoned.get(name) else return Slot { lane }
-  Slot { lane, progress: :under_way(since) }
-}
-
-fn Slots.ask(edit self) {
+fn Dispatcher.ask(edit self) {
   // A new read is asked for of every file that has none waiting or under way, whatever it held.
-  claim every name, before in old @by_name {
-    @by_name.get(name)
+  claim every name, before in old @slots.by_name {
+    @slots.by_name.get(name)
       == if before.progress is :idle { Slot { ..before, progress: :queued } } else { before }
   }
 
   // Asking changes no reading.
   claim every name: Text {
-    @by_name.get(name)?.latest == (old @by_name).get(name)?.latest
+    @slots.by_name.get(name)?.latest == (old @slots).by_name.get(name)?.latest
   }
 
   @awaited.clear()
-  for name, edit slot in @by_name {
-    invariant every other, each in @by_name {
-      if each.progress is :queued { @lanes.has(each.lane, other) }
-    }
-
-    if slot.progress is :idle {
-      slot.progress = :queued
-      @lanes.push(slot.lane, name)
-      @awaited.add(name)
-    }
+  for (name, lane) in @slots.queue_idle() {
+    @lanes.push(lane, name)
+    @awaited.add(name)
   }
 
   asked.wake_all()
 }
 
-fn Slots.hurry(edit self, urgent: Set<Name>) {
-  claim identical(@by_name, old @by_name)
+fn Dispatcher.hurry(edit self, urgent: Set<Name>) {
+  claim identical(@slots, old @slots)
 
   @lanes.hurry(urgent)
 }
 
-fn Slots.start_next(edit self, lane: Lane, now: AwakeTime) -> Name? {
+fn Dispatcher.start_next(edit self, lane: Lane, now: AwakeTime) -> Name? {
   // The first file in the lane's queue is next, and no other is marked as under way.
   claim result == (old @lanes).first(lane)
   claim every name: Text {
-    if result != name { @by_name.get(name) == (old @by_name).get(name) }
+    if result != name { @slots.by_name.get(name) == (old @slots).by_name.get(name) }
   }
 
   // Its time starts now.
   claim if result is some(name) {
-    (old @by_name).get(name) is some(before)
-      and @by_name.get(name) == Slot { ..before, progress: :under_way(now) }
+    (old @slots).by_name.get(name) is some(before)
+      and @slots.by_name.get(name) == Slot { ..before, progress: :under_way(now) }
   }
 
   name = try @lanes.start_next(lane)
-  @by_name[name].progress = :under_way(now)
+  @slots.start(name, now)
   name
 }
 
-fn Slots.deliver(edit self, name: Name, take reading: Reading, now: AwakeTime) {
+fn Dispatcher.deliver(edit self, name: Name, take reading: Reading, now: AwakeTime) {
+  spec before = (old @slots).by_name.get(name)
+  spec is_late = before?.progress is some(:under_way(since)) and now - since >= 2s
+
   // A reading that's in time is kept under its own name, and no other. A dropped check's is thrown
   // away.
-  claim if (old @by_name).get(name) is some(before) {
-    @by_name.get(name) is some(slot)
-      and slot.progress is :idle
-      and (slot.latest == reading or (before.progress is :under_way(since) and now - since >= 2s))
+  claim if before is none {
+    not @slots.by_name.has(name)
   } else {
-    not @by_name.has(name)
+    @slots.by_name.get(name) is some(slot)
+      and slot.progress is :idle
+      and (slot.latest == reading or is_late)
   }
 
   // Nothing that a scan is told comes from a read that took 2 s.
   claim every later: AwakeTime {
-    if (old @by_name).get(name)?.progress is some(:under_way(since)) and now - since >= 2s {
-      @by_name.get(name)?.reading(later) == :hung
-    }
+    if is_late { @slots.by_name.get(name)?.reading(later) == :hung }
   }
 
-  claim not @abandoned.has(name)
+  claim not @slots.abandoned.has(name)
   claim every other: Text {
-    other == name or @by_name.get(other) == (old @by_name).get(other)
+    other == name or @slots.by_name.get(other) == (old @slots).by_name.get(other)
   }
 
-  @abandoned.swap_remove(name)
-  ended = @by_name.get(name) else return
-  lane = ended.lane
-
-  // What a hung read found may have been replaced long ago.
-  latest: Reading = if ended.is_hung(now) { :hung } else { reading }
-  @by_name[name] = Slot { lane, latest }
+  lane = @slots.finish(name, reading, now) else return
   @lanes.note_end(lane, name)
   @awaited.swap_remove(name)
   delivered.wake_all()
   if @awaited.is_empty() { completed.wake_all() }
 }
 
-fn Slots.is_clear(self, lane: Lane) -> Bool { @lanes.is_clear(lane) }
+fn Dispatcher.is_clear(self, lane: Lane) -> Bool { @lanes.is_clear(lane) }
 
-fn Slots.is_complete(self) -> Bool { @awaited.is_empty() }
+fn Dispatcher.is_complete(self) -> Bool { @awaited.is_empty() }
 
-fn Slots.findings(self, now: AwakeTime) -> Findings {
-  claim every name: Text {
-    result.readings.get(name) == @by_name.get(name)?.reading(now)
-  }
+fn Dispatcher.findings(self, now: AwakeTime) -> Findings {
+  claim result == @slots.findings(now)
 
-  // A new file is unread until a read of it has ended, or has itself taken 2 s. Waiting for its
-  // turn uses up none of that.
-  claim every name, slot in @by_name {
-    (result.readings.get(name) == :unread)
-      == (slot.latest is :unread and not (slot.progress is :under_way(since) and now - since >= 2s))
-  }
-
-  var readings = Map<Text, Reading>()
-  for name, slot in @by_name { readings[name] = slot.reading(now) }
-  has_more = @by_name.any((_, slot) => slot.progress is not :idle and not slot.is_hung(now))
-  Findings { at: now, readings, has_more }
+  @slots.findings(now)
 }

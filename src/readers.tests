@@ -1,71 +1,71 @@
 const start = 1h
 
 // Starts every read that's waiting in the lane, and returns the names in order.
-fn Slots.start_all(edit self, lane: Lane) -> Text {
+fn Dispatcher.start_all(edit self, lane: Lane) -> Text {
   var names = List<Text>()
   while @start_next(lane, start) is some(name) { names.push(name) }
   names.join(" ")
 }
 
 test "a waiting file keeps its turn in its new lane, unless it's dropped" {
-  var slots = Slots(["a", "b", "c"], ["x", "y", "z"])
-  slots.ask()
-  slots.assign(["z", "x", "a"], ["b"])
-  expect slots.start_all(:required) == "a x z"
-  expect slots.start_all(:optional) == "b"
+  var desk = Dispatcher(["a", "b", "c"], ["x", "y", "z"])
+  desk.ask()
+  desk.assign(["z", "x", "a"], ["b"])
+  expect desk.start_all(:required) == "a x z"
+  expect desk.start_all(:optional) == "b"
 }
 
 test "a file that moves keeps its reading, and one that's dropped and added again doesn't" {
-  var slots = Slots(["a", "b"], [])
-  slots.ask()
-  expect slots.start_all(:required) == "a b"
-  slots.deliver("a", :missing, start)
-  slots.assign([], ["a"])
-  slots.deliver("b", :missing, start)
-  expect slots.findings(start).readings.keys() == ["a"]
+  var desk = Dispatcher(["a", "b"], [])
+  desk.ask()
+  expect desk.start_all(:required) == "a b"
+  desk.deliver("a", :missing, start)
+  desk.assign([], ["a"])
+  desk.deliver("b", :missing, start)
+  expect desk.findings(start).readings.keys() == ["a"]
 
-  slots.assign(["b"], ["a"])
-  expect slots.findings(start).readings.values() == [:missing, :unread]
-  slots.ask()
-  expect slots.start_all(:required) == "b"
+  desk.assign(["b"], ["a"])
+  expect desk.findings(start).readings.values() == [:missing, :unread]
+  desk.ask()
+  expect desk.start_all(:required) == "b"
 }
 
 test "a file that hangs has one read, however often it's dropped and added" {
-  var slots = Slots([], ["x"])
-  slots.ask()
-  expect slots.start_all(:optional) == "x"
+  var desk = Dispatcher([], ["x"])
+  desk.ask()
+  expect desk.start_all(:optional) == "x"
   for _ in 0..3 {
-    slots.assign([], [])
-    slots.assign(["x"], [])
-    slots.ask()
-    expect slots.start_all(:required) == ""
+    desk.assign([], [])
+    desk.assign(["x"], [])
+    desk.ask()
+    expect desk.start_all(:required) == ""
   }
 
-  slots.deliver("x", :missing, start)
-  slots.ask()
-  expect slots.start_all(:required) == "x"
+  desk.deliver("x", :missing, start)
+  desk.ask()
+  expect desk.start_all(:required) == "x"
 }
 
 test "a read's 2 s count from its start, even if its check is moved, or dropped and added again" {
-  var slots = Slots([], ["x"])
-  slots.ask()
-  expect slots.start_all(:optional) == "x"
-  if each(true, false) { slots.assign([], []) }
-  slots.assign(["x"], [])
+  var desk = Dispatcher([], ["x"])
+  desk.ask()
+  expect desk.start_all(:optional) == "x"
+  if each(true, false) { desk.assign([], []) }
+  desk.assign(["x"], [])
   (taken, due): (Duration, Reading) = each((1999ms, :missing), (2s, :hung))
-  slots.deliver("x", :missing, start + taken)
-  expect slots.findings(start + taken).readings["x"] == due
+  desk.deliver("x", :missing, start + taken)
+  expect desk.findings(start + taken).readings["x"] == due
 }
 
 test "reads start one at a time while any ends, and in batches while none does" {
-  var slots = Slots(List.filled_by(100, at => Name("r{at}")), [])
-  slots.ask()
+  var desk = Dispatcher(List.filled_by(100, at => Name("r{at}")), [])
+  desk.ask()
   var batches = List<Int>()
   for turn in 0..7 {
-    if turn == 4 { slots.deliver("r0", :missing, start) }
+    if turn == 4 { desk.deliver("r0", :missing, start) }
     var started = 0
-    while (started == 0 or slots.is_clear(:required))
-        and slots.start_next(:required, start) is not none {
+    while (started == 0 or desk.is_clear(:required))
+        and desk.start_next(:required, start) is not none {
       started += 1
     }
 
@@ -76,12 +76,12 @@ test "reads start one at a time while any ends, and in batches while none does" 
 }
 
 test "urgent files go ahead of the others in their lane, even those from an earlier round" {
-  var slots = Slots(["a", "b", "c", "d"], ["x", "y"])
-  slots.ask()
-  expect slots.start_next(:required, start) == "a"
-  slots.deliver("a", :missing, start)
-  slots.ask()
-  slots.hurry(Set.of<Name>(["a", "d", "y", "gone"]))
-  expect slots.start_all(:required) == "d a b c"
-  expect slots.start_all(:optional) == "y x"
+  var desk = Dispatcher(["a", "b", "c", "d"], ["x", "y"])
+  desk.ask()
+  expect desk.start_next(:required, start) == "a"
+  desk.deliver("a", :missing, start)
+  desk.ask()
+  desk.hurry(Set.of<Name>(["a", "d", "y", "gone"]))
+  expect desk.start_all(:required) == "d a b c"
+  expect desk.start_all(:optional) == "y x"
 }

@@ -8,8 +8,9 @@ import ./awake { AwakeTime }
 import ./check { Name, Now }
 import ./config
 import ./host { Host }
-import ./readers { Desk, Findings }
+import ./readers { Desk }
 import ./result_file { Reading }
+import ./slots { Findings }
 
 // The longest wait for a file that others keep from a reader. It leaves room for the rest of a
 // reload within ten seconds.
@@ -89,7 +90,7 @@ fn is_worth_waiting_for(reading: Reading, waited: Duration) -> Bool {
     :unread => waited < max_wait
 
     // The next read may do better. An empty file may be a pass that's being rewritten.
-    :empty | :hung | :given_up => waited < readers.read_limit
+    :empty | :hung | :given_up => waited < slots.read_limit
     :written(_, _) | :missing | :unreadable(_) => false
   }
 }

@@ -12,6 +12,7 @@ import ./readers
 import ./reason
 import ./reload { Pending }
 import ./reply
+import ./slots
 
 const round_interval = 250ms
 const max_scan_wait = 50ms  // A slow file delays a probe by no more than this.
@@ -45,7 +46,7 @@ pub fn serve(socket: net.Socket, edit machine: Host) {
   }
 
   // Until each file has been read once, there's no last reading for a scan to fall back on.
-  readers.read_all(readers.read_limit)
+  readers.read_all(slots.read_limit)
 
   var next_round = read_clocks(), next_scan = next_round.steady, datagram = List<u8>()
   var logged: Verdict? = none
