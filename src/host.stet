@@ -79,7 +79,7 @@ spec fn is_updated(before: Check, after: Check, readings: Map<Text, Reading>, no
     and (not before.deserves_pass(own, now) or after.is_fresh_pass(now.steady))
 }
 
-// Takes in one scan of the result files, which ended at `now`.
+// Takes in one scan, which is what the readers had found by `now`.
 pub fn Host.record(edit self, readings: Map<Text, Reading>, now: Now) {
   // A healthy spell goes on only if the old results lasted until the new ones came.
   claim @recovery

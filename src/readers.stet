@@ -38,13 +38,16 @@ fn run_lane(folder: Path, lane: Lane) {
   )
 }
 
-// Has every file read again, the urgent ones first, and waits for that for no longer than
-// `patience`.
-pub fn read_all(patience: Duration, urgent: Set<Name> = Set()) {
+// Has every file read again, the urgent ones first.
+pub fn ask_for_reads(urgent: Set<Name> = Set()) {
   claim Desk.ask called
 
   Desk.ask()
   Desk.hurry(urgent)
+}
+
+// Waits for the reads that were last asked for, but for no longer than `patience`.
+pub fn wait_for_reads(patience: Duration) {
   deadline = awake.now() + patience
   while not tasks.is_canceled() {
     left = deadline - awake.now()

@@ -1,6 +1,6 @@
 // Changes the config of a running host. A task of its own reads the file at each SIGHUP, since that
-// may hang, and posts what it found. The responder does the rest around its scans, so a reply never
-// sees half a reload.
+// may hang, and posts what it found. The responder begins the reload at its next round, and
+// finishes it at a scan, so a reply never sees half of one.
 import net { Reload }
 import settings
 import tasks
@@ -95,7 +95,7 @@ fn is_worth_waiting_for(reading: Reading, waited: Duration) -> Bool {
   }
 }
 
-// Takes up the config that was read since the last scan, if there is one.
+// Takes up the config that was read since the last round, if there is one.
 pub fn begin(edit machine: Host, edit pending: Pending?) {
   // Nothing of a config takes effect here, and a rejected one leaves none pending.
   claim machine.required == old machine.required and machine.optional == old machine.optional

@@ -1,22 +1,20 @@
-// The server's loop. It starts a round of reads at a steady pace, whether or not anyone asks, and
-// takes in what they found by a scan, or by several if they take a while. In between it answers
-// probes from memory. One task does both, so a reply never sees half a scan.
+// The server's loop. It runs the rounds and the scans that timetable.stet describes, and in between
+// it answers probes from memory. One task does all that, so a reply never sees half a scan.
 import net
 import system
 import tasks
-import ./awake
 import ./check { Name, Now }
 import ./host { Host, Verdict }
 import ./probe
-import ./readers
+import ./readers { Desk }
 import ./reason
 import ./reload { Pending }
 import ./reply
 import ./slots
+import ./timetable { Timetable, round_interval }
 
-const round_interval = 250ms
-const max_scan_wait = 50ms  // A slow file delays a probe by no more than this.
-const max_age_room = 500ms  // A check is due to write by this long before its result expires.
+const max_round_wait = 50ms  // A slow file delays a probe by no more than this.
+const max_age_room = 500ms   // A check is due to write by this long before its result expires.
 const max_datagram_size = 65_535
 
 pub data SocketFailed {}
@@ -45,38 +43,39 @@ pub fn serve(socket: net.Socket, edit machine: Host) {
     after answer returned _ { Udp.receive called }
   }
 
-  // Until each file has been read once, there's no last reading for a scan to fall back on.
-  readers.read_all(slots.read_limit)
+  // Whatever ends a wait, it looks for what's due. Each round that's due asks for reads.
+  claim before Udp.receive {
+    after Udp.receive returned _ { Timetable.due called }
+  }
 
-  var next_round = read_clocks(), next_scan = next_round.steady, datagram = List<u8>()
+  claim before Udp.receive {
+    after Timetable.due returned some(:round_and_scan) { Desk.ask called }
+  }
+
+  // Until each file has been read once, there's no last reading for a scan to fall back on.
+  readers.ask_for_reads()
+  readers.wait_for_reads(slots.read_limit)
+
+  var times = Timetable(read_clocks()), datagram = List<u8>()
   var logged: Verdict? = none
   var pending: Pending? = none
   datagram.reserve(max_datagram_size + 1)
   while not tasks.is_canceled() {
     datagram.clear()
     received = tasks.limit_waits(
-      next_scan - Clock.monotonic(),
+      times.time_to_next_step(Clock.monotonic()),
       () => Udp.receive(socket, edit datagram, max_datagram_size),
     )
 
-    // This comes before the answer, in case the process was paused while it waited. If the whole
-    // machine was suspended, only the wall clock shows that.
-    if Clock.monotonic() >= next_round.steady or Clock.now() >= next_round.wall {
-      reload.begin(edit machine, edit pending)
-      readers.read_all(max_scan_wait, urgent_names(machine, pending, Clock.monotonic()))
-      now = read_clocks()
-      next_round = Now { steady: now.steady + round_interval, wall: now.wall + round_interval }
-      next_scan = now.steady
-    }
-
-    if Clock.monotonic() >= next_scan {
-      has_more = scan(edit machine, edit pending, edit logged)
-      next_scan = next_round.steady
-
-      // Close scans take in each read soon after it ends, and keep the awake clock going.
-      if has_more or pending is not none {
-        next_scan = min(next_scan, Clock.monotonic() + awake.tick)
+    // This comes before the answer, in case the process was paused while it waited.
+    if times.due(read_clocks()) is some(step) {
+      if step is :round_and_scan {
+        run_round(edit machine, edit pending)
+        times.note_round(read_clocks())
       }
+
+      has_more = scan(edit machine, edit pending, edit logged)
+      times.note_scan(Clock.monotonic(), is_waiting: has_more or pending is not none)
     }
 
     match received {
@@ -85,6 +84,13 @@ pub fn serve(socket: net.Socket, edit machine: Host) {
       :closed | :malformed => fail SocketFailed {}
     }
   }
+}
+
+// A reload comes first, so that its new files are among those that are read.
+fn run_round(edit machine: Host, edit pending: Pending?) {
+  reload.begin(edit machine, edit pending)
+  readers.ask_for_reads(urgent_names(machine, pending, Clock.monotonic()))
+  readers.wait_for_reads(max_round_wait)
 }
 
 // The files whose next results mustn't wait for the rest of a round, which may be slow or hang.
@@ -97,7 +103,7 @@ fn urgent_names(machine: Host, pending: Pending?, now: MonotonicTime) -> Set<Nam
   names
 }
 
-// Returns whether there may be more to take in before the next round.
+// Takes in what the readers have found. Returns whether there may be more before the next round.
 fn scan(edit machine: Host, edit pending: Pending?, edit logged: Verdict?) -> Bool {
   // The host takes in each scan once, and so does a config that's pending.
   claim if succeeds {
@@ -116,7 +122,7 @@ fn scan(edit machine: Host, edit pending: Pending?, edit logged: Verdict?) -> Bo
 
   found = readers.findings()
 
-  // The clocks are read last, so that a file written during the scan isn't from the future.
+  // The clocks are read last, so that no file that was just read seems to be from the future.
   now = read_clocks()
 
   // A result may have expired since the last scan, and the new one would hide that lapse.
@@ -165,7 +171,7 @@ fn answer(
   now = Clock.monotonic()
   text = response(datagram, machine, now) else return
 
-  // A prober whose reply is lost asks again, so a full socket mustn't hold up the scans for long.
+  // A prober whose reply is lost asks again, so a full socket mustn't hold up the rounds for long.
   _ = tasks.limit_waits(round_interval, () => Udp.reply(socket, sender, text))
   log_if_changed(machine, now, edit logged)
 }

@@ -156,7 +156,7 @@ test "a pass that was replaced while its read hung doesn't bring the host back" 
   })
 }
 
-// A read may end at any time after the scan that asked for it, as it does behind many other files.
+// A read may end at any time after the round that asked for it, as it does behind many other files.
 test "a result counts within 50 ms of its read's end, whenever that is" (
   delay: u8,
   is_required: Bool,
