@@ -1,18 +1,27 @@
 // A clock that leaves out the responder's pauses, for timing its waits for a file. No read goes on
 // while the process is stopped, so a pause says nothing about the disk.
 //
-// Nothing tells a process that it was stopped. So whoever is timing something has to read this
-// clock every `tick` or so, and a much longer gap is taken for a pause.
+// Nothing tells a process that it was stopped, so a long gap between two looks at this clock is
+// taken for a pause. Whoever waits while something is being timed has to do so by `limit_waits`.
+import tasks
 
 // How long the responder has been running.
 pub type AwakeTime = Duration
 
-pub const tick = 25ms
+const tick = 25ms
 const min_pause = 100ms
 
 pub shared port AwakeClock = Stopwatch { read }
 
 pub fn now() -> AwakeTime { AwakeClock.read(Clock.monotonic()) }
+
+// Like `tasks.limit_waits`, but while `is_timing` it keeps this clock right, by ending the wait
+// within a tick and looking at the clock. Otherwise an idle responder is left to sleep.
+pub inline fn limit_waits<R: Any>(limit: Duration, is_timing: Bool, wait: fn() -> R) -> R {
+  outcome = tasks.limit_waits(if is_timing { min(limit, tick) } else { limit }, wait)
+  if is_timing { _ = now() }
+  outcome
+}
 
 pub type Stopwatch { last_read: MonotonicTime, total: AwakeTime = 0s }
 

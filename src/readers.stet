@@ -51,7 +51,13 @@ pub fn wait_for_reads(patience: Duration) {
   deadline = awake.now() + patience
   while not tasks.is_canceled() {
     left = deadline - awake.now()
-    if left <= 0s or completed.wait_until(min(left, awake.tick), () => Desk.is_complete()) { break }
+    if left <= 0s { return }
+    is_complete = awake.limit_waits(
+      left,
+      is_timing: true,
+      () => completed.wait_until(forever, () => Desk.is_complete()),
+    )
+    if is_complete { return }
   }
 }
 

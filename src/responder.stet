@@ -3,6 +3,7 @@
 import net
 import system
 import tasks
+import ./awake
 import ./check { Name, Now }
 import ./host { Host, Verdict }
 import ./probe
@@ -62,8 +63,9 @@ pub fn serve(socket: net.Socket, edit machine: Host) {
   datagram.reserve(max_datagram_size + 1)
   while not tasks.is_canceled() {
     datagram.clear()
-    received = tasks.limit_waits(
+    received = awake.limit_waits(
       times.time_to_next_step(Clock.monotonic()),
+      is_timing: times.is_waiting(),
       () => Udp.receive(socket, edit datagram, max_datagram_size),
     )
 
