@@ -1,8 +1,6 @@
-// One check's latest result, and whether it counts as passing.
-import ./result_file { Outcome, Reading }
-
-// How far ahead of the wall clock a file's time may be, as it is after a small correction.
-const max_skew = 1s
+// One check, and whether it counts as passing. aging.stet has how its result ages.
+import ./aging { Latest, Now }
+import ./result_file { Reading }
 
 pub const name_bytes =
   ascii_set_where(c => c is 'a'..='z' | 'A'..='Z' | '0'..='9' | '_' | '-' | '.')
@@ -14,37 +12,6 @@ pub type Name = Text
 fn is_name(text: Str) -> Bool {
   1 <= text.size <= 64 and text[0].is_letter() and text.bytes.all(byte => name_bytes.has(byte))
 }
-
-// Both clocks, read together.
-pub data Now { steady: MonotonicTime, wall: Moment }
-
-// A file's time, and its age at the last scan. From then on it ages by the steady clock, so
-// that setting the wall clock back doesn't revive an old result. The age is none for a file from
-// the future.
-pub data Stamp { modified: Moment, seen: Now, age_when_seen: Duration? }
-
-pub fn Stamp.age(self, now: MonotonicTime) -> Duration? {
-  (try @age_when_seen) + (now - @seen.steady)
-}
-
-fn Stamp.new(modified: Moment, now: Now) -> Stamp {
-  age = now.wall - modified
-  Stamp { modified, seen: now, age_when_seen: if age < -max_skew { none } else { max(age, 0s) } }
-}
-
-// The clock that has moved further wins, since the steady one stops while a machine is suspended.
-fn Stamp.aged_to(self, now: Now) -> Stamp {
-  elapsed = max(now.steady - @seen.steady, now.wall - @seen.wall)
-  age_when_seen = @age_when_seen.map(age => max(age + elapsed, now.wall - @modified))
-  Stamp { modified: @modified, seen: now, age_when_seen }
-}
-
-// How much further the wall clock has moved than the steady one, since the last scan.
-fn Stamp.suspended_for(self, now: Now) -> Duration {
-  max((now.wall - @seen.wall) - (now.steady - @seen.steady), 0s)
-}
-
-pub type Latest = found(Outcome) | empty | missing | unreadable(cause: Text)
 
 pub type Problem =
   | failed(message: Text)
@@ -59,45 +26,44 @@ pub type Check {
   pub readonly name: Name,
   pub readonly max_age: Duration,
   pub readonly grace: Duration,  // for the next time that it stops passing
-  pub readonly latest: Latest = :missing,
-  pub readonly stamp: Stamp? = none,  // This outlasts the file, in case the same one comes back.
+  pub readonly latest: Latest = Latest {},
   pub readonly grace_end: MonotonicTime? = none,
 }
   // A pass ends a grace, and so does a file with more than one result.
   claim if @grace_end is not none {
-    @stamp is some(stamp)
-      and @latest is not :found(:several(_))
-      and not (@latest is :found(:passed) and stamp.age_when_seen is not none)
+    @latest.stamp is some(stamp)
+      and @latest.contents is not :found(:several(_))
+      and not (@latest.contents is :found(:passed) and stamp.age_when_seen is not none)
   }
 
 pub fn Check.new(take name: Name, max_age: Duration, grace: Duration = 0s) -> Check {
-  claim result.name == name and result.max_age == max_age and result.latest is :missing
+  claim result.name == name and result.max_age == max_age and result.latest.contents is :missing
   claim result.grace == grace and result.grace_end is none
 
   Check { name, max_age, grace }
 }
 
 pub spec fn Check.is_fresh_pass(self, now: MonotonicTime) -> Bool {
-  @latest is :found(:passed)
-    and @stamp is some(stamp)
+  @latest.contents is :found(:passed)
+    and @latest.stamp is some(stamp)
     and stamp.age(now) is some(age)
     and age <= @max_age
 }
 
 // Just one problem describes a check that isn't passing. Its age comes before what its file says.
 pub spec fn Check.has_problem(self, problem: Problem, now: MonotonicTime) -> Bool {
-  age = @stamp?.age(now)
+  age = @latest.age(now)
   is_fresh = age is some(known) and known <= @max_age
   match problem {
     :failed(message) => is_fresh
-      and @latest is :found(:failed(written) | :several(some(written)))
+      and @latest.contents is :found(:failed(written) | :several(some(written)))
       and message == written
-    :malformed => is_fresh and @latest is :found(:malformed | :several(none))
-    :stale(stated) => @latest is :found(_) and age == stated and stated > @max_age
-    :future => @latest is :found(_) and age is none
-    :empty => @latest is :empty
-    :missing => @latest is :missing
-    :unreadable(cause) => @latest is :unreadable(met) and cause == met
+    :malformed => is_fresh and @latest.contents is :found(:malformed | :several(none))
+    :stale(stated) => @latest.contents is :found(_) and age == stated and stated > @max_age
+    :future => @latest.contents is :found(_) and age is none
+    :empty => @latest.contents is :empty
+    :missing => @latest.contents is :missing
+    :unreadable(cause) => @latest.contents is :unreadable(met) and cause == met
   }
 }
 
@@ -106,14 +72,14 @@ pub fn Check.problem(self, now: MonotonicTime) -> Problem? {
   claim (result is none) == @is_fresh_pass(now)
   claim if result is some(problem) { @has_problem(problem, now) }
 
-  outcome = match @latest {
+  outcome = match @latest.contents {
     :found(found) => found
     :empty => return :empty
     :missing => return :missing
     :unreadable(cause) => return :unreadable(cause)
   }
 
-  age = @stamp?.age(now) else return :future
+  age = @latest.age(now) else return :future
   if age > @max_age { return :stale(age) }
   match outcome {
     :passed => none
@@ -124,11 +90,11 @@ pub fn Check.problem(self, now: MonotonicTime) -> Problem? {
 
 // Its result isn't too old yet, but will be within `time`.
 pub fn Check.expires_within(self, time: Duration, now: MonotonicTime) -> Bool {
-  @stamp?.age(now) is some(age) and age <= @max_age < age + time
+  @latest.age(now) is some(age) and age <= @max_age < age + time
 }
 
 pub spec fn Check.is_too_old(self, now: MonotonicTime) -> Bool {
-  @stamp is some(stamp) and stamp.age(now) is some(age) and age > @max_age
+  @latest.stamp is some(stamp) and stamp.age(now) is some(age) and age > @max_age
 }
 
 // The check has a problem, but counts as passing for now. No grace covers a result that's too old,
@@ -141,7 +107,7 @@ pub fn Check.is_in_grace(self, now: MonotonicTime) -> Bool {
 }
 
 fn Check.can_have_grace(self, end: MonotonicTime, now: MonotonicTime) -> Bool {
-  is_too_old = @stamp?.age(now) is some(age) and age > @max_age
+  is_too_old = @latest.age(now) is some(age) and age > @max_age
   now < end and not is_too_old
 }
 
@@ -151,7 +117,7 @@ pub spec fn Check.counts_as_passing(self, now: MonotonicTime) -> Bool {
 
 // Whatever its grace, a check never counts on a result that's too old or that isn't alone.
 pub proof fn grace_has_limits(each: Check, now: MonotonicTime) {
-  claim if each.is_too_old(now) or each.latest is :found(:several(_)) {
+  claim if each.is_too_old(now) or each.latest.contents is :found(:several(_)) {
     not each.counts_as_passing(now)
   }
 }
@@ -166,18 +132,19 @@ pub spec fn allows_pass(reading: Reading, max_age: Duration, now: Now) -> Bool {
 pub spec fn Check.deserves_pass(self, reading: Reading, now: Now) -> Bool {
   reading is :written(:passed, modified)
     and 0s <= now.wall - modified <= @max_age
-    and (@stamp?.modified != modified or (@is_fresh_pass(now.steady) and @outlasts_wall(now.wall)))
+    and (@latest.stamp?.modified != modified
+      or (@is_fresh_pass(now.steady) and @outlasts_wall(now.wall)))
 }
 
 spec fn Check.outlasts_wall(self, wall: Moment) -> Bool {
-  @stamp is some(stamp)
+  @latest.stamp is some(stamp)
     and stamp.age_when_seen is some(age)
     and age + (wall - stamp.seen.wall) <= @max_age
 }
 
 // By either clock, the last result got too old before this scan could replace it.
 spec fn Check.has_expired(self, now: Now) -> Bool {
-  @stamp is some(stamp)
+  @latest.stamp is some(stamp)
     and stamp.age_when_seen is not none
     and (@is_too_old(now.steady)
       or not @outlasts_wall(now.wall)
@@ -188,7 +155,7 @@ spec fn Check.has_expired(self, now: Now) -> Bool {
 spec fn Check.due_grace_end(self, now: Now) -> MonotonicTime? {
   if @has_expired(now) { return none }
   if @is_fresh_pass(now.steady) { return now.steady + @grace }
-  seen = (try @stamp).seen
+  seen = (try @latest.stamp).seen
   (try @grace_end) - max((now.wall - seen.wall) - (now.steady - seen.steady), 0s)
 }
 
@@ -205,57 +172,18 @@ pub fn Check.record(edit self, take reading: Reading, now: Now) {
   // A pass ends by the time that its file is too old, even if no scan comes.
   claim every later: MonotonicTime {
     if later >= now.steady and @is_fresh_pass(later) {
-      @stamp is some(stamp) and (now.wall - stamp.modified) + (later - now.steady) <= @max_age
+      @latest.stamp is some(stamp)
+        and (now.wall - stamp.modified) + (later - now.steady) <= @max_age
     }
   }
 
-  // The file's time is remembered until another takes its place, even while the file is gone.
-  claim @stamp?.modified
-    == if reading is :written(_, modified) { modified } else { (old @stamp)?.modified }
-
-  // A new file is as old as the wall clock says, unless it's dated over a second ahead.
-  claim if reading is :written(_, modified) and (old @stamp)?.modified != modified {
-    @stamp?.age(now.steady)
-      == if modified - now.wall > 1s { none } else { max(now.wall - modified, 0s) }
-  }
-
-  // Between scans a result ages just as fast as the steady clock, so a pass never ends early.
-  claim every later: MonotonicTime {
-    if @latest is :found(_) and @stamp?.age(now.steady) is some(age) {
-      @stamp?.age(later) == age + (later - now.steady)
-    }
-  }
-
-  // It holds what its file said last, so a reason that's worked out from it is true.
-  claim @latest == match reading {
-    :written(outcome, _) => :found(outcome)
-    :empty => if old @latest is :found(_) and old @stamp is not none { old @latest } else { :empty }
-    :missing => :missing
-    :unreadable(cause) => :unreadable(cause)
-    :given_up | :hung | :unread => :unreadable("busy")
-  }
-
-  // Reading the same file again never makes it younger, whatever the wall clock says.
-  claim if old @stamp is some(before)
-      and @stamp is some(after)
-      and before.modified == after.modified {
-    if after.age(now.steady) is some(age) {
-      before.age(now.steady) is some(earlier) and earlier <= age
-    }
-  }
-
-  // Whatever the file holds, the result ages by any time that the machine spent suspended.
-  claim if @stamp is some(stamp) { stamp.seen == now }
-  claim if old @stamp is some(before)
-      and @stamp is some(after)
-      and before.modified == after.modified {
-    if after.age_when_seen is some(age) {
-      before.age_when_seen is some(earlier) and earlier + (now.wall - before.seen.wall) <= age
-    }
-  }
+  // Its result ages as aging.stet says.
+  claim @latest == (old @latest).after(reading, now)
 
   // Any problem gets the grace that's due, except a result that's too old or that isn't alone.
-  claim if @is_fresh_pass(now.steady) or @is_too_old(now.steady) or @latest is :found(:several(_)) {
+  claim if @is_fresh_pass(now.steady)
+      or @is_too_old(now.steady)
+      or @latest.contents is :found(:several(_)) {
     @grace_end is none
   } else {
     @grace_end
@@ -275,28 +203,16 @@ pub fn Check.record(edit self, take reading: Reading, now: Now) {
   @age_to(now)
   end_if_failing = @end_of_grace_for_problem(now.steady)
   @grace_end = none
-  match take reading {
-    :written(outcome, modified) => {
-      @latest = :found(outcome)
-      if @stamp?.modified != modified { @stamp = Stamp(modified, now) }
-    }
-
-    // A check that's rewriting its file keeps its last result, which goes on aging.
-    :empty => if @latest is not :found(_) or @stamp is none { @latest = :empty }
-    :missing => @latest = :missing
-    :unreadable(cause) => @latest = :unreadable(cause)
-    :given_up | :hung | :unread => @latest = :unreadable("busy")
-  }
-
-  if @latest is :found(:several(_)) or @problem(now.steady) is none { return }
+  @latest = @latest.after(reading, now)
+  if @latest.contents is :found(:several(_)) or @problem(now.steady) is none { return }
   if end_if_failing is some(end) and @can_have_grace(end, now.steady) { @grace_end = end }
 }
 
 // A suspend uses up a grace, just as it ages a result.
 fn Check.age_to(edit self, now: Now) {
-  known = @stamp else return
+  known = @latest.stamp else return
   @grace_end = @grace_end.map(end => end - known.suspended_for(now))
-  @stamp = known.aged_to(now)
+  @latest.stamp = known.aged_to(now)
 }
 
 // When the check would stop counting, if a problem were found now.
@@ -312,7 +228,7 @@ fn Check.running_grace_end(self, now: MonotonicTime) -> MonotonicTime? {
 // The same result, just as old, judged by other limits. A grace that's under way keeps its end.
 pub fn Check.with_limits_of(self, given: Check, now: MonotonicTime) -> Check {
   claim result.name == @name and result.max_age == given.max_age and result.grace == given.grace
-  claim result.latest == @latest and result.stamp == @stamp
+  claim result.latest == @latest
 
   Check { ..self, max_age: given.max_age, grace: given.grace, grace_end: @running_grace_end(now) }
 }

@@ -93,7 +93,7 @@ test "a result is as old as the time that has passed, whatever happened to the c
     }
 
     disk.record(reading, now)
-    if disk.latest is :found(_) {
+    if disk.latest.contents is :found(_) {
       expect disk.problem(now.steady) == if true_age > 10s { Problem.stale(true_age) } else { none }
     }
   }

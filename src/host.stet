@@ -1,5 +1,6 @@
 // Combines the checks into one verdict and one weight.
-import ./check { Check, Name, Now }
+import ./aging { Now }
+import ./check { Check, Name }
 import ./reason { Penalty, Reason }
 import ./recovery { Pace, Recovery, Stage, Weight }
 import ./result_file { Reading }
@@ -142,9 +143,7 @@ spec fn is_carried_over(before: Host, given: Check, after: Check) -> Bool {
     }
 }
 
-spec fn has_same_result(a: Check, b: Check) -> Bool {
-  a.name == b.name and a.latest == b.latest and a.stamp == b.stamp
-}
+spec fn has_same_result(a: Check, b: Check) -> Bool { a.name == b.name and a.latest == b.latest }
 
 spec fn has_kept_grace(before: Host, after: Check, now: MonotonicTime) -> Bool {
   if before.has_name(after.name) {

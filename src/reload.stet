@@ -4,8 +4,9 @@
 import net { Reload }
 import settings
 import tasks
+import ./aging { Now }
 import ./awake { AwakeTime }
-import ./check { Name, Now }
+import ./check { Name }
 import ./config
 import ./host { Host }
 import ./readers { Desk }

@@ -3,8 +3,9 @@
 import net
 import system
 import tasks
+import ./aging { Now }
 import ./awake
-import ./check { Name, Now }
+import ./check { Name }
 import ./host { Host, Verdict }
 import ./probe
 import ./readers { Desk }

@@ -1,4 +1,4 @@
-import ./check { Now }
+import ./aging { Now }
 
 const names: List<Name> = ["a", "b", "c", "all"]
 const now = Now { steady: MonotonicTime.distant_past(), wall: Moment.epoch() }

@@ -6,7 +6,7 @@
 // A *scan* gives the host what the readers have found so far, and reads no file itself. One follows
 // each round at once. More follow, 25 ms apart, while the responder is waiting for a read to end or
 // for a reload to take effect.
-import ./check { Now }
+import ./aging { Now }
 
 pub const round_interval = 250ms
 const scan_interval = 25ms
