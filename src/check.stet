@@ -1,5 +1,8 @@
-// One check, and whether it counts as passing. aging.stet has how its result ages.
-import ./aging { Latest, Now }
+// One check, and whether it counts as passing. aging.stet has how its result ages, and
+// grace.stet how a grace begins and ends.
+part grace
+
+import ./aging { Contents, Latest, Now }
 import ./result_file { Reading }
 
 pub const name_bytes =
@@ -97,29 +100,8 @@ pub spec fn Check.is_too_old(self, now: MonotonicTime) -> Bool {
   @latest.stamp is some(stamp) and stamp.age(now) is some(age) and age > @max_age
 }
 
-// The check has a problem, but counts as passing for now. No grace covers a result that's too old,
-// even if its file has gone since.
-pub fn Check.is_in_grace(self, now: MonotonicTime) -> Bool {
-  claim result == (@grace_end is some(due) and now < due and not @is_too_old(now))
-  claim if result { @problem(now) is not none }
-
-  @grace_end is some(end) and @can_have_grace(end, now)
-}
-
-fn Check.can_have_grace(self, end: MonotonicTime, now: MonotonicTime) -> Bool {
-  is_too_old = @latest.age(now) is some(age) and age > @max_age
-  now < end and not is_too_old
-}
-
 pub spec fn Check.counts_as_passing(self, now: MonotonicTime) -> Bool {
   @is_fresh_pass(now) or @is_in_grace(now)
-}
-
-// Whatever its grace, a check never counts on a result that's too old or that isn't alone.
-pub proof fn grace_has_limits(each: Check, now: MonotonicTime) {
-  claim if each.is_too_old(now) or each.latest.contents is :found(:several(_)) {
-    not each.counts_as_passing(now)
-  }
 }
 
 // The file says pass and is young enough by the wall clock, or else it's being rewritten.
@@ -140,23 +122,6 @@ spec fn Check.outlasts_wall(self, wall: Moment) -> Bool {
   @latest.stamp is some(stamp)
     and stamp.age_when_seen is some(age)
     and age + (wall - stamp.seen.wall) <= @max_age
-}
-
-// By either clock, the last result got too old before this scan could replace it.
-spec fn Check.has_expired(self, now: Now) -> Bool {
-  @latest.stamp is some(stamp)
-    and stamp.age_when_seen is not none
-    and (@is_too_old(now.steady)
-      or not @outlasts_wall(now.wall)
-      or now.wall - stamp.modified > @max_age)
-}
-
-// A passing check has its whole grace ahead. Any other has what's left of one, less any suspend.
-spec fn Check.due_grace_end(self, now: Now) -> MonotonicTime? {
-  if @has_expired(now) { return none }
-  if @is_fresh_pass(now.steady) { return now.steady + @grace }
-  seen = (try @latest.stamp).seen
-  (try @grace_end) - max((now.wall - seen.wall) - (now.steady - seen.steady), 0s)
 }
 
 // Takes in what the check's file held, just before `now`.
@@ -180,49 +145,9 @@ pub fn Check.record(edit self, take reading: Reading, now: Now) {
   // Its result ages as aging.stet says.
   claim @latest == (old @latest).after(reading, now)
 
-  // Any problem gets the grace that's due, except a result that's too old or that isn't alone.
-  claim if @is_fresh_pass(now.steady)
-      or @is_too_old(now.steady)
-      or @latest.contents is :found(:several(_)) {
-    @grace_end is none
-  } else {
-    @grace_end
-      == if (old self).due_grace_end(now) is some(end) and now.steady < end { end } else { none }
-  }
-
-  // Whatever the file holds, a check that wasn't passing gains no time unless it passes again.
-  claim every later: MonotonicTime {
-    if not (old self).is_fresh_pass(now.steady) and @is_in_grace(later) {
-      old @grace_end is some(end) and later < end
-    }
-  }
-
-  // A check that's given no grace counts only while it passes.
-  claim if @grace == 0s and old @grace_end is none { @grace_end is none }
-
-  @age_to(now)
-  end_if_failing = @end_of_grace_for_problem(now.steady)
-  @grace_end = none
-  @latest = @latest.after(reading, now)
-  if @latest.contents is :found(:several(_)) or @problem(now.steady) is none { return }
-  if end_if_failing is some(end) and @can_have_grace(end, now.steady) { @grace_end = end }
-}
-
-// A suspend uses up a grace, just as it ages a result.
-fn Check.age_to(edit self, now: Now) {
-  known = @latest.stamp else return
-  @grace_end = @grace_end.map(end => end - known.suspended_for(now))
-  @latest.stamp = known.aged_to(now)
-}
-
-// When the check would stop counting, if a problem were found now.
-fn Check.end_of_grace_for_problem(self, now: MonotonicTime) -> MonotonicTime? {
-  if @problem(now) is none { now + @grace } else { @running_grace_end(now) }
-}
-
-// A grace that has lapsed is over for good, whatever result or max_age comes next.
-fn Check.running_grace_end(self, now: MonotonicTime) -> MonotonicTime? {
-  if @is_in_grace(now) { @grace_end } else { none }
+  next = @latest.after(reading, now)
+  @grace_end = @grace_end_after(next, now)
+  @latest = next
 }
 
 // The same result, just as old, judged by other limits. A grace that's under way keeps its end.
@@ -230,10 +155,10 @@ pub fn Check.with_limits_of(self, given: Check, now: MonotonicTime) -> Check {
   claim result.name == @name and result.max_age == given.max_age and result.grace == given.grace
   claim result.latest == @latest
 
-  Check { ..self, max_age: given.max_age, grace: given.grace, grace_end: @running_grace_end(now) }
+  // A grace that has lapsed is over for good, even if the new max_age would allow it.
+  grace_end = if @is_in_grace(now) { @grace_end } else { none }
+  Check { ..self, max_age: given.max_age, grace: given.grace, grace_end }
 }
-
-pub fn Check.with_grace_ended(self) -> Check { Check { ..self, grace_end: none } }
 
 // What `record` makes of a check, for claims about a whole scan.
 pub spec fn Check.after(self, reading: Reading, now: Now) -> Check {
