@@ -119,8 +119,13 @@ fn Dispatcher.assign(edit self, required: [Name], optional: [Name]) {
   claim @slots == (old @slots).reassigned(required, optional)
 
   next = @slots.reassigned(required, optional)
+  waiting = @lanes.waiting()
   var regrouped = Lanes()
-  for name in @lanes.waiting() {
+  for at, name in waiting {
+    invariant every other, slot in next.by_name {
+      if waiting[..at].has(other) { regrouped.has(slot.lane, other) }
+    }
+
     if next.by_name.get(name) is some(slot) { regrouped.push(slot.lane, name) }
   }
 
@@ -140,7 +145,14 @@ fn Dispatcher.ask(edit self) {
   }
 
   @awaited.clear()
-  for (name, lane) in @slots.queue_idle() {
+  queued = @slots.queue_idle()
+  for at, (name, lane) in queued {
+    invariant every other, slot in @slots.by_name {
+      if slot.progress is :queued {
+        @lanes.has(slot.lane, other) or queued[at..].has((other, slot.lane))
+      }
+    }
+
     @lanes.push(lane, name)
     @awaited.add(name)
   }

@@ -78,6 +78,12 @@ fn Slots.carry_over(self, name: Name, lane: Lane) -> Slot {
 
 // Marks every idle file as waiting, and returns those files.
 pub fn Slots.queue_idle(edit self) -> List<(Name, Lane)> {
+  claim every name, slot in @by_name {
+    if slot.progress is :queued {
+      (old @by_name).get(name) == slot or result.has((name, slot.lane))
+    }
+  }
+
   var queued = List<(Name, Lane)>()
   for name, edit slot in @by_name {
     if slot.progress is :idle {
