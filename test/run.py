@@ -1,94 +1,23 @@
 #!/usr/bin/env python3
-# Tries the built program on what a simulation can't show: real files, real sockets, the largest
-# datagram and a flood. It starts in an empty folder, with the program's path in PROGRAM.
-import contextlib
-import fcntl
-import json
+# Tries the built program on real files, real sockets, the largest datagram and a flood.
 import multiprocessing
 import os
-import pathlib
 import resource
 import signal
 import socket
 import subprocess
-import sys
-import tempfile
 import time
+
+from harness import (
+    APP_ALONE, APP_AND_CACHE, READY, checks, config_of, down, leased, probe, probe_until,
+    reply_after, responder, signal_with, wait_for, write,
+)
 
 LARGEST_DATAGRAM = 65507
 
 
-def write_config(path, names, optional_names=(), **others):
-    required = [{"name": name, "max_age": "1h"} for name in names]
-    optional = [{"name": name, "max_age": "1h", "penalty": 30} for name in optional_names]
-    config = {"required": required, "optional": optional, "hold": "0s", "ramp": "0s", **others}
-    write(path, json.dumps(config))
-
-
-@contextlib.contextmanager
-def responder(folder, names, optional_names=(), max_descriptors=None, **others):
-    write_config("config.json", names, optional_names, **others)
-    options = ["--listen", "127.0.0.1:0", "--config", "config.json", "--results", folder]
-
-    def set_limit():
-        if max_descriptors:
-            resource.setrlimit(resource.RLIMIT_NOFILE, (max_descriptors, max_descriptors))
-
-    command = [os.environ["PROGRAM"]] + options
-    with tempfile.NamedTemporaryFile("a", dir=".", suffix=".log", delete=False) as log:
-        server = subprocess.Popen(command, stdout=subprocess.PIPE, stderr=log, preexec_fn=set_limit)
-    server.log = lambda: pathlib.Path(log.name).read_text().splitlines()
-    try:
-        yield server, ("127.0.0.1", int(server.stdout.readline().split(b":")[-1]))
-        server.terminate()
-        assert server.wait(10) == 0
-    finally:
-        server.kill()
-        print(*server.log(), sep="\n", file=sys.stderr)
-
-
-def probe(address, size=512):
-    """Returns the reply's lines. It asks again if a datagram is lost, as one is in a flood."""
-    with socket.socket(socket.AF_INET, socket.SOCK_DGRAM) as client:
-        client.settimeout(0.1)
-        for _ in range(200):
-            client.sendto(b"probe".ljust(size), address)
-            with contextlib.suppress(socket.timeout):
-                return client.recv(65536).decode().splitlines(keepends=True)
-    raise AssertionError("no reply")
-
-
-def wait_for(address, expected, size=512):
-    deadline = time.monotonic() + 20
-    while (reply := "".join(probe(address, size))) != expected:
-        assert time.monotonic() < deadline, reply
-        time.sleep(0.05)
-
-
-def write(path, text):
-    with open(path, "w", encoding="utf-8") as file:
-        file.write(text)
-
-
-def leased(folder, names):
-    """Makes empty files, which hang whoever opens them until the result is closed."""
-    signal.signal(signal.SIGIO, signal.SIG_IGN)
-    held = contextlib.ExitStack()
-    for name in names:
-        file = held.enter_context(open(f"{folder}/{name}", "w"))
-        fcntl.fcntl(file, fcntl.F_SETLEASE, fcntl.F_WRLCK)
-    return held
-
-
-def down(reason):
-    return f"down weight=0 omitted=0\ncritical app {reason}\n"
-
-
-READY = "ready weight=100 omitted=0\n"
-
-
 def real_files():
-    with responder("results", ["app"]) as (_, address):
+    with responder("results", APP_ALONE) as (_, address):
         wait_for(address, down("missing"))
         os.mkdir("results")
         write("results/app", "pass\n")
@@ -98,15 +27,14 @@ def real_files():
         end = time.monotonic() + 1.5
         while time.monotonic() < end:
             with open("results/app", "w") as file:
-                assert probe(address) == [READY]
+                assert probe(address) == READY
                 file.write("pass\n")
 
         os.utime("results/app", (0, time.time() + 3600))
         wait_for(address, down("future"))
         os.utime("results/app", (0, time.time() - 7200))
-        while (reason := probe(address)[1]) == "critical app future\n":
-            time.sleep(0.05)
-        assert reason.startswith("critical app stale 72"), reason
+        reply = reply_after(address, down("future"))
+        assert reply.startswith(down("stale 72")[:-1]), reply
 
         # A pipe that nobody writes to doesn't hang it.
         os.mkfifo("results/pipe")
@@ -138,28 +66,26 @@ def odd_optional_files():
         (lambda: os.mkfifo("odd/next"), "unreadable not_file"),
         (lambda: write("odd/next", "fail a\u2028b\x85c\0d\nready"), "failed a b c d\n"),
     ]
-    with responder("odd", ["app"], ["cache"]) as (_, address):
+
+    def reason_in(reply):
+        status, reason = reply.splitlines(keepends=True)
+        assert status == "degraded weight=70 omitted=0\n", status
+        return reason
+
+    with responder("odd", APP_AND_CACHE) as (_, address):
         for make, problem in cases:
             make()
             os.rename("odd/next", "odd/cache")
-            deadline = time.monotonic() + 20
-            while True:
-                status, reason = probe(address)
-                assert status == "degraded weight=70 omitted=0\n", status
-                if reason.startswith(f"optional cache {problem}"):
-                    break
-                assert time.monotonic() < deadline, reason
-                time.sleep(0.05)
+            due = f"optional cache {problem}"
+            reply = probe_until(address, lambda reply: reason_in(reply).startswith(due))
+            assert reason_in(reply).startswith(due), reply
 
 
 def leased_optional_file():
-    """Opening a file that's under a lease, as a file server takes, blocks for up to 45 s."""
     os.mkdir("leased")
     write("leased/app", "pass\n")
-    signal.signal(signal.SIGIO, signal.SIG_IGN)  # This asks the holder to give the lease up.
-    with open("leased/cache", "w") as held:
-        fcntl.fcntl(held, fcntl.F_SETLEASE, fcntl.F_WRLCK)
-        with responder("leased", ["app"], ["cache"]) as (_, address):
+    with leased("leased", ["cache"]):
+        with responder("leased", APP_AND_CACHE) as (_, address):
             reason = "optional cache unreadable busy\n"
             wait_for(address, f"degraded weight=70 omitted=0\n{reason}")
             write("leased/app", "fail\n")
@@ -170,8 +96,9 @@ def more_leased_files_than_descriptors():
     names = [f"o{number}" for number in range(300)]
     os.mkdir("crowded")
     write("crowded/app", "pass\n")
+    config = config_of(checks(["app"]), checks(names, penalty=30))
     with leased("crowded", names):
-        with responder("crowded", ["app"], names, max_descriptors=256) as (_, address):
+        with responder("crowded", config, max_descriptors=256) as (_, address):
             degraded = "degraded weight=1 omitted=300\n"
             wait_for(address, degraded, size=0)
             write("crowded/app", "fail\n")
@@ -186,9 +113,9 @@ def many_checks():
     for name in names:
         write(f"many/{name}", "fail " + "x" * 5000)
     reasons = [f"critical {name} failed {'x' * 200}\n" for name in names]
-    with responder("many", names) as (_, address):
+    with responder("many", config_of(checks(names))) as (_, address):
         for size in [100, 1200, LARGEST_DATAGRAM]:
-            status, *shown = probe(address, size)
+            status, *shown = probe(address, size).splitlines(keepends=True)
             assert status == f"down weight=0 omitted={len(names) - len(shown)}\n"
             assert shown == reasons[: len(shown)]
             assert 0 <= size - len(status + "".join(shown)) < len(reasons[0])
@@ -200,8 +127,10 @@ def half_a_second_of_room_among_many_checks():
     os.mkdir("roomy")
     for name in sorted(names, key=lambda name: name in brief):
         write(f"roomy/{name}", "pass\n")
-    required = [{"name": name, "max_age": "1.5s" if name in brief else "1h"} for name in names]
-    with responder("roomy", names, required=required) as (server, _):
+    required = []
+    for name in names:
+        required += checks([name], max_age="1.5s" if name in brief else "1h")
+    with responder("roomy", config_of(required)) as (server, _):
         began = time.monotonic()
         for turn in range(430):
             write(f"roomy/{brief[turn % 20]}", "pass\n")
@@ -214,8 +143,7 @@ def many_graces():
     os.mkdir("graced")
     for name in names:
         write(f"graced/{name}", "pass\n")
-    required = [{"name": name, "max_age": "1h", "grace": "8s"} for name in names]
-    with responder("graced", names, required=required) as (_, address):
+    with responder("graced", config_of(checks(names, grace="8s"))) as (_, address):
         wait_for(address, READY)
         began = time.monotonic()
         for name in names:
@@ -229,14 +157,13 @@ def many_graces():
 def reloads_of_real_files():
     os.mkdir("reloaded")
     write("reloaded/app", "pass\n")
-    signal.signal(signal.SIGIO, signal.SIG_IGN)
-    with responder("reloaded", ["app"]) as (server, address):
+    with responder("reloaded", APP_ALONE) as (server, address):
         options = ["--check", "--config", "config.json", "--listen", f"127.0.0.1:{address[1]}"]
         assert subprocess.check_output([os.environ["PROGRAM"]] + options) == b"ok\n"
 
         # Some tools publish a config by swapping a link.
         os.mkdir("published")
-        write_config("published/config.json", ["app"], ["cache"])
+        write("published/config.json", APP_AND_CACHE)
         os.symlink("published/config.json", "next.json")
         os.rename("next.json", "config.json")
         server.send_signal(signal.SIGHUP)
@@ -244,12 +171,11 @@ def reloads_of_real_files():
         wait_for(address, degraded)
 
         # A config that hangs holds up neither a probe nor the next reload.
-        with open("config.json", "w") as held:
-            fcntl.fcntl(held, fcntl.F_SETLEASE, fcntl.F_WRLCK)
+        with leased(".", ["config.json"]):
             server.send_signal(signal.SIGHUP)
             time.sleep(1)
-            assert "".join(probe(address)) == degraded
-            write_config("next.json", ["app"])
+            assert probe(address) == degraded
+            write("next.json", APP_ALONE)
             os.rename("next.json", "config.json")
             server.send_signal(signal.SIGHUP)
             wait_for(address, READY)
@@ -260,12 +186,11 @@ def reload_adds_many_checks():
     os.mkdir("grown")
     for name in ["app"] + names:
         write(f"grown/{name}", "pass\n")
-    with responder("grown", ["app"], ["cache"]) as (server, address):
+    with responder("grown", APP_AND_CACHE) as (server, address):
         wait_for(address, "degraded weight=70 omitted=0\noptional cache missing\n")
 
         # With this hold, a host that lost its place for a moment wouldn't be ready in time.
-        write_config("config.json", names, rule=f"all({', '.join(names)})", hold="1h")
-        server.send_signal(signal.SIGHUP)
+        signal_with(server, config_of(checks(names), rule=f"all({', '.join(names)})", hold="1h"))
         wait_for(address, READY)
 
 
@@ -278,16 +203,12 @@ def reload_adds_many_hung_files():
     _, most = resource.getrlimit(resource.RLIMIT_NOFILE)
     resource.setrlimit(resource.RLIMIT_NOFILE, (most, most))
     with leased("stuck", hung):
-        with responder("stuck", ["app"]) as (server, address):
+        with responder("stuck", APP_ALONE) as (server, address):
             wait_for(address, READY)
             rule = f"all(app, any({', '.join(names)}))"
-            write_config("config.json", ["app"] + names, rule=rule, hold="30s")
-            server.send_signal(signal.SIGHUP)
-            deadline = time.monotonic() + 10
-            while (reply := probe(address, size=0)) == [READY]:
-                assert time.monotonic() < deadline
-                time.sleep(0.02)
-            assert reply == ["ready weight=100 omitted=2000\n"], reply
+            signal_with(server, config_of(checks(["app"] + names), rule=rule, hold="30s"))
+            reply = reply_after(address, READY, seconds=10, size=0)
+            assert reply == "ready weight=100 omitted=2000\n", reply
             assert server.log() == ["the host is ready", "a reload was accepted"]
 
 
@@ -302,7 +223,7 @@ def flood(address):
 def scans_and_stops_in_a_flood():
     os.mkdir("flooded")
     write("flooded/app", "pass\n")
-    with responder("flooded", ["app"]) as (server, address):
+    with responder("flooded", APP_ALONE) as (server, address):
         wait_for(address, READY)
         flooders = [multiprocessing.Process(target=flood, args=[address]) for _ in range(2)]
         try:

@@ -4,11 +4,12 @@ import itertools
 import os
 import pathlib
 import re
-import signal
 import subprocess
 import time
 
-from run import READY, down, probe, responder, wait_for, write_config
+from harness import (
+    APP_ALONE, READY, checks, config_of, down, probe, reply_after, responder, signal_with, wait_for,
+)
 
 FOLDER = "tmp/results"
 README = (pathlib.Path(__file__).parent.parent / "README.md").read_text(encoding="utf-8")
@@ -24,45 +25,37 @@ def report(name, result):
     subprocess.run(command(name, f"echo {result}"), check=True)
 
 
-def reply(address):
-    return "".join(probe(address))
-
-
 def stays_ready(address, run):
     while run.poll() is None:
-        assert reply(address) == READY, reply(address)
+        assert (reply := probe(address)) == READY, reply
         time.sleep(0.01)
 
 
 def goes_down(address, reason):
     """Within a second the host is down, with one reason, which begins like this."""
-    deadline = time.monotonic() + 1
-    while (lines := probe(address)) == [READY]:
-        assert time.monotonic() < deadline, f"still ready, and not {reason}"
-        time.sleep(0.01)
-    assert len(lines) == 2 and "".join(lines).startswith(down(reason)[:-1]), lines
+    reply = reply_after(address, READY, seconds=1)
+    assert len(reply.splitlines()) == 2 and reply.startswith(down(reason)[:-1]), reply
 
 
 def back_to_back():
     report("app", "pass")
-    with responder(FOLDER, [], required=[{"name": "app", "max_age": "3s"}]) as (_, address):
+    with responder(FOLDER, config_of(checks(["app"], max_age="3s"))) as (_, address):
         for _ in range(8):
             stays_ready(address, subprocess.Popen(command("app", "sleep 1; echo pass")))
         failing = command("app", "sleep 1; echo fail")
         subprocess.run(failing)
         with subprocess.Popen(failing):
             goes_down(address, "failed")
-            assert reply(address) == down("failed")
+            assert probe(address) == down("failed")
 
 
 def added_in_mid_run_and_then_refused():
     report("app", "pass")
     report("db", "pass")
-    with responder(FOLDER, ["app"]) as (server, address):
+    with responder(FOLDER, APP_ALONE) as (server, address):
         wait_for(address, READY)
         with subprocess.Popen(command("db", "sleep 4; echo pass")) as run:
-            write_config("config.json", ["app", "db"], hold="30s")
-            server.send_signal(signal.SIGHUP)
+            signal_with(server, config_of(checks(["app", "db"]), hold="30s"))
             stays_ready(address, run)
         subprocess.run(command("app", "echo fail disk full", before="ulimit -f 0"))
         goes_down(address, "")
@@ -81,7 +74,7 @@ def only_a_run_that_passes_leaves_a_pass():
         ("echo pass", "ulimit -f 0"),
     ]
     shells = itertools.product(["sh", "bash"], ["set +eu", "set -eu"])
-    with responder(FOLDER, ["app"]) as (_, address):
+    with responder(FOLDER, APP_ALONE) as (_, address):
         for (shell, options), (check, limit) in itertools.product(shells, runs):
             report("app", "pass")
             wait_for(address, READY)
@@ -93,7 +86,7 @@ def only_a_run_that_passes_leaves_a_pass():
 
 def runs_that_overlap():
     report("app", "pass")
-    with responder(FOLDER, ["app"]) as (_, address):
+    with responder(FOLDER, APP_ALONE) as (_, address):
         wait_for(address, READY)
         for _ in range(50):
             for run in [subprocess.Popen(command("app", "echo pass")) for _ in range(2)]:
