@@ -1,45 +1,49 @@
 # Host Readiness Probe
 
-A UDP responder that tells a load balancer whether this machine should get work. It reads the result files that local checks leave, combines them by a rule, and answers each probe with a verdict, a weight and the reasons.
+This program tells a load balancer whether a machine should get work. Your own checks leave their results in files, and the program, called the responder, combines them by a rule such as "the app, and two of these three name servers". It answers each UDP probe with a verdict, a share of traffic and the reasons. A machine that recovers has to stay healthy for a while, and then its share climbs gradually.
 
-## Run it
-`stet build` writes the program to tmp/main. This starts it with the sample config, leaves some results, and sends a probe:
+## Try it
+The sample config, [example.json](example.json), has every field:
 
+    {
+      "required": [
+        {"name": "app", "max_age": "1m", "grace": "3s"},
+        {"name": "dns1", "max_age": "5m"},
+        {"name": "dns2", "max_age": "5m"},
+        {"name": "dns3", "max_age": "5m"}
+      ],
+      "rule": "all(app, 2 of (dns1, dns2, dns3))",
+      "optional": [
+        {"name": "cache", "max_age": "5m", "penalty": 30}
+      ],
+      "hold": "5s",
+      "ramp": "20s"
+    }
+
+These commands build the responder, leave some results, start it and send it a probe:
+
+    stet build
     mkdir -p tmp/results
-    tmp/main --listen 127.0.0.1:7070 --config example.json --results tmp/results &
     for name in app dns1 dns2; do echo pass > tmp/results/$name; done
     echo "fail timed out" > tmp/results/dns3
+    tmp/main --listen 127.0.0.1:7070 --config example.json --results tmp/results &
     sleep 0.5
     bash -c 'exec 3<>/dev/udp/127.0.0.1/7070; printf "%-512s" "probe 1" >&3; timeout 1 cat <&3'
+    kill $!
 
-The reply is:
+The responder prints `listening on 127.0.0.1:7070` to standard output once it has its port. The reply says that the host is healthy, but has to wait before it gets traffic:
 
     waiting weight=0 omitted=0 id=1
     recovery host waiting 5s left
     optional cache missing
     tolerated dns3 failed timed out
 
-That's enough to try it, but a real check should write its result [with `report`](#writing-a-result).
+Each change of verdict, and each reload, is logged to standard error. The exit code is 0 after SIGTERM, 2 for a bad option or config, and 1 for any other failure, such as a port that's in use. Anyone who can reach the port can read the reasons, so listen on a private address.
 
-It logs each change of verdict, and each reload, to standard error. It exits with 0 on SIGTERM, 2 for a bad option or config, and 1 for any other failure. Anyone who can reach the port can read the reasons, so listen on a private address.
+## Writing a result
+Each check has a file with its name in the results folder. The first line is `pass` or `fail`, and a `fail` may be followed by a message. The file's modification time is the result's time, and the files are read four times a second.
 
-## Result files
-A check writes the file with its name in the results folder, replacing what was there. The first line is `pass` or `fail`, and a `fail` may be followed by a message.
-
-Never append to it. A file whose first line is a pass is `malformed` if any later line has `pass` or `fail` as its first word. Other later lines are ignored, as is all that follows a first line of `fail`, except that a file with more than one result gets no [grace](#grace). Only the first 1,024 bytes are read, so a result beyond them isn't seen, and a later word that they cut off is judged by the part that was read.
-
-The file's modification time is the result's time. The files are read four times a second, and their ages are judged again at each probe. Reading takes about 3% of a core for 50 checks, and over half a core for 2,000. Results that are about to get too old are read first. So half a second of room in `max_age` is enough with up to 2,000 checks, on a local disk and an idle machine. Beyond that, leave more.
-
-A file that takes 2 s to read is `unreadable busy`. That read gives no result, even when it ends, so the file stays busy until a later read ends in time. A pause of the responder, as by SIGSTOP, doesn't count toward those 2 s, nor toward a reload's wait for a new file. It still ages results and uses up a grace.
-
-There are two limits on files that hang:
-- On a dead mount each hung read keeps a thread. If the system allows no more threads, or 28,000 reads hang, all files wait, and a healthy host can go down.
-- A file is read again only once its hung read ends, and a reload doesn't change that. So one that's replaced while its old mount stays dead is `unreadable busy` until a restart.
-
-A hung read also keeps its reader, even if a reload moves or drops its check. Required files have one reader for every two descriptors, and optional files have as many again. While there's a reader to spare, and up to 2,000 files hang, one that's quick to read is never `unreadable busy`.
-
-### Writing a result
-Let the check finish, write its result to another file, and rename that into place. If that fails, remove the old result, so that the check is `missing`. In sh or bash:
+Let the check finish, write its result to another file, and rename that into place. If that fails, remove the old result. This function does all that in sh or bash:
 
     results=tmp/results
     report() {
@@ -52,153 +56,129 @@ Give it the check's name and what the check printed:
 
     report app "$(sleep 1; echo pass)"
 
-The `trap` keeps a limit on file size from killing the shell. The check needs the right to make and remove files in the folder. If even removing is refused, as on a read-only disk, the old result stays until `max_age`.
+The check needs the right to make and remove files in the folder. The `trap` keeps a limit on file size from killing the shell.
 
-**Don't write with `check > FILE`.** That empties the file first, and an empty file can't say why it's empty, so it keeps the last result until `max_age`. This has three effects:
-- A check that runs back to back isn't heard, since each run empties the file as soon as the last one has filled it. The host stays `ready`, with no reason, through its failures, and goes `stale` in spite of its passes.
-- If the write of a `fail` is refused, as on a full disk, the last pass goes on counting.
-- A reload that adds a check in mid-run has no last result to keep. After 2 s the check is `empty`, which can take a healthy host down and begin a whole hold.
+**Never append to the file.** A pass is `malformed` if any later line has `pass` or `fail` as its first word. Other later lines are ignored.
 
-## Config
-[example.json](example.json) has every field.
+**Don't write with `check > FILE`.** That empties the file first, and an empty file keeps the last result until it's too old. So a check that runs back to back is never heard, and a `fail` that a full disk refuses leaves the last pass counting. A reload that adds such a check in mid-run can find it `empty`, and take a healthy host down.
 
+## The config
 | Field | Meaning |
 |-|-|
-| `required` | The checks that decide whether the host is healthy, each with a `name` and a `max_age`. Make `max_age` at least half a second more than the longest time between a check's runs, which is enough for [up to 2,000 checks](#result-files). Each may also have a [`grace`](#grace). The default is `0s`, which is none |
-| `rule` | A required check's name, `all(…)`, `any(…)` or `N of (…)`, which may be nested. It has to name every required check. By default, all of them have to pass |
-| `optional` | Checks that also have a `penalty`, which is the percentage of the weight that they take off while they aren't passing. Penalties add up, but a weight of 1 is always left |
-| `hold` | How long the host has to stay healthy before it gets any traffic. The default is `30s` |
-| `ramp` | How long its weight then takes to climb from 1 to 100. The default is `60s` |
+| `required` | These checks decide whether the host is healthy. Each has a `name`, a `max_age` and perhaps a [`grace`](#grace). A result that's older than `max_age` doesn't count, so make that at least half a second more than the longest time between the check's runs. |
+| `rule` | This is a required check's name, `all(…)`, `any(…)` or `N of (…)`, and groups may be nested. It has to name every required check. By default, all of them have to pass. |
+| `optional` | These checks have a `name`, a `max_age` and a `penalty`, which is the percentage of the weight that they take off while they aren't passing. Penalties add up, but a weight of 1 is always left. |
+| `hold` | The host has to stay healthy for this long before it gets any traffic. The default is `30s`. |
+| `ramp` | Its weight then takes this long to climb from 1 to 100. The default is `60s`. |
+
+Any relapse begins the hold again, and so does a start. So restart responders one host at a time, and change a config by a [reload](#changing-the-config).
 
 ### Grace
-A `grace` rides out a check's brief failure. With the sample's `"grace": "3s"`, if `app` is passing and then gets a problem, it goes on counting as passing for 3 s from when that's first seen. The verdict, the weight and any recovery are as if it passed. Its reason is `tolerated`, with its present problem, even if the host is down:
+A `grace` rides out a required check's brief failure. If a passing check gets a problem, it goes on counting as passing for that long, from when the problem is first seen, and its reason is `tolerated`. A pass ends the grace, and the next problem gets a whole new one. A change from one problem to another doesn't extend it. By default a check has no grace.
 
-    ready weight=100 omitted=0
-    tolerated app failed timed out
+To ride out one bad run, the grace has to be at least half a second more than the longest time between runs. So the sample's `app`, with its grace of 3s, has to run at least every 2.5 s. The price is that a host that's really broken keeps its traffic for those 3 s.
 
-A pass ends the grace, and the next problem gets a whole new one. A change from one problem to another doesn't extend it. Once it has run out the check counts as not passing, so a host that's really broken keeps its traffic for that much longer. To ride out one bad run, make it at least half a second more than the longest time between the check's runs.
+There's no grace for a check that hasn't passed since the start, or since a reload added it. Nor is there any once the last result is older than `max_age`, even if its file has gone, so raise `max_age` for a check that runs late. A file that holds more than one result gets no grace either, and ends one that has begun.
 
-There's no grace for:
-- **A check that hasn't passed** since the start, or since a reload added it.
-- **A result that's older than `max_age`.** A pass that goes `stale` stops counting at once, so raise `max_age` for a check that runs late. A grace also ends when the check's last result gets that old, even if its file is now missing or unreadable.
-- **A file that holds more than one result,** which also ends a grace that has begun.
-- **An optional check,** which can't have the field.
+## Probes and replies
+A probe is one datagram. It has the word `probe`, perhaps a space and an id of up to 64 visible ASCII characters, and then padding of spaces, tabs, line ends or zero bytes. Anything else gets no reply.
+
+**Pad the probe to get reasons.** A reply holds only as many as fit in the probe's own size, so that a forged probe can't be used to flood someone. Any one reason fits in 512 bytes. The first line is always sent, and `omitted` is the number of reasons that were left out:
+
+    VERDICT weight=PERCENT omitted=COUNT [id=ID]
+
+| Verdict | Weight | Meaning |
+|-|-|-|
+| `down` | 0 | The rule isn't met. |
+| `waiting` | 0 | It's met, but not yet for the hold time. |
+| `ramping` | 1 to 99 | The weight is climbing, with or without penalties. |
+| `degraded` | 1 to 99 | The host has recovered, but optional checks reduce its weight. |
+| `ready` | 100 | The host has recovered, and nothing reduces its weight. |
+
+Each reason is a line, and they come in this order:
+
+| Line | Meaning |
+|-|-|
+| `critical NAME PROBLEM` | This required check is keeping the host down. |
+| `recovery host waiting 5s left` | This much of the hold is left, or with `ramping`, of the ramp. |
+| `optional NAME PROBLEM` | This optional check isn't passing. The largest penalty comes first. |
+| `tolerated NAME PROBLEM` | This required check isn't passing, but it's in its grace, or in a group that has enough others. |
+| `config host rejected` | The latest reload was rejected. That changes neither the verdict nor the weight. |
+
+A problem is `failed [MESSAGE]`, `stale 42s old`, `future`, `missing`, `empty`, `malformed` or `unreadable CAUSE`.
 
 ## Changing the config
 Edit the file, check it, and send SIGHUP. This starts a responder with a copy of the sample, and lowers a penalty:
 
     cp example.json tmp/config.json
     tmp/main --listen 127.0.0.1:7071 --config tmp/config.json --results tmp/results &
-    responder=$!
     sleep 0.5
     sed -i 's/"penalty": 30/"penalty": 10/' tmp/config.json
-    tmp/main --check --config tmp/config.json && kill -HUP $responder
+    tmp/main --check --config tmp/config.json && kill -HUP $!
+    sleep 0.5
+    kill $!
 
-`--check` prints `ok` and exits with 0, or gives a start's error and exits with 2. It opens no port and reads no result, and doesn't need `--listen` or `--results`.
+`--check` prints `ok` and exits with 0, or gives the error that a start would and exits with 2. It opens no port and reads no result.
 
-The responder then logs `a reload was accepted`. The new config takes effect whole, within three seconds of being read, and usually within half a second. If files that hang keep a new one waiting for its turn, that can take up to ten seconds. Until then the old one applies, even if the config file hangs. After several signals close together the last one decides, and a reload that it overtakes is logged as superseded.
+The responder logs `a reload was accepted` when the new config takes effect, whole, which is usually within half a second. Until then the old one applies. A bad config is logged as `a reload was rejected:`, with what was wrong, and the old one stays. After several signals the last one decides, and a reload that it overtakes is logged as superseded.
 
-- **Checks** are matched by name, even if they move between required and optional. One that stays keeps its result and that result's age, and is judged by its new `max_age`. A new one's file is read first, and gets 2 s for that, from when its read begins. That holds with up to 2,000 hung files, in any order, within the [limits on them](#result-files). One that's dropped is forgotten.
-- **A grace** that has begun keeps its end, unless its check stops being required, or its result is too old for the new `max_age`. A new `grace` applies from the next time that the check stops passing.
-- **A recovery** goes on with the hold and ramp that it began with, if the host meets both its old rule and its new one, and a recovered host stays recovered. If it meets only the new rule, a recovery begins with the new times. If it doesn't meet the new rule, it's down.
-- **Penalties** apply at once.
-- **A bad config,** which is any that a start would refuse, is rejected whole. The log has `a reload was rejected:` and what was wrong. The old config stays, and replies have the reason `config host rejected` until a reload is accepted.
+- A check that stays keeps its result and that result's age, even if it moves between required and optional. Its new `max_age` or `penalty` applies at once. A new check's file is read first, and a dropped check is forgotten.
+- A grace that has begun keeps its end, unless its check stops being required or its result is too old for the new `max_age`. A new `grace` applies to the next problem.
+- A host that meets both its old rule and its new one keeps its place, with the hold and the ramp that it began with. One that meets only the new rule begins the new hold.
 
-## Protocol
-A probe is one datagram: `probe`, perhaps a space and an id of up to 64 visible ASCII characters, and then padding of spaces, line ends or zero bytes. Anything else gets no reply.
+## Limits
+**The config**
+- A rule can have at most 31 nested groups, and the longest length of time is `36558y`.
+- A name is a letter and up to 63 more letters, digits, `_`, `-` or `.`.
 
-**Pad the probe to get reasons.** A reply holds only as many as fit in the probe's own size, so that a forged probe can't be used to flood someone. Any one reason fits in 512 bytes. The status line is always sent:
+**Result files**
+- Only a file's first 1,024 bytes are read, and a message is cut to 200. So a check that appends its failures beyond those bytes goes on passing. So does a file like `pass\nfail: x` or `pass\rfail`, since neither has a later line whose first word is `fail`.
+- Test output such as `fail 1 of 2\npass a` is more than one result, so it gets no grace.
+- A file that's dated over a second ahead when it's first seen is `future` until its time changes. So a file server whose clock is that far ahead keeps a healthy host down.
+- If `report` can't even remove the old result, as on a read-only disk, that result counts until `max_age`.
 
-    VERDICT weight=PERCENT omitted=COUNT [id=ID]
+**Many checks**
+- Reading takes about 3% of a core for 50 checks, and over half a core for 2,000.
+- A result can take about 350 ms to count, and longer among thousands of checks. Those that are about to get too old are read first, so half a second of room in `max_age` is enough for up to 2,000 checks, on a local disk and an idle machine. Beyond that, leave more.
 
-| Verdict | Weight | Meaning |
-|-|-|-|
-| `down` | 0 | The rule isn't met |
-| `waiting` | 0 | It's met, but not yet for the hold time |
-| `ramping` | 1 to 99 | The weight is climbing |
-| `degraded` | 1 to 99 | The host has recovered, but optional checks reduce its weight |
-| `ready` | 100 | The host has recovered, and nothing reduces its weight |
+**Files that hang**
+- A read that takes 2 s gives no result, and its file is `unreadable busy` until a later read ends in time. Until those 2 s are up, the check keeps its last result. The 2 s can stretch while a reload has dropped the check.
+- A file is read again only once its hung read ends, whatever reloads do. So one that's replaced while its old mount stays dead is `unreadable busy` until a restart.
+- Each hung read keeps a reader. Required files have one reader for every two descriptors, or fewer if memory is short, and optional files have as many again. While there's a reader to spare, and up to 2,000 files hang, a file that's quick to read is never `unreadable busy`.
+- If hung files hold every reader of their kind, the other checks of that kind keep their last results, which go on aging. A reload that makes such a starved optional check required can take the host down.
+- On a dead mount each hung read also keeps a thread. If the system allows no more threads, or 28,000 reads hang, all files wait, and a healthy host can go down.
+- A reload waits up to 2 s for a new check's file that's slow or empty, and takes effect within three seconds of being read. If hung files keep the new one from a reader, it waits up to 8 s, and takes effect within ten, with that file `unreadable busy`.
 
-`omitted` is the number of reasons that were left out. Each of the others is a line, in this order:
-
-| Line | Meaning |
-|-|-|
-| `critical NAME PROBLEM` | A required check that's keeping the host down |
-| `recovery host waiting 5s left` | The time left in the hold, or with `ramping`, in the ramp |
-| `optional NAME PROBLEM` | An optional check, largest penalty first |
-| `tolerated NAME PROBLEM` | A required check that isn't passing, but is in its grace, or in a group that has enough others |
-| `config host rejected` | The latest reload was rejected. This changes neither the verdict nor the weight |
-
-A problem is `failed [MESSAGE]`, `stale 42s old`, `future`, `missing`, `empty`, `malformed` or `unreadable CAUSE`.
+[NOTES.md](NOTES.md) has the finer rules, such as those on clocks and pauses.
 
 ## What's proved, and what's tested
 ### Proved
-The proofs believe what the disk, the clocks and the socket report. Each is about one step: a reply, a reload, or a scan, which takes in what has been read from the result files. They don't say how soon a file is read, so a check's result here is the last one that a scan took in, and its file may have changed since.
+The compiler proves these for every input. The proofs believe what the disk, the clocks and the network report. A check's result here is the last one that the responder took in, since they don't say how soon a file is read.
 
-**Config**
-- The host has the checks, ages, graces, penalties, hold and ramp of the decoded config, and taking in results never changes them or the rule. No optional check has a required one's name.
-- With no `rule`, every required check has to pass or be in its grace. No rule that's accepted can be met with nothing passing and nothing in its grace.
+The brief, [SPEC.md](SPEC.md), makes three promises, and all three are proved:
+1. **A check whose result is too old never counts as passing,** not even in a grace. Reading a result again never makes it younger, even if the clock was set back, and the time that the machine spent suspended counts.
+2. **Optional checks can reduce the weight, but never take the host out of service.** The weight is above 0 exactly when the required checks meet the rule, and have been seen to for the whole hold. That an optional file which hangs doesn't delay a required one is only tested.
+3. **A shortened reply states exactly how many reasons were left out.** It has the most serious ones, and as many as fit.
 
-**Reloads**
-- A config takes effect in one step, which gives the host all of its checks, ages, graces, penalties, rule and times. While it waits for that, the host keeps the old ones.
-- It waits just until each new check's file has been read and isn't empty, or has had 2 s. A file that's missing or can't be opened counts as read. One whose first read has neither ended nor itself taken 2 s is waited for longer, up to 8 s.
-- A check that stays has the same result as before, of the same age.
-- A check that stays required keeps the end of a grace that's under way. A reload gives no check a grace that it didn't have, and leaves none to a check that's optional or new.
-- A host that meets both rules keeps its recovery, with the same start, hold and ramp. One that meets only the new rule starts the new hold.
-- A rejection adds its reason and changes nothing else about the host. No scan of results clears that, and an accepted reload does.
-- When the list of files to read changes, just the files on the new list are asked for, and one that stays keeps any read that's waiting or under way.
-
-**Results**
-- What's read from a file is kept under that file's name, and a scan gives each check, required or optional, only what's reported under its own name. A file's time is taken before its contents, and the clocks are read last.
-- Each round of reads, which one or more scans then take in, asks for a new read of every file that has none waiting or under way, whatever the file held before. A waiting file is never lost from the queue. When a read ends, the next round can ask again. What it found is kept if it took under 2 s and its check wasn't dropped. If it took longer, the file stays `unreadable busy`.
-- The task that answers probes never opens or reads a file.
-- On the clock that times reads and reloads, a pause of 0.1 s or more counts for 25 ms at most.
-- A file whose first 1,024 bytes hold more than one result is never a pass. It's a pass exactly when the first word of its first line is `pass`, read whole, and no later line in those bytes has `pass` or `fail` as its first word. It has failed exactly when that first word is `fail`, and is `empty` only if it has no bytes.
-- A check passes only if its result says so and is no older than its `max_age`, and a new result like that is enough, unless it's dated in the future. An empty file can only keep a pass that was already there.
-- Between scans a result ages by the steady clock. Reading it again never makes it younger, even if the clock was set back or the file was missing for a while. Each scan also ages it by at least as much as the wall clock has moved since the last one, which is how a suspend counts.
-
-**Grace**
-- When a scan finds a problem in a check that was still passing, its whole `grace` begins. A pass ends it.
-- No later scan extends a grace. A suspend, or setting the clock forward, uses it up.
-- A check is in its grace exactly until that runs out, or until its last result is older than `max_age`.
-- There's no grace if the new result or the one before it is too old, or if the file holds more than one result.
-- A check that has no `grace`, and none left from an earlier config, counts only while it passes.
-- A check that's in its grace has a `tolerated` reason with its present problem, whatever the verdict.
-
-**Verdict and weight**
-- The weight is above 0 exactly when fresh passes and checks in their grace meet the rule, and as far as the scans saw, have for the hold time. So no optional check's result can bring it to 0. A scan that finds the rule unmet, by the new results or the ones that they replace, starts the hold again.
-- The weight is never above the ramp's line, and is exactly that less the penalties, but at least 1.
-- The verdict is the one in the table above. During the ramp it's `ramping`, with or without penalties.
-
-**Reasons**
-- There's exactly one for each check that isn't passing, with that check's name and problem, one with the time left during a recovery, and one for a rejected config. They have the order and the wording given above, and ties keep the config's order.
-- A required check is `critical` exactly when it's neither passing nor in its grace, and none of the rule's groups around it is met. If the rule names it more than once, one such place is enough.
-- Mending the critical checks is enough to meet the rule, and mending only the others never is. The first reason is critical exactly when the rule isn't met.
-
-**Replies**
-- Each probe that's received gets one attempt at a reply, which goes to its sender. The program sends nothing else.
-- The bytes sent are the status line and the reasons for one moment, which is read from the clock while the probe is answered.
-- They have the first reasons in order, as many as fit, and `omitted` is exactly the number of the rest.
-- A reply is no longer than its probe unless it's the status line alone, and is never more than 50 bytes longer.
+So are these:
+- **Results.** A check is judged by its own file alone. It passes only if that file said `pass` and showed no second result, and a fresh pass is enough, unless it's dated in the future. An empty file can only keep a pass that was already there.
+- **Reading.** Each round of reads asks for every file that isn't already waiting or being read, whatever it held before. No waiting file is forgotten. A read that's timed at 2 s gives no result. Answering probes never touches a file.
+- **Grace.** A grace begins and ends as described above. Nothing extends it, and a suspend uses it up. A check that's in its grace always has a `tolerated` reason.
+- **The verdict and the weight.** The verdict is the one in the table. The weight follows a straight line up the ramp, less the penalties, and any relapse that's seen begins the hold again. No rule that's accepted can be met while nothing is passing or in its grace.
+- **Reasons.** There's exactly one for each check that isn't passing, one during a recovery and one for a rejected config, in the order and the words given above. Mending the critical checks is enough to meet the rule, and mending only the others never is.
+- **Replies.** Each probe that's received gets one attempt at a reply, which goes to its sender and describes one moment. The responder sends nothing else. A reply is no longer than its probe unless it's the first line alone, and is never more than 50 bytes longer.
+- **Configs.** The host has just the checks, limits and times of the decoded config. A reload takes effect in one step, waits for a new file just until it has an answer or its 2 s or 8 s are up, and keeps results, graces and a recovery as described above. A rejected config only adds its reason.
 
 ### Only tested
-- Decoding the config's JSON and its durations, that a valid config is accepted, and that a written rule is parsed to the rule that it means.
-- That SIGHUP gets the file read, that what was read at the last signal is what takes effect, and does so within three seconds, or ten if hung files delay it, and that the readers are given that config's files.
-- That a reload judges the graces and the two rules by the time at which it takes effect.
-- That a config file that hangs holds up no probe, and that a start, a reload and `--check` accept the same configs.
-- Which datagrams are probes, and which id they have.
-- Telling `missing` from `unreadable`, that a good file is read at all, and that a failure's message is the one in its file, cleaned and cut.
-- That a scan is told what each file's last read found, or `unreadable busy` once a read has taken 2 s.
-- That reads and reloads are timed by the clock that leaves out pauses, so that a pause makes no quick file `unreadable busy`, and that a file that hangs still is.
-- That the loop uses the host and the folder that the options name, and joins that folder to a check's name correctly.
-- That the readers take up each read that's asked for, so that a repaired file is noticed, and that a file that hangs holds up no other file and no probe.
-- That a quick file is neither busy nor stale behind a thousand that hang, at a start, at a reload or in service, and that a reload waits for one behind 2,000.
-- That optional files that hang never delay a required one. That's tried with up to 1,200 of them, and with more under leases than the process has descriptors. A real dead mount isn't tried.
-- When files are read: in four rounds a second, and before an answer once the process was paused or the wall clock has jumped ahead. That a scan takes in each read within 50 ms of its end, and that half a second of room is enough among 2,000 checks.
-- That the program doesn't crash or hang, whatever a file or a datagram holds. The proofs don't rule that out.
-- That any one reason fits in 512 bytes, the log, and the exit codes.
+- The config's JSON and its rule are understood as they're written, and a start, a reload and `--check` accept the same configs.
+- SIGHUP gets the config read, the last signal decides, and the reload takes effect in time, with the right files and by the right clock. A config file that hangs holds up no probe.
+- The right datagrams count as probes, with the right ids, and any one reason fits in 512 bytes.
+- The responder uses the address and the folder that it's given, reads a good file, notices a repaired one, and reports the right cause or message for a bad one.
+- The files are read four times a second, and a result counts within the times above, even among 2,000 checks or after a pause or a suspend.
+- A file that hangs becomes `unreadable busy`, and holds up no other file and no probe, within the limits above. Reads are timed correctly, so that a pause makes no quick file busy.
+- The log and the exit codes are as described, and no file or datagram makes the responder crash or hang.
 
-The tests compare the host with a plain model, and run the server on a simulated clock, disk and network. They also run the built program with odd files, 300 that hang, 2,000 checks with and without a grace, reloads that add as many good or hung files, a pause, the `report` function above, the largest datagram and a flood. [REVIEWS.md](REVIEWS.md) has the bugs that a review found.
+`stet test --scripts` compares the host with a plain model, and runs the responder on a simulated clock, disk and network. It also runs the built program with odd files, up to 2,000 good or hung ones, a pause, the `report` function above, the largest datagram and a flood. A real dead mount, a real suspend, a real change of the clock and listening on every interface haven't been tried.
 
 ### Checked at run time
-That a reason is exactly one line. If one weren't, the responder would stop rather than send it.
+Each reason is checked to be exactly one line. If one weren't, the responder would stop rather than send it.
