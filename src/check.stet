@@ -55,7 +55,7 @@ pub spec fn Check.is_fresh_pass(self, now: MonotonicTime) -> Bool {
 
 // Just one problem describes a check that isn't passing. Its age comes before what its file says.
 pub spec fn Check.has_problem(self, problem: Problem, now: MonotonicTime) -> Bool {
-  age = @latest.age(now)
+  age = @latest.stamp?.age(now)
   is_fresh = age is some(known) and known <= @max_age
   match problem {
     :failed(message) => is_fresh

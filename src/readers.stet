@@ -118,12 +118,24 @@ pub fn Dispatcher.new(required: [Name], optional: [Name]) -> Dispatcher {
 fn Dispatcher.assign(edit self, required: [Name], optional: [Name]) {
   claim @slots == (old @slots).reassigned(required, optional)
 
+  // Each lane has just the files that were waiting, and that now belong to it.
+  claim every lane: Lane {
+    every name: Name {
+      @lanes.has(lane, name)
+        == (@slots.by_name.get(name)?.lane == lane
+          and ((old @lanes).has(:required, name) or (old @lanes).has(:optional, name)))
+    }
+  }
+
   next = @slots.reassigned(required, optional)
   waiting = @lanes.waiting()
   var regrouped = Lanes()
   for at, name in waiting {
-    invariant every other, slot in next.by_name {
-      if waiting[..at].has(other) { regrouped.has(slot.lane, other) }
+    invariant every lane: Lane {
+      every other: Name {
+        regrouped.has(lane, other)
+          == (next.by_name.get(other)?.lane == lane and waiting[..at].has(other))
+      }
     }
 
     if next.by_name.get(name) is some(slot) { regrouped.push(slot.lane, name) }
